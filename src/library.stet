@@ -1,0 +1,73 @@
+// The saved manuscripts. Positions count from 0 here, and only the protocol counts notes from 1.
+import server/saved_state
+import server/store
+import ./names { Name }
+import ./notes { Note }
+import ./refusal { Refusal }
+
+// Notes are saved in pages, so that a change doesn't rewrite a whole manuscript.
+const page_size = 64
+const max_pages = 160_000  // That's about ten million notes.
+
+pub data Manuscript { size: Size = 0 }
+
+// A manuscript's last page is never full, so it may be empty.
+data Page { notes: List<Note> = [] }
+
+pub type Library {
+  manuscripts: store.Table<Name, Manuscript> = store.Table(max_rows: max_pages),
+  pages: store.Table<(Name, Int), Page> = store.Table(max_rows: max_pages),
+}
+
+pub Library is store.Tables
+
+pub Library is saved_state.Stored {
+  fn rules(_before: Library, _after: Library, edit _tx: saved_state.Tx) {}
+}
+
+pub const database = saved_state.Database<Library>.new()
+
+pub fn Library.new() -> Library { Library {} }
+
+// ## Reading
+
+pub fn Library.manuscript(self, name: Name) -> Manuscript {
+  @manuscripts.get(name) else fail Refusal.missing
+}
+
+// Returns the notes from `start` up to `end`, all of which have to exist.
+pub fn Library.notes(self, name: Name, start: Size, end: Size) -> List<Note> {
+  var found = List<Note>()
+  first_page = start / page_size
+  for row in @pages.all().from((name, first_page)).through((name, end / page_size)) {
+    found.extend(row.value().notes)
+  }
+
+  skipped = first_page * page_size
+  copy found[start - skipped..end - skipped]
+}
+
+// ## Writing
+
+// Adds notes at the end of a manuscript, or begins a new one, and returns its new size. The scribe
+// says where that end is, so that a message that's sent twice can't be added twice.
+pub fn Library.append(edit self, name: Name, position: Size, added: [Note]) -> Size {
+  manuscript = @manuscripts.get(name) else Manuscript {}
+  if position != manuscript.size { fail Refusal.next(manuscript.size + 1) }
+
+  size = position + added.size
+  new_pages = size / page_size + 1 - @pages.count_under(name)
+  if @pages.size() + new_pages > max_pages { fail Refusal.full }
+
+  tail = @notes(name, position - position % page_size, position) + added
+  for i in 0..=tail.size / page_size {
+    @put_page(name, position / page_size + i, tail[i * page_size..].first_items(page_size))
+  }
+
+  @manuscripts.put(name, Manuscript { size })
+  size
+}
+
+fn Library.put_page(edit self, name: Name, number: Int, notes: [Note]) {
+  @pages.put((name, number), Page { notes })
+}

@@ -1,0 +1,24 @@
+fn scale(start: Int, end: Int) -> List<Note> {
+  List.filled_by(end - start, i => Note { step: i8((start + i) % 199 - 99) })
+}
+
+test "notes read back as they were added, wherever the pages end" (counts: List<u8>, at: u16) {
+  var library = Library.new(), size = 0
+  for count in counts {
+    expect library.append("a", size, scale(size, size + count)) == size + count
+    _ = library.append("ab", size, List.filled(count, Note { step: 0 }))
+    size += count
+  }
+
+  cut = at % (size + 1)
+  expect library.notes("a", 0, cut) == scale(0, cut)
+  expect library.notes("a", cut, size) == scale(cut, size)
+}
+
+test "notes have to carry on from the end" {
+  var library = Library.new()
+  expect library.append("a", 1, scale(0, 3)) fails :next(1)
+  expect library.manuscript("a") fails :missing
+  _ = library.append("a", 0, scale(0, 3))
+  expect library.append("a", each(0, 2, 4), scale(0, 3)) fails :next(4)
+}

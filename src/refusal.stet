@@ -1,0 +1,23 @@
+// Why a request was refused. A refused request changes nothing.
+pub type Refusal =
+  | unknown     // There's no such command.
+  | arguments   // The command has too few or too many words.
+  | name        // A name is too long, or has a character that's unsafe to print.
+  | number      // A note's number is malformed, or the manuscript has no such note.
+  | note        // A step or a duration is malformed or out of range.
+  | missing     // Nothing has that name.
+  | next(Size)  // The notes don't carry on from the manuscript's end. This is the next number.
+  | full        // A quota has been reached.
+
+pub fn Refusal.reply(self) -> Text {
+  match self {
+    :unknown => "ERR unknown"
+    :arguments => "ERR arguments"
+    :name => "ERR name"
+    :number => "ERR number"
+    :note => "ERR note"
+    :missing => "ERR missing"
+    :next(number) => "ERR next {number}"
+    :full => "ERR full"
+  }
+}

@@ -1,0 +1,53 @@
+// A slow, plain version of the rules in README.md, for tests to compare with. It calls none of the
+// broker's matching code.
+import ./notes { Note, Step }
+import ./phrases { Phrase, Prices }
+
+// With so few steps, generated melodies are full of near matches and ties.
+pub type SmallStep = i8 where -1 <= it <= 1
+type SmallPrice = Int where 1 <= it <= 3
+
+pub data PhraseSample {
+  steps: [SmallStep; 5],
+  size: Int where 1 <= it <= 5,
+  tolerance: Int where 0 <= it <= 4,
+  prices: [SmallPrice; 3],
+}
+
+pub fn PhraseSample.phrase(self) -> Phrase {
+  prices = Prices { ornament: @prices[0], missing: @prices[1], altered: @prices[2] }
+  widest = @size * min(prices.missing, prices.altered) - 1
+  Phrase(@steps[..@size].map(step => Step(step)), min(@tolerance, widest), prices) catch _ {
+    panic("the tolerance was made to fit")
+  }
+}
+
+pub fn melody_of(steps: [Int]) -> List<Note> { steps.map(step => Note { step: Step(step) }) }
+
+// Tries every alignment of a whole passage, and returns the least cost if it's within the
+// tolerance.
+pub fn cost_of(phrase: Phrase, passage: [Note]) -> Int? {
+  least_cost(passage, phrase.steps, phrase.prices, phrase.tolerance)
+}
+
+// Tries each choice of the first pair. The passage's last note has to be paired.
+fn least_cost(passage: [Note], steps: [Step], prices: Prices, budget: Int) -> Int? {
+  if passage.is_empty() {
+    cost = steps.size * prices.missing
+    return if cost <= budget { cost } else { none }
+  }
+
+  var costs = List<Int>()
+  for i in 0..passage.size {
+    for j in 0..steps.size {
+      is_same =
+        passage[..i + 1].sum(note => Int(note.step)) == steps[..j + 1].sum(step => Int(step))
+      cost = i * prices.ornament + j * prices.missing + if is_same { 0 } else { prices.altered }
+      if cost > budget { continue }
+      rest = least_cost(passage[i + 1..], steps[j + 1..], prices, budget - cost) else continue
+      costs.push(cost + rest)
+    }
+  }
+
+  costs.min()
+}

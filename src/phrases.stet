@@ -1,0 +1,28 @@
+// The phrase that a scholar follows, and how far a passage may stray from it.
+import ./notes { Step }
+import ./refusal { Refusal }
+
+pub const max_phrase_size = 64
+
+pub type Tolerance = Int where 0 <= it <= 10
+pub type Price = Int where 1 <= it <= 99
+
+// What each kind of difference costs. A price above the tolerance rules that kind out.
+pub data Prices { ornament: Price = 1, missing: Price = 1, altered: Price = 1 }
+
+pub type Phrase {
+  pub readonly steps: List<Step>,
+  pub readonly tolerance: Tolerance,
+  pub readonly prices: Prices,
+} where 1 <= steps.size <= max_phrase_size
+
+pub fn Phrase.new(steps: [Step], tolerance: Tolerance, prices: Prices = Prices {}) -> Phrase {
+  if steps.size > max_phrase_size { fail Refusal.long }
+
+  // With this much tolerance, a passage could match without having one step right.
+  if tolerance >= steps.size * min(prices.missing, prices.altered) { fail Refusal.loose }
+  Phrase { steps, tolerance, prices }
+}
+
+// The most notes that a matching passage can have.
+pub fn Phrase.longest_match(self) -> Size { @steps.size + @tolerance / @prices.ornament }

@@ -51,3 +51,21 @@ fn least_cost(passage: [Note], steps: [Step], prices: Prices, budget: Int) -> In
 
   costs.min()
 }
+
+// Returns (start, end, cost) for the best of each cluster in a whole melody, in order of position.
+pub fn matches_in(phrase: Phrase, melody: [Note]) -> List<(Int, Int, Int)> {
+  var left = List<(Int, Int, Int)>(), found = List<(Int, Int, Int)>()
+  for start in 0..melody.size {
+    // Each note beyond the phrase's size is an ornament, and costs at least 1.
+    for end in start + 1..=min(melody.size, start + phrase.steps.size + phrase.tolerance) {
+      if cost_of(phrase, melody[start..end]) is some(cost) { left.push((start, end, cost)) }
+    }
+  }
+
+  while left.min_by(((start, end, cost)) => (cost, end, end - start)) is some(best) {
+    found.push(best)
+    left = left.filter(((start, end, _)) => end <= best.0 or start >= best.1)
+  }
+
+  found.sorted()
+}

@@ -1,0 +1,78 @@
+import random
+import ./model { matches_in, melody_of, PhraseSample }
+
+// A manuscript, and a scholar who follows one phrase in it.
+type Scene { phrase: Phrase, melody: List<Note> = [], held: List<Match> = [] }
+
+// Small batches make a rescan stop as early as it can.
+fn Scene.track(edit self, start: Size, end: Size, is_finished: Bool = false) -> News {
+  change = Change { start, end, size: @melody.size, is_finished }
+  update = rescan(@phrase, @held, change, (from, to) => copy @melody[from..to], 1_000, 3)
+  apply(edit @held, update)
+}
+
+fn Scene.type_in(edit self, notes: [Note]) -> News {
+  @melody.extend(notes)
+  @track(@melody.size - notes.size, @melody.size)
+}
+
+fn Scene.correct(edit self, position: Size, note: Note) -> News {
+  @melody[position] = note
+  @track(position, position + 1)
+}
+
+fn Scene.expect_same_as_fresh_search(self) {
+  expect @held == search(@phrase, @melody, false).best
+    .map(it => Match { start: it.start, notes: @melody[it.start..it.end] })
+}
+
+fn random_melody(edit rng: random.Rng, size: Size) -> List<Note> {
+  melody_of(List.filled_by(size, _ => rng.below(3) - 1))
+}
+
+test "however a melody is divided, it gives the model's matches" (sample: PhraseSample, seed: u32) {
+  var rng = random.new(seed), scene = Scene { phrase: sample.phrase() }, found = List<Match>()
+  while scene.melody.size < 80 {
+    size = 1 + rng.below(9)
+    news = scene.type_in(random_melody(edit rng, size))
+    expect news.withdrawn == []
+    found.extend(news.found)
+    scene.expect_same_as_fresh_search()
+  }
+
+  news = scene.track(scene.melody.size, scene.melody.size, is_finished: true)
+  expect news.withdrawn == []
+  expect (found + news.found).map(it => (Int(it.start), Int(it.end())))
+    == matches_in(scene.phrase, scene.melody).map(((start, end, _)) => (start, end))
+}
+
+test "corrections leave the matches of the corrected melody" (sample: PhraseSample, seed: u32) {
+  var rng = random.new(seed), scene = Scene { phrase: sample.phrase() }
+  _ = scene.type_in(random_melody(edit rng, 120))
+  for _ in 0..20 {
+    _ = scene.correct(rng.below(120), random_melody(edit rng, 1)[0])
+    scene.expect_same_as_fresh_search()
+  }
+}
+
+test "a correction can shift every later match in a long run of one note" {
+  var scene = Scene { phrase: Phrase([0, 0, 0], each(0..3)) }
+  _ = scene.type_in(melody_of(List.filled(each(100..103), 0)))
+  _ = scene.correct(each(0..4), Note { step: 5 })
+  scene.expect_same_as_fresh_search()
+}
+
+test "correcting a duration replaces the match that shows it, and no other" {
+  var scene = Scene { phrase: Phrase([1, -1], 0) }
+  _ = scene.type_in(melody_of([1, -1, 1, -1]))
+  before = copy scene.held
+  news = scene.correct(3, Note { step: -1, beats: 2 })
+  expect news == News { withdrawn: [before[1]], found: [scene.held[1]] }
+}
+
+test "a rescan gives up when it finds too many matches" {
+  (phrase, melody) = (Phrase([0], 0), melody_of([0, 0, 0]))
+  change = Change { start: 0, end: 3, size: 3, is_finished: true }
+  expect rescan(phrase, [], change, (from, to) => copy melody[from..to], 3).matches.size == 3
+  expect rescan(phrase, [], change, (from, to) => copy melody[from..to], 2) fails TooManyMatches {}
+}

@@ -4,6 +4,7 @@ import server/store
 import ./names { Name }
 import ./notes { Note }
 import ./refusal { Refusal }
+import ./tracking { Change }
 
 // Notes are saved in pages, so that a change doesn't rewrite a whole manuscript.
 const page_size = 64
@@ -12,17 +13,33 @@ const max_pages = 160_000  // That's about ten million notes.
 pub data Manuscript { size: Size = 0 }
 
 // A manuscript's last page is never full, so it may be empty.
-data Page { notes: List<Note> = [] }
+data Page { notes: List<Note> = [], revision: Int = 1 }
 
+data PageIndexes { revision: store.Index<Int> }
+
+PageIndexes is store.Indexes<(Name, Int), Page> {
+  fn add_keys(edit self, _key: (Name, Int), page: Page) { @revision.add(page.revision) }
+}
+
+// Each page that's written takes the library's next revision, which is how scholars find it.
 pub type Library {
+  pub readonly revision: Int = 1,
   manuscripts: store.Table<Name, Manuscript> = store.Table(max_rows: max_pages),
-  pages: store.Table<(Name, Int), Page> = store.Table(max_rows: max_pages),
+  pages: store.Table<(Name, Int), Page, store.InMemory, PageIndexes> =
+    store.Table(max_rows: max_pages),
 }
 
 pub Library is store.Tables
 
 pub Library is saved_state.Stored {
-  fn rules(_before: Library, _after: Library, edit _tx: saved_state.Tx) {}
+  fn rules(before: Library, after: Library, edit tx: saved_state.Tx) {
+    are_announced = after.pages.all_changes(before.pages, (_, _, written) => {
+      page = written else return true
+      before.revision < page.revision <= after.revision
+    })
+
+    tx.guard_rule("a page that changes gets a new revision", are_announced)
+  }
 }
 
 pub const database = saved_state.Database<Library>.new()
@@ -47,6 +64,24 @@ pub fn Library.notes(self, name: Name, start: Size, end: Size) -> List<Note> {
   copy found[start - skipped..end - skipped]
 }
 
+// Returns what has changed in each manuscript since a revision. Since 0, that's everything.
+pub fn Library.changes_since(self, revision: Int) -> Map<Name, Change> {
+  var changes = Map<Name, Change>()
+  for (name, number) in @pages.all_by(it => it.revision).after(revision).keys() {
+    manuscript = @manuscripts.get(name) else panic("a page belongs to a manuscript")
+    start = number * page_size
+    end = min(start + page_size, manuscript.size)
+    changes[name] = Change {
+      start: min(start, changes.get(name)?.start else start),
+      end: max(end, changes.get(name)?.end else end),
+      size: manuscript.size,
+      is_finished: false,
+    }
+  }
+
+  changes
+}
+
 // ## Writing
 
 // Adds notes at the end of a manuscript, or begins a new one, and returns its new size. The scribe
@@ -69,5 +104,6 @@ pub fn Library.append(edit self, name: Name, position: Size, added: [Note]) -> S
 }
 
 fn Library.put_page(edit self, name: Name, number: Int, notes: [Note]) {
-  @pages.put((name, number), Page { notes })
+  @revision += 1
+  @pages.put((name, number), Page { notes, revision: @revision })
 }

@@ -1,6 +1,8 @@
 // These tests run the real main on a simulated network, disk and clock.
 import tasks
-import server/scenarios { power_loss, set_disk_fault, start, write_bytes }
+import server/scenarios {
+  checkpoint, power_loss, send_sigterm, set_disk_fault, start, wait, write_bytes,
+}
 
 with scenarios
 
@@ -11,6 +13,15 @@ fn with_server(scenario: fn()) {
 // Sends a line on the named connection, which stays open, and returns the lines that come back.
 fn send(connection: Str, line: Str) -> Text {
   write_bytes(connection, "{line}\n", 10s).bytes().utf8_lossy().trim_end()
+}
+
+fn receive(connection: Str) -> Text {
+  write_bytes(connection, "", 1s).bytes().utf8_lossy().trim_end()
+}
+
+// Leaves out the rows of each alignment.
+fn headings(text: Str) -> List<Text> {
+  text.lines().filter(line => not line.starts_with(" ")).map(line => copy line)
 }
 
 // ## Scribes
@@ -41,6 +52,14 @@ test "a refused request is told why, and changes nothing" {
       ("NOTES {"a".repeat(129)} 1 +1", "name"),
       ("READ b 1", "missing"),
       ("READ a 3", "number"),
+      ("FOLLOW p 0 missing=2", "arguments"),
+      ("FOLLOW p 11 +1", "tolerance"),
+      ("FOLLOW p 0 missing=0 +1", "tolerance"),
+      ("FOLLOW p 0 rhythm=1 +1", "tolerance"),
+      ("FOLLOW p 0 +1:2", "note"),
+      ("FOLLOW p 2 +1 +1", "loose"),
+      ("FOLLOW p 0{" 0".repeat(65)}", "long"),
+      ("UNFOLLOW p", "missing"),
     ] {
       expect send("scribe", line) == "ERR {reason}"
     }
@@ -88,5 +107,85 @@ test "notes that can't be saved aren't confirmed" {
     set_disk_fault(:full)
     expect send("scribe", "NOTES a 1 +1") == "ERR down"
     expect send("reader", "READ a 1") == "ERR missing"
+  })
+}
+
+// ## Scholars
+
+test "a scholar is sent a match as it's typed, aligned note by note" {
+  with_server(() => {
+    expect send("scholar", "FOLLOW p 6 missing=2 altered=3 +1 +2 +7 -1 -1 0 +3 -2 +5") == "OK"
+    expect send("scribe", "NOTES a 1 -9 +1 +1:1/2 +1:1/2 +7 -2") == "OK 6"
+    expect receive("scholar") == ""
+    expect send("scribe", "NOTES a 7 0 +4 -2 +5:2 -9 -9 -9 -9 -9 -9") == "OK 16"
+    expect receive("scholar").lines() == [
+      "MATCH p a 2-10 cost=6 rows=10",
+      "  2 +1 +1 same 0",
+      "  3 +1:1/2 . ornament 1",
+      "  4 +1:1/2 +2 same 0",
+      "  5 +7 +7 same 0",
+      "  . . -1 missing 2",
+      "  6 -2 -1 same 0",
+      "  7 0 0 same 0",
+      "  8 +4 +3 altered 3",
+      "  9 -2 -2 same 0",
+      "  10 +5:2 +5 same 0",
+    ]
+  })
+}
+
+test "a new phrase is sought in every manuscript, and never across two" {
+  with_server(() => {
+    for line in ["NOTES a 1 +1 -1 +1", "NOTES b 1 -1 +1 -1"] {
+      expect send("scribe", line) == "OK 3"
+    }
+
+    expect headings(send("scholar", "FOLLOW p 0 +1 -1\nPING"))
+      == ["OK", "MATCH p a 1-2 cost=0 rows=2", "MATCH p b 2-3 cost=0 rows=2", "OK"]
+  })
+}
+
+test "phrases belong to their connection, until it stops following them" {
+  with_server(() => {
+    expect send("ann", "FOLLOW p 0 +1\nFOLLOW p 0 +2\nFOLLOW q 0 +2\nUNFOLLOW p")
+      == "OK\nERR exists\nOK\nOK"
+    expect send("bo", "FOLLOW p 0 +1\nUNFOLLOW q") == "OK\nERR missing"
+    expect send("scribe", "NOTES a 1 +1 +2") == "OK 2"
+    expect headings(receive("ann")) == ["MATCH q a 2-2 cost=0 rows=1"]
+    expect headings(receive("bo")) == ["MATCH p a 1-1 cost=0 rows=1"]
+  })
+}
+
+test "a scholar may listen for days, and doesn't hold up a shutdown" {
+  with_server(() => {
+    expect send("scholar", "FOLLOW p 0 +1") == "OK"
+    wait(48h)
+    expect send("scribe", "NOTES a 1 +1") == "OK 1"
+    expect headings(receive("scholar")) == ["MATCH p a 1-1 cost=0 rows=1"]
+
+    since = checkpoint()
+    send_sigterm()
+    expect since.exit_codes() == [0]
+    expect checkpoint().at - since.at < 1_000
+    expect receive("scholar") == "BYE shutdown"
+  })
+}
+
+test "a scholar who subscribes while scribes are typing gets each match once" {
+  with_server(() => {
+    replies = simulate(
+      only: [],
+      () => tasks.map(
+        [
+          ("scholar", "FOLLOW p 0 +1 -1"),
+          ("first", "NOTES a 1 +1\nNOTES a 2 -1"),
+          ("second", "NOTES b 1 0 +1\nNOTES b 3 -1"),
+        ],
+        ((connection, lines)) => send(connection, lines),
+      ),
+    )
+
+    expect headings("{replies[0]}\n{send("scholar", "PING")}").sorted()
+      == ["MATCH p a 1-2 cost=0 rows=2", "MATCH p b 2-3 cost=0 rows=2", "OK", "OK"]
   })
 }

@@ -1,11 +1,15 @@
 // Parses a line into a request. README.md lists the commands.
 import ./names { Name }
 import ./notes { Note }
+import ./phrases { Phrase, Price, Prices, Tolerance }
 import ./refusal { Refusal }
 
 pub type Request =
   | append(manuscript: Name, position: Size, notes: List<Note>)
   | read(manuscript: Name, position: Size)
+  | follow(name: Name, phrase: Phrase)
+  | unfollow(name: Name)
+  | ping
 
 pub fn parse(line: [u8]) -> Request {
   text = line.utf8() else fail Refusal.unknown
@@ -14,10 +18,36 @@ pub fn parse(line: [u8]) -> Request {
     ["NOTES", name, number, _, ..] =>
       :append(parse_name(name), parse_position(number), words[3..].map(word => parse_note(word)))
     ["READ", name, number] => :read(parse_name(name), parse_position(number))
-    ["NOTES" | "READ", ..] => fail Refusal.arguments
+    ["FOLLOW", name, tolerance, _, ..] =>
+      :follow(parse_name(name), parse_phrase(tolerance, words[3..]))
+    ["UNFOLLOW", name] => :unfollow(parse_name(name))
+    ["PING"] => :ping
+    ["NOTES" | "READ" | "FOLLOW" | "UNFOLLOW" | "PING", ..] => fail Refusal.arguments
     else => fail Refusal.unknown
   }
 }
+
+// `words` has the phrase's steps, and any prices, such as "missing=2".
+fn parse_phrase(tolerance_word: Str, words: [Str]) -> Phrase {
+  tolerance = Tolerance.of(parse_cost(tolerance_word)) else fail Refusal.tolerance
+  var steps = List<notes.Step>(), prices = Prices {}
+  for word in words {
+    match word.cut('=') {
+      ("ornament", some(price)) => prices.ornament = parse_price(price)
+      ("missing", some(price)) => prices.missing = parse_price(price)
+      ("altered", some(price)) => prices.altered = parse_price(price)
+      (_, some(_)) => fail Refusal.tolerance
+      (_, none) => steps.push(notes.parse_step(word) else fail Refusal.note)
+    }
+  }
+
+  if steps.is_empty() { fail Refusal.arguments }
+  Phrase(steps, tolerance, prices)
+}
+
+fn parse_cost(word: Str) -> Int { word.parse_digits(10) else fail Refusal.tolerance }
+
+fn parse_price(word: Str) -> Price { Price.of(parse_cost(word)) else fail Refusal.tolerance }
 
 fn parse_name(word: Str) -> Name { Name.of(word) else fail Refusal.name }
 

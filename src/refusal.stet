@@ -5,9 +5,11 @@ pub type Refusal =
   | name        // A name is too long, or has a character that's unsafe to print.
   | number      // A note's number is malformed, or the manuscript has no such note.
   | note        // A step or a duration is malformed or out of range.
+  | tolerance   // The tolerance or a price is malformed or out of range.
   | long        // The phrase has too many steps.
   | loose       // The tolerance is so wide that anything would match.
   | missing     // Nothing has that name.
+  | exists      // This connection already follows a phrase of that name.
   | next(Size)  // The notes don't carry on from the manuscript's end. This is the next number.
   | full        // A quota has been reached.
 
@@ -18,9 +20,11 @@ pub fn Refusal.reply(self) -> Text {
     :name => "ERR name"
     :number => "ERR number"
     :note => "ERR note"
+    :tolerance => "ERR tolerance"
     :long => "ERR long"
     :loose => "ERR loose"
     :missing => "ERR missing"
+    :exists => "ERR exists"
     :next(number) => "ERR next {number}"
     :full => "ERR full"
   }

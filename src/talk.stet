@@ -1,13 +1,18 @@
-// Handles one connection. A write gets its reply only once it's on disk.
+// Handles one connection. A write gets its reply only once it's on disk, and scholars see only
+// what's on disk. Each scholar's own task does their matching, so a scribe never waits for them.
+import cores
 import error
 import net
 import server/listener
 import server/rules
+import ./following { Findings, Following }
 import ./library { database, Library }
 import ./names { Name }
 import ./notes { format_note }
+import ./notices
 import ./protocol { Request }
 import ./refusal { Refusal }
+import ./tracking { TooManyMatches }
 
 const max_line_size = 8_192
 const notes_per_read = 256
@@ -20,12 +25,16 @@ pub const options: listener.Options = listener.Options {
 }
 
 pub fn handle_connection(edit connection: listener.Connection) {
+  var following = Following()
   loop {
-    connection.mark_idle()
-    line = connection.read_line(max_line_size)
+    received = read_line_or_news(edit connection, following)
+
+    // A reply comes after the notices for all that was saved before its request.
+    send_notices(edit connection, edit following)
+    line = received else continue
     if line.trim().is_empty() { continue }
 
-    reply = respond(protocol.parse(line)) catch e {
+    reply = respond(edit following, protocol.parse(line)) catch e {
       match e {
         // The client may be speaking another protocol, so its later lines mustn't run as commands.
         Refusal(:unknown) => return connection.send("{Refusal.unknown.reply()}\n")
@@ -41,6 +50,46 @@ pub fn handle_connection(edit connection: listener.Connection) {
   }
 }
 
+// Returns none if the library changes first.
+fn read_line_or_news(edit connection: listener.Connection, following: Following) -> List<u8>? {
+  connection.mark_idle()
+  seen = following.oldest_revision() else {
+    connection.idle_timeout = options.idle_timeout
+    return connection.read_line(max_line_size)
+  }
+
+  connection.idle_timeout = forever  // A scholar may only listen. TCP keepalive drops a dead one.
+  news = database.watch(library => library.revision > seen) catch _ {
+    fail listener.EndReason.aborted
+  }
+
+  connection.read_line_or(max_line_size, news.key, () => news.is_due())
+}
+
+fn send_notices(edit connection: listener.Connection, edit following: Following) {
+  for name in following.names_behind(database.state().revision) {
+    connection.flush()
+    findings = look(following, name) catch TooManyMatches(_) {
+      _ = following.unfollow(name)
+      connection.send(notices.dropped(name))
+      continue
+    }
+
+    for (manuscript, news) in following.accept(name, findings) {
+      for gone in news.withdrawn { connection.send(notices.withdrawn(name, manuscript, gone)) }
+      for found in news.found {
+        connection.send(notices.found(name, following.phrase(name), manuscript, found))
+      }
+    }
+  }
+}
+
+// A new phrase is sought in the whole library, so this lets other connections run.
+fn look(following: Following, name: Name) -> Findings {
+  library = database.state()
+  cores.compute(() => following.look(name, library)) else fail listener.EndReason.draining
+}
+
 pub fn send_goodbye(socket: net.Conn, reason: listener.EndReason) {
   match reason {
     :full => _ = Net.write(socket, "BYE full\n")
@@ -51,7 +100,7 @@ pub fn send_goodbye(socket: net.Conn, reason: listener.EndReason) {
   }
 }
 
-fn respond(request: Request) -> Text {
+fn respond(edit following: Following, request: Request) -> Text {
   match request {
     :append(name, position, added) => {
       size =
@@ -59,6 +108,15 @@ fn respond(request: Request) -> Text {
       "OK {size}"
     }
     :read(name, position) => read_notes(database.state(), name, position)
+    :follow(name, phrase) => {
+      following.follow(name, phrase)
+      "OK"
+    }
+    :unfollow(name) => {
+      if not following.unfollow(name) { fail Refusal.missing }
+      "OK"
+    }
+    :ping => "OK"
   }
 }
 

@@ -10,7 +10,7 @@ import ./tracking { Change }
 const page_size = 64
 const max_pages = 160_000  // That's about ten million notes.
 
-pub data Manuscript { size: Size = 0 }
+pub data Manuscript { size: Size = 0, is_finished: Bool = false }
 
 // A manuscript's last page is never full, so it may be empty.
 data Page { notes: List<Note> = [], revision: Int = 1 }
@@ -75,7 +75,7 @@ pub fn Library.changes_since(self, revision: Int) -> Map<Name, Change> {
       start: min(start, changes.get(name)?.start else start),
       end: max(end, changes.get(name)?.end else end),
       size: manuscript.size,
-      is_finished: false,
+      is_finished: manuscript.is_finished,
     }
   }
 
@@ -88,19 +88,36 @@ pub fn Library.changes_since(self, revision: Int) -> Map<Name, Change> {
 // says where that end is, so that a message that's sent twice can't be added twice.
 pub fn Library.append(edit self, name: Name, position: Size, added: [Note]) -> Size {
   manuscript = @manuscripts.get(name) else Manuscript {}
+  if manuscript.is_finished { fail Refusal.finished }
   if position != manuscript.size { fail Refusal.next(manuscript.size + 1) }
 
   size = position + added.size
   new_pages = size / page_size + 1 - @pages.count_under(name)
   if @pages.size() + new_pages > max_pages { fail Refusal.full }
 
-  tail = @notes(name, position - position % page_size, position) + added
+  tail = @page(name, position / page_size) + added
   for i in 0..=tail.size / page_size {
     @put_page(name, position / page_size + i, tail[i * page_size..].first_items(page_size))
   }
 
   @manuscripts.put(name, Manuscript { size })
   size
+}
+
+// Says that no notes will follow, so that matches near the end needn't wait. Returns the size.
+pub fn Library.finish(edit self, name: Name) -> Size {
+  size = @manuscript(name).size
+  @manuscripts.put(name, Manuscript { size, is_finished: true })
+
+  // Scholars only look at pages that have a new revision.
+  last = size / page_size
+  @put_page(name, last, @page(name, last))
+  size
+}
+
+// A page that hasn't been written yet has no notes.
+fn Library.page(self, name: Name, number: Int) -> List<Note> {
+  @pages.get((name, number))?.notes else []
 }
 
 fn Library.put_page(edit self, name: Name, number: Int, notes: [Note]) {

@@ -50,6 +50,7 @@ test "a refused request is told why, and changes nothing" {
       ("NOTES a 2 +1 1", "note"),
       ("NOTES a\u{1b}[2J 1 +1", "name"),
       ("NOTES {"a".repeat(129)} 1 +1", "name"),
+      ("FINISH b", "missing"),
       ("READ b 1", "missing"),
       ("READ a 3", "number"),
       ("FOLLOW p 0 missing=2", "arguments"),
@@ -187,5 +188,38 @@ test "a scholar who subscribes while scribes are typing gets each match once" {
 
     expect headings("{replies[0]}\n{send("scholar", "PING")}").sorted()
       == ["MATCH p a 1-2 cost=0 rows=2", "MATCH p b 2-3 cost=0 rows=2", "OK", "OK"]
+  })
+}
+
+test "a near match at the end is sent when the manuscript is finished" {
+  with_server(() => {
+    size = each(3, 64, 65)  // These end inside a page, at its edge and just past it.
+    expect send("scholar", "FOLLOW p 1 +1 +2 -1 -2") == "OK"
+    expect send("scribe", "NOTES a 1{" -9".repeat(size - 3)} +1 +2 -1") == "OK {size}"
+    expect send("scholar", "PING") == "OK"
+
+    expect send("scribe", "FINISH a") == "OK {size}"
+    expect headings(receive("scholar")) == ["MATCH p a {size - 2}-{size} cost=1 rows=4"]
+    expect send("scribe", "FINISH a\nNOTES a {size + 1} -2") == "OK {size}\nERR finished"
+    expect send("scholar", "PING") == "OK"
+  })
+}
+
+test "a melody gives the same notices in messages of any size, and to a scholar who comes later" {
+  with_server(() => {
+    follow = "FOLLOW p 2 +1 +1 -2 0 +1"
+    melody = "0 +1 +1 -2 0 +1 +1 -1 -1 0 +1:2 +2 -2 0 0 +1 +1 -2 +1 -1 ".repeat(4)
+    notes = melody.words().list()
+    expect send("early", follow) == "OK"
+
+    count = each(1, 3, 80)
+    for i, part in notes.chunks(count).list() {
+      expect send("scribe", "NOTES a {i * count + 1} {part.join(" ")}").starts_with("OK")
+    }
+
+    expect send("scribe", "FINISH a") == "OK 80"
+    heard = receive("early")
+    expect headings(heard).size >= 12
+    expect send("late", follow) == "OK\n{heard}"
   })
 }

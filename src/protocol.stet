@@ -4,8 +4,10 @@ import ./notes { Note }
 import ./phrases { Phrase, Price, Prices, Tolerance }
 import ./refusal { Refusal }
 
+pub type Write = append(position: Size, notes: List<Note>) | finish
+
 pub type Request =
-  | append(manuscript: Name, position: Size, notes: List<Note>)
+  | write(manuscript: Name, write: Write)
   | read(manuscript: Name, position: Size)
   | follow(name: Name, phrase: Phrase)
   | unfollow(name: Name)
@@ -15,14 +17,17 @@ pub fn parse(line: [u8]) -> Request {
   text = line.utf8() else fail Refusal.unknown
   words = text.words().list()
   match words[..] {
-    ["NOTES", name, number, _, ..] =>
-      :append(parse_name(name), parse_position(number), words[3..].map(word => parse_note(word)))
+    ["NOTES", name, number, _, ..] => :write(
+      parse_name(name),
+      :append(parse_position(number), words[3..].map(word => parse_note(word))),
+    )
+    ["FINISH", name] => :write(parse_name(name), :finish)
     ["READ", name, number] => :read(parse_name(name), parse_position(number))
     ["FOLLOW", name, tolerance, _, ..] =>
       :follow(parse_name(name), parse_phrase(tolerance, words[3..]))
     ["UNFOLLOW", name] => :unfollow(parse_name(name))
     ["PING"] => :ping
-    ["NOTES" | "READ" | "FOLLOW" | "UNFOLLOW" | "PING", ..] => fail Refusal.arguments
+    ["NOTES" | "FINISH" | "READ" | "FOLLOW" | "UNFOLLOW" | "PING", ..] => fail Refusal.arguments
     else => fail Refusal.unknown
   }
 }

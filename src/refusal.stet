@@ -11,6 +11,7 @@ pub type Refusal =
   | missing     // Nothing has that name.
   | exists      // This connection already follows a phrase of that name.
   | next(Size)  // The notes don't carry on from the manuscript's end. This is the next number.
+  | finished    // The manuscript is finished, so notes can't be added.
   | full        // A quota has been reached.
 
 pub fn Refusal.reply(self) -> Text {
@@ -26,6 +27,7 @@ pub fn Refusal.reply(self) -> Text {
     :missing => "ERR missing"
     :exists => "ERR exists"
     :next(number) => "ERR next {number}"
+    :finished => "ERR finished"
     :full => "ERR full"
   }
 }

@@ -10,7 +10,7 @@ import ./library { database, Library }
 import ./names { Name }
 import ./notes { format_note }
 import ./notices
-import ./protocol { Request }
+import ./protocol { Request, Write }
 import ./refusal { Refusal }
 import ./tracking { TooManyMatches }
 
@@ -102,11 +102,7 @@ pub fn send_goodbye(socket: net.Conn, reason: listener.EndReason) {
 
 fn respond(edit following: Following, request: Request) -> Text {
   match request {
-    :append(name, position, added) => {
-      size =
-        database.change(rules.no_caller(), (library, _) => library.append(name, position, added))
-      "OK {size}"
-    }
+    :write(name, write) => "OK {save(name, write)}"
     :read(name, position) => read_notes(database.state(), name, position)
     :follow(name, phrase) => {
       following.follow(name, phrase)
@@ -118,6 +114,14 @@ fn respond(edit following: Following, request: Request) -> Text {
     }
     :ping => "OK"
   }
+}
+
+// Returns the manuscript's size once the change is on disk.
+fn save(name: Name, write: Write) -> Size {
+  database.change(rules.no_caller(), (library, _) => match write {
+    :append(position, added) => library.append(name, position, added)
+    :finish => library.finish(name)
+  })
 }
 
 fn read_notes(library: Library, name: Name, position: Size) -> Text {

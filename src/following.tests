@@ -1,4 +1,6 @@
-import ./model { melody_of }
+import random
+import ./model { matches_in, melody_of, PhraseSample }
+import ./notes { Note }
 
 fn catch_up(edit following: Following, name: Name, library: Library) -> List<(Name, News)> {
   following.accept(name, following.look(name, library))
@@ -27,4 +29,71 @@ test "the quota of matches covers all of a connection's phrases and manuscripts"
   expect following.look("down", library) fails TooManyMatches {}
   expect following.unfollow("up")
   expect catch_up(edit following, "down", library)[0].1.found.size == 1
+}
+
+type Edit = append | correct | erase | finish
+
+// A manuscript as a plain list, and the matches in it that the scholar has been told of.
+type Mirror { name: Name, melody: List<Note> = [], heard: List<Match> = [] }
+
+fn Mirror.make_random_edit(edit self, edit library: Library, edit rng: random.Rng) {
+  notes = melody_of(List.filled_by(1 + rng.below(60), _ => rng.below(3) - 1))
+  (size, at) = (@melody.size, rng.below(@melody.size + 1))
+  match [Edit.append, :append, :correct, :correct, :erase, :finish][rng.below(6)] {
+    :append => {
+      _ = library.erase(@name, size)  // This reopens a finished manuscript.
+      _ = library.append(@name, size, notes)
+      @melody.extend(notes)
+    }
+    :correct => {
+      corrected = notes.first_items(min(3, size - at))
+      _ = library.correct(@name, at, corrected)
+      for i, note in corrected { @melody[at + i] = note }
+    }
+    :erase => {
+      _ = library.erase(@name, at)
+      @melody.truncate(at)
+    }
+    :finish => _ = library.finish(@name)
+  }
+}
+
+fn Mirror.hear(edit self, news: News) {
+  for gone in news.withdrawn {
+    _ = @heard.remove(@heard.find(gone) else panic("it was never sent"))
+  }
+
+  @heard.extend(news.found)
+  @heard.sort_by(it => it.start)
+  for it in @heard { expect it.notes == @melody[it.start..it.end()] }
+}
+
+test "a scholar who sees several edits at once still ends with the model's matches" (
+  sample: PhraseSample,
+  seed: u32,
+) {
+  var rng = random.new(seed), library = Library(), following = Following()
+  var mirrors = [Mirror { name: "a" }, Mirror { name: "ab" }]
+  following.follow("p", sample.phrase())
+  for edit it in mirrors {
+    it.melody = melody_of(List.filled_by(150, _ => rng.below(3) - 1))
+    _ = library.append(it.name, 0, it.melody)
+  }
+
+  for round in 0..=8 {
+    for edit it in mirrors {
+      for _ in 0..rng.below(3) { it.make_random_edit(edit library, edit rng) }
+      if round == 8 { _ = library.finish(it.name) }
+    }
+
+    for (name, news) in catch_up(edit following, "p", library) {
+      mirrors[if name == "a" { 0 } else { 1 }].hear(news)
+    }
+  }
+
+  for it in mirrors {
+    expect library.notes(it.name, 0, library.manuscript(it.name).size) == it.melody
+    expect it.heard.map(heard => (Int(heard.start), Int(heard.end())))
+      == matches_in(sample.phrase(), it.melody).map(((start, end, _)) => (start, end))
+  }
 }

@@ -104,6 +104,33 @@ pub fn Library.append(edit self, name: Name, position: Size, added: [Note]) -> S
   size
 }
 
+// Replaces notes that are already there, even in a finished manuscript, and returns its size.
+pub fn Library.correct(edit self, name: Name, position: Size, corrected: [Note]) -> Size {
+  size = @manuscript(name).size
+  if position + corrected.size > size { fail Refusal.number }
+
+  for i, note in corrected {
+    number = (position + i) / page_size
+    var page = @page(name, number)
+    page[(position + i) % page_size] = note
+    @put_page(name, number, page)
+  }
+
+  size
+}
+
+// Removes the notes from `position` on, so that they can be typed again, and returns the new size.
+// The manuscript is no longer finished.
+pub fn Library.erase(edit self, name: Name, position: Size) -> Size {
+  if position > @manuscript(name).size { fail Refusal.number }
+
+  last = position / page_size
+  for key in @pages.all().under(name).after((name, last)).keys() { @pages.remove(key) }
+  @put_page(name, last, @page(name, last)[..position % page_size])
+  @manuscripts.put(name, Manuscript { size: position, is_finished: false })
+  position
+}
+
 // Says that no notes will follow, so that matches near the end needn't wait. Returns the size.
 pub fn Library.finish(edit self, name: Name) -> Size {
   size = @manuscript(name).size

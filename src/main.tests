@@ -51,6 +51,10 @@ test "a refused request is told why, and changes nothing" {
       ("NOTES a\u{1b}[2J 1 +1", "name"),
       ("NOTES {"a".repeat(129)} 1 +1", "name"),
       ("FINISH b", "missing"),
+      ("CORRECT b 1 +1", "missing"),
+      ("CORRECT a 1 +1 +1", "number"),
+      ("CORRECT a 9223372036854775807 +1", "number"),
+      ("ERASE a 3", "number"),
       ("READ b 1", "missing"),
       ("READ a 3", "number"),
       ("FOLLOW p 0 missing=2", "arguments"),
@@ -221,5 +225,51 @@ test "a melody gives the same notices in messages of any size, and to a scholar 
     heard = receive("early")
     expect headings(heard).size >= 12
     expect send("late", follow) == "OK\n{heard}"
+  })
+}
+
+// ## Corrections
+
+test "a correction withdraws a match that no longer holds, and sends one that now does" {
+  with_server(() => {
+    expect send("scribe", "NOTES a 1 +1 +2 -1 -2 +1 +5 +5 -2\nFINISH a") == "OK 8\nOK 8"
+    expect headings(send("scholar", "FOLLOW p 1 +1 +2 -1 -2"))
+      == ["OK", "MATCH p a 1-4 cost=0 rows=4"]
+
+    expect send("scribe", "CORRECT a 6 +2 -1") == "OK 8"
+    expect headings(receive("scholar")) == ["MATCH p a 5-8 cost=0 rows=4"]
+    expect send("scribe", "CORRECT a 2 +7") == "OK 8"
+    expect headings(receive("scholar")) == ["WITHDRAW p a 1-4", "MATCH p a 1-4 cost=1 rows=4"]
+    expect send("scribe", "CORRECT a 3 +7") == "OK 8"
+    expect receive("scholar") == "WITHDRAW p a 1-4"
+    expect send("scribe", "CORRECT a 5 +1") == "OK 8"
+    expect receive("scholar") == ""
+  })
+}
+
+test "erasing withdraws the matches in what's erased, and lets the scribe go on" {
+  with_server(() => {
+    expect send("scribe", "NOTES a 1 +1 -1 +1 -1\nFINISH a") == "OK 4\nOK 4"
+    expect headings(send("scholar", "FOLLOW p 0 +1 -1")).size == 3
+
+    expect send("scribe", "ERASE a 4") == "OK 3"
+    expect receive("scholar") == "WITHDRAW p a 3-4"
+    expect send("scribe", "NOTES a 4 +1 -1") == "OK 5"
+    expect headings(receive("scholar")) == ["MATCH p a 4-5 cost=0 rows=2"]
+  })
+}
+
+test "when two scribes correct one match at once, the scholar ends up with both corrections" {
+  with_server(() => {
+    expect send("scribe", "NOTES a 1 +1 -1") == "OK 2"
+    expect headings(send("scholar", "FOLLOW p 0 +1 -1")).size == 2
+    _ = simulate(
+      only: [],
+      () => tasks.map(["CORRECT a 1 +1:2", "CORRECT a 2 -1:3"], line => send(line, line)),
+    )
+
+    expect receive("scholar").ends_with(
+      "WITHDRAW p a 1-2\nMATCH p a 1-2 cost=0 rows=2\n  1 +1:2 +1 same 0\n  2 -1:3 -1 same 0"
+    )
   })
 }

@@ -4,7 +4,11 @@ import ./notes { Note }
 import ./phrases { Phrase, Price, Prices, Tolerance }
 import ./refusal { Refusal }
 
-pub type Write = append(position: Size, notes: List<Note>) | finish
+pub type Write =
+  | append(position: Size, notes: List<Note>)
+  | correct(position: Size, notes: List<Note>)
+  | erase(position: Size)
+  | finish
 
 pub type Request =
   | write(manuscript: Name, write: Write)
@@ -17,17 +21,19 @@ pub fn parse(line: [u8]) -> Request {
   text = line.utf8() else fail Refusal.unknown
   words = text.words().list()
   match words[..] {
-    ["NOTES", name, number, _, ..] => :write(
-      parse_name(name),
-      :append(parse_position(number), words[3..].map(word => parse_note(word))),
-    )
+    ["NOTES", name, number, _, ..] =>
+      :write(parse_name(name), :append(parse_position(number), parse_notes(words[3..])))
+    ["CORRECT", name, number, _, ..] =>
+      :write(parse_name(name), :correct(parse_position(number), parse_notes(words[3..])))
+    ["ERASE", name, number] => :write(parse_name(name), :erase(parse_position(number)))
     ["FINISH", name] => :write(parse_name(name), :finish)
     ["READ", name, number] => :read(parse_name(name), parse_position(number))
     ["FOLLOW", name, tolerance, _, ..] =>
       :follow(parse_name(name), parse_phrase(tolerance, words[3..]))
     ["UNFOLLOW", name] => :unfollow(parse_name(name))
     ["PING"] => :ping
-    ["NOTES" | "FINISH" | "READ" | "FOLLOW" | "UNFOLLOW" | "PING", ..] => fail Refusal.arguments
+    ["NOTES" | "CORRECT" | "ERASE" | "FINISH" | "READ" | "FOLLOW" | "UNFOLLOW" | "PING", ..] =>
+      fail Refusal.arguments
     else => fail Refusal.unknown
   }
 }
@@ -56,7 +62,9 @@ fn parse_price(word: Str) -> Price { Price.of(parse_cost(word)) else fail Refusa
 
 fn parse_name(word: Str) -> Name { Name.of(word) else fail Refusal.name }
 
-fn parse_note(word: Str) -> Note { notes.parse_note(word) else fail Refusal.note }
+fn parse_notes(words: [Str]) -> List<Note> {
+  words.map(word => notes.parse_note(word) else fail Refusal.note)
+}
 
 // Turns a note's number, which counts from 1, into its position.
 fn parse_position(word: Str) -> Size {

@@ -120,6 +120,8 @@ fn respond(edit following: Following, request: Request) -> Text {
 fn save(name: Name, write: Write) -> Size {
   database.change(rules.no_caller(), (library, _) => match write {
     :append(position, added) => library.append(name, position, added)
+    :correct(position, corrected) => library.correct(name, position, corrected)
+    :erase(position) => library.erase(name, position)
     :finish => library.finish(name)
   })
 }

@@ -228,6 +228,19 @@ test "a melody gives the same notices in messages of any size, and to a scholar 
   })
 }
 
+test "a scholar who stops reading holds up nobody, and misses nothing" {
+  with_server(() => {
+    expect send("slow", "FOLLOW p 0 +1") == "OK"
+    expect send("quick", "FOLLOW p 0 -1") == "OK"
+    expect send("scribe", "NOTES a 1{" +1".repeat(2_500)}") == "OK 2500"
+    expect send("scribe", "CORRECT a 1 -1") == "OK 2500"
+    expect headings(receive("quick")) == ["MATCH p a 1-1 cost=0 rows=1"]
+
+    heard = headings(receive("slow"))
+    expect heard.size == 2_501 and heard.last() == "WITHDRAW p a 1-1"
+  })
+}
+
 // ## Corrections
 
 test "a correction withdraws a match that no longer holds, and sends one that now does" {

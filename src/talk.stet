@@ -1,8 +1,10 @@
 // Handles one connection. A write gets its reply only once it's on disk, and scholars see only
-// what's on disk. Each scholar's own task does their matching, so a scribe never waits for them.
+// what's on disk. Each scholar's own task does their matching, so there's no queue of notices, and
+// one who reads slowly just sees several changes at once.
 import cores
 import error
 import net
+import tasks
 import server/listener
 import server/rules
 import ./following { Findings, Following }
@@ -22,6 +24,8 @@ pub const options: listener.Options = listener.Options {
   request_read_timeout: 5m,
   shutdown_timeout: 4s,
   files_per_connection: 0,
+  memory_per_connection: 1 << 20,  // That's a few thousand matches. A full quota takes about 80 MB.
+  limits: tasks.Limits { cpu: :per_slice(10s), memory: 256 << 20 },
 }
 
 pub fn handle_connection(edit connection: listener.Connection) {

@@ -1,10 +1,13 @@
 #!/usr/bin/env python3
-"""Runs the built broker over real sockets. Tests of behavior are in src/main.tests."""
+"""Runs the built broker at its largest sizes. Tests of behavior are in src/main.tests."""
 import os
+import random
 import socket
 import subprocess
+from concurrent.futures import ThreadPoolExecutor
 
 PORT = int(os.environ["PORT"])
+rng = random.Random(1)
 
 
 def start_broker():
@@ -23,19 +26,98 @@ class Client:
     def __init__(self):
         self.socket = socket.create_connection(("127.0.0.1", PORT), timeout=120)
         self.lines = self.socket.makefile(encoding="utf-8")
+        self.notices = []
 
     def ask(self, line):
+        """Returns the reply, and keeps the first line of each notice that comes before it."""
         self.socket.sendall(line.encode() + b"\n")
-        return self.lines.readline().strip()
+        for received in self.lines:
+            if received.startswith(("OK", "ERR", "BYE")):
+                return received.strip()
+            if not received.startswith(" "):
+                self.notices.append(received.strip())
+        raise AssertionError("the broker closed the connection")
+
+    def hear(self):
+        """Returns the notices for everything that has been saved since the last call."""
+        assert self.ask("PING") == "OK"
+        notices, self.notices = self.notices, []
+        return notices
+
+
+def melody(size):
+    return rng.choices(["0", "+1", "+1", "-1", "-1", "+2", "-2"], k=size)
+
+
+def following(phrase):
+    scholar = Client()
+    assert scholar.ask(f"FOLLOW p {phrase}") == "OK"
+    return scholar
+
+
+def many_clients():
+    """Eight scribes type one melody at once, each in messages of another size."""
+    notes = melody(600)
+    scholars = [following("1 " + " ".join(notes[100:106])) for _ in range(100)]
+
+    def type_in(count):
+        scribe = Client()
+        for at in range(0, len(notes), count):
+            line = f"NOTES by-{count} {at + 1} {' '.join(notes[at:at + count])}"
+            assert scribe.ask(line).startswith("OK")
+        assert scribe.ask(f"FINISH by-{count}") == "OK 600"
+
+    with ThreadPoolExecutor(8) as pool:
+        list(pool.map(type_in, range(1, 9)))
+
+    heard = set()
+    for scholar in scholars:
+        notices = [notice.split() for notice in scholar.hear()]
+        for count in range(1, 9):
+            heard.add(tuple((n[0], n[3], n[4]) for n in notices if n[2] == f"by-{count}"))
+        assert scholar.ask("UNFOLLOW p") == "OK"
+    assert len(heard) == 1 and ("MATCH", "101-106", "cost=0") in heard.pop()
+
+
+def widest_phrase():
+    """The longest phrase at the widest tolerance, where nearly every alignment survives."""
+    scribe, scholar = Client(), following("10" + " 0" * 64)
+    longest_line = "NOTES drone 1" + " 0" * 4089 + " "
+    assert len(longest_line) == 8192
+    assert scribe.ask(longest_line) == "OK 4089"
+    assert len(scholar.hear()) == 4089 // 64
+    assert scribe.ask("CORRECT drone 1" + " +9" * 2700) == "OK 4089"
+    assert scribe.ask("ERASE drone 1") == "OK 0"
+    kinds = [notice.split()[0] for notice in scholar.hear()]
+    assert kinds.count("WITHDRAW") - kinds.count("MATCH") == 4089 // 64
+    assert scholar.ask("UNFOLLOW p") == "OK"
+
+
+def fill_library():
+    scribe, notes, size = Client(), " ".join(melody(2500)), 0
+    while (reply := scribe.ask(f"NOTES long {size + 1} {notes}")).startswith("OK"):
+        size += 2500
+    assert reply == "ERR full" and size > 10_000_000
+    assert scribe.ask("CORRECT long 5000001 +9 -9 +9 -9") == f"OK {size}"
+
+
+def search_full_library():
+    scholar = following("1 +9 -9 +9 -9")
+    assert scholar.hear() == ["MATCH p long 5000001-5000004 cost=0 rows=4"]
+    assert Client().ask("CORRECT long 5000002 0 0").startswith("OK")
+    assert scholar.hear() == ["WITHDRAW p long 5000001-5000004"]
+    assert following("0 +1").hear() == ["DROPPED p"]
 
 
 def main():
     broker = start_broker()
     try:
-        assert Client().ask("NOTES a 1 0 +1:2") == "OK 2"
+        many_clients()
+        widest_phrase()
+        fill_library()
         stop_broker(broker)
         broker = start_broker()
-        assert Client().ask("READ a 1") == "OK 2 0 +1:2"
+        search_full_library()
         stop_broker(broker)
     finally:
         broker.kill()

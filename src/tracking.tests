@@ -1,4 +1,5 @@
 import random
+import ./phrases { Prices }
 import ./model { matches_in, melody_of, PhraseSample }
 
 // A manuscript, and a scholar who follows one phrase in it.
@@ -75,4 +76,23 @@ test "a rescan gives up when it finds too many matches" {
   change = Change { start: 0, end: 3, size: 3, is_finished: true }
   expect rescan(phrase, [], change, (from, to) => copy melody[from..to], 3).matches.size == 3
   expect rescan(phrase, [], change, (from, to) => copy melody[from..to], 2) fails TooManyMatches {}
+}
+
+test "a correction can pass back along a chain of overlapping matches" {
+  // Four matches, at costs of 3, 2, 1 and 0. Each shares a note with the next.
+  var scene = Scene { phrase: Phrase([9, 1, 2, 3, 4, 5, 9], 3, Prices { ornament: 9, missing: 9 }) }
+  _ = scene.type_in(melody_of([
+    9, 0, 0, 0, 4, 5, 9, 1, 0, 0, 4, 5, 9, 1, 2, 0, 4, 5, 9, 1, 2, 3, 4, 5, 9,
+  ]))
+  expect scene.held.map(it => it.start) == [6, 18]
+
+  _ = scene.correct(24, Note { step: 0 })
+  expect scene.held.map(it => it.start) == [0, 12]
+}
+
+test "a correction can release a later match that was waiting" {
+  var scene = Scene { phrase: Phrase([-1, 0, 0, 1, 0], 4, Prices { ornament: 2, altered: 3 }) }
+  _ = scene.type_in(melody_of([0, 1, -1, 0, 0, 1]))
+  _ = scene.correct(2, Note { step: 0 })
+  scene.expect_same_as_fresh_search()
 }

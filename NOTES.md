@@ -10,5 +10,19 @@
 2. The differences that a notice lists add up exactly to its cost, and that's within my tolerance.
 3. A notice's alignment is true: it has each note of the passage and each note of my phrase, once and in order.
 4. I get the best of each cluster and no more. My matches never overlap, and any passage within my tolerance overlaps one that costs no more than it does.
-5. After a correction, I hold just the matches that I'd hold if the scribe had typed it right the first time. Only a correction withdraws a match.
+5. After a correction, I hold just the matches that I'd hold if the scribe had typed it right the first time. Only correcting or erasing notes withdraws a match.
 6. A note that the broker has confirmed is never lost, and sending it again never adds it twice.
+
+## Other rules
+- A phrase's first step counts like any other, and is measured from the note before the passage.
+- A passage ends on a paired note. If calling the phrase's last note missing costs no more than calling it altered, it's reported as missing, since ties go to the match that ends first.
+- A phrase is refused if its tolerance would pay for every step to be missing, or every step to be altered.
+- A correction also withdraws a match that a better one now displaces, or could displace as more notes are typed. If that doesn't happen after all, the match is sent again.
+- Correcting only a duration withdraws the match that shows it, and sends it again.
+- Notices are in order of position for one phrase in one manuscript, with a change's withdrawals first. There's no order between phrases or manuscripts.
+- A scholar who falls behind gets the net result of the changes since, and may never hear of a match that came and went.
+- A scholar who reconnects has to follow their phrases again, and is then sent all the current matches. They should discard the ones that they had, as they should after `UNFOLLOW` or `DROPPED`, since those will no longer be withdrawn.
+- A finished manuscript can be corrected. `ERASE` reopens it, and removes nothing if it's given the number after the last note. A manuscript can be emptied, but its name stays.
+- Names are compared byte by byte, so case and the encoding of accents matter.
+- Durations are shown in lowest terms. Blank lines are ignored.
+- A connection that follows nothing is closed after an hour of silence.

@@ -228,6 +228,18 @@ test "a melody gives the same notices in messages of any size, and to a scholar 
   })
 }
 
+test "a long phrase is matched when it's typed one note to a message" {
+  with_server(() => {
+    steps = List.filled_by(60, i => "+{i + 1}")
+    expect send("scholar", "FOLLOW p 0 {steps.join(" ")}") == "OK"
+    for i, note in List.filled_by(10, _ => Text("0")) + steps {
+      expect send("scribe", "NOTES a {i + 1} {note}") == "OK {i + 1}"
+    }
+
+    expect headings(receive("scholar")) == ["MATCH p a 11-70 cost=0 rows=60"]
+  })
+}
+
 test "a scholar who stops reading holds up nobody, and misses nothing" {
   with_server(() => {
     expect send("slow", "FOLLOW p 0 +1") == "OK"

@@ -1,14 +1,19 @@
 import random
+import ./notes { Step }
 import ./phrases { Prices }
 import ./model { matches_in, melody_of, PhraseSample }
 
 // A manuscript, and a scholar who follows one phrase in it.
-type Scene { phrase: Phrase, melody: List<Note> = [], held: List<Match> = [] }
+type Scene {
+  phrase: Phrase,
+  melody: List<Note> = [],
+  held: List<Match> = [],
+  batch_size: Size = 3,  // Small batches make a rescan stop as early as it can.
+}
 
-// Small batches make a rescan stop as early as it can.
 fn Scene.track(edit self, start: Size, end: Size, is_finished: Bool = false) -> News {
   change = Change { start, end, size: @melody.size, is_finished }
-  update = rescan(@phrase, @held, change, (from, to) => copy @melody[from..to], 1_000, 3)
+  update = rescan(@phrase, @held, change, (from, to) => copy @melody[from..to], 1_000, @batch_size)
   apply(edit @held, update)
 }
 
@@ -94,5 +99,94 @@ test "a correction can release a later match that was waiting" {
   var scene = Scene { phrase: Phrase([-1, 0, 0, 1, 0], 4, Prices { ornament: 2, altered: 3 }) }
   _ = scene.type_in(melody_of([0, 1, -1, 0, 0, 1]))
   _ = scene.correct(2, Note { step: 0 })
+  scene.expect_same_as_fresh_search()
+}
+
+// ## Long phrases
+
+// Returns a phrase of 64 steps at a tolerance of 10, and a melody of 11 matches, at costs of 10
+// down to 0. Each shares its last note with the next, so the last one decides about the first.
+fn longest_chain(has_ornaments: Bool) -> (Phrase, List<Note>) {
+  steps = List.filled_by(64, i => Step(i % 63 + 1))
+  prices = if has_ornaments {
+    Prices { missing: 99, altered: 99 }
+  } else {
+    Prices { ornament: 99, missing: 99 }
+  }
+
+  var sung: List<Int> = [1]
+  for cost in reverse 0..=10 {
+    for i in 1..64 {
+      is_different = 20 <= i < 20 + cost
+      if is_different { sung.push(0) }
+      if has_ornaments or not is_different { sung.push(steps[i]) }
+    }
+  }
+
+  (Phrase(steps, 10, prices), melody_of(sung))
+}
+
+test "the last note of the longest chain decides about its first match" {
+  set_time_limit(120s)
+  (phrase, melody) = longest_chain(has_ornaments: each(false, true))
+  var scene = Scene { phrase, batch_size: 256 }
+  last = melody.size - 1
+  expect scene.type_in(melody[..last]).found == []
+  expect scene.type_in(melody[last..]).found.size == 6
+  expect scene.held[0].start == 0
+
+  // Without the last match, each one that had lost wins, and each one that had won loses.
+  _ = scene.type_in(melody_of(List.filled(11, 99)))
+  news = scene.correct(last, Note { step: -9 })
+  expect news.withdrawn.size == 6 and news.found.size == 5
+  scene.expect_same_as_fresh_search()
+}
+
+type LowPrice = Int where 1 <= it <= 4
+
+data LongSample {
+  size: Int where 33 <= it <= 64,
+  tolerance: Int where 0 <= it <= 10,
+  prices: [LowPrice; 3],
+  seed: u32,
+}
+
+// Sings the phrase with about as many differences as the tolerance allows.
+fn varied(edit rng: random.Rng, phrase: Phrase) -> List<Note> {
+  var sung = phrase.steps.map(step => Int(step))
+  for _ in 0..rng.below(phrase.tolerance / 2 + 2) {
+    at = rng.below(sung.size - 1)
+    match rng.below(3) {
+      0 => sung.insert(at, 0)
+      1 => sung[at] = sung.remove(at) + sung[at]
+      else => sung[at] += 1
+    }
+  }
+
+  melody_of(sung)
+}
+
+test "a long phrase is tracked as it's typed a few notes at a time, and corrected" (
+  sample: LongSample,
+) {
+  set_time_limit(120s)
+  var rng = random.new(sample.seed)
+  prices = Prices {
+    ornament: sample.prices[0],
+    missing: sample.prices[1],
+    altered: sample.prices[2],
+  }
+
+  phrase =
+    Phrase(List.filled_by(sample.size, _ => Step(rng.below(15) - 7)), sample.tolerance, prices)
+  melody = random_melody(edit rng, 10) + varied(edit rng, phrase) + varied(edit rng, phrase)
+
+  var scene = Scene { phrase, batch_size: 256 }
+  while scene.melody.size < melody.size {
+    expect scene.type_in(melody[scene.melody.size..].first_items(1 + rng.below(9))).withdrawn == []
+  }
+
+  scene.expect_same_as_fresh_search()
+  _ = scene.correct(rng.below(melody.size), Note { step: 50 })
   scene.expect_same_as_fresh_search()
 }

@@ -153,3 +153,122 @@ pub proof fn paired_cost_at_start(phrase: Phrase, melody: [Note]) {
     paired_cost(phrase, melody, 0, steps) > phrase.tolerance
   }
 }
+
+// The least cost of a whole passage. Its last note is paired, and any steps after that are missing.
+pub spec fn match_cost(phrase: Phrase, passage: [Note]) -> Int {
+  opaque
+
+  claim 0 <= result <= phrase.tolerance + 1
+  claim every steps in 0..=phrase.steps.size { result <= cost_if_ended(phrase, passage, steps) }
+  claim result > phrase.tolerance
+    or any steps in 0..=phrase.steps.size { result == cost_if_ended(phrase, passage, steps) }
+
+  var least: Int = phrase.tolerance + 1
+  for steps in 0..phrase.steps.size + 1 {
+    least = min(least, cost_if_ended(phrase, passage, steps))
+  }
+
+  least
+}
+
+pub spec fn cost_if_ended(phrase: Phrase, passage: [Note], steps: Int) -> Int {
+  require 0 <= steps <= phrase.steps.size
+
+  paired_cost(phrase, passage, passage.size, steps)
+    + (phrase.steps.size - steps) * phrase.prices.missing
+}
+
+// What a passage has cost already if it's to go on, so that one of the phrase's steps is still to
+// be paired with a note that hasn't been typed.
+pub spec fn cost_so_far(phrase: Phrase, passage: [Note]) -> Int {
+  opaque
+
+  claim 0 <= result <= phrase.tolerance + 1
+  claim every notes in 0..=passage.size {
+    every steps in 0..phrase.steps.size {
+      result <= cost_if_continued(phrase, passage, notes, steps)
+    }
+  }
+
+  claim result > phrase.tolerance or any notes in 0..=passage.size {
+    any steps in 0..phrase.steps.size { result == cost_if_continued(phrase, passage, notes, steps) }
+  }
+
+  var least: Int = phrase.tolerance + 1
+  for notes in 0..passage.size + 1 {
+    invariant 0 <= least <= phrase.tolerance + 1
+    invariant every n in 0..notes {
+      every s in 0..phrase.steps.size { least <= cost_if_continued(phrase, passage, n, s) }
+    }
+
+    invariant least > phrase.tolerance or any n in 0..=passage.size {
+      any s in 0..phrase.steps.size { least == cost_if_continued(phrase, passage, n, s) }
+    }
+
+    for steps in 0..phrase.steps.size {
+      invariant 0 <= least <= phrase.tolerance + 1
+      invariant every n in 0..notes {
+        every s in 0..phrase.steps.size { least <= cost_if_continued(phrase, passage, n, s) }
+      }
+
+      invariant every s in 0..steps { least <= cost_if_continued(phrase, passage, notes, s) }
+      invariant least > phrase.tolerance or any n in 0..=passage.size {
+        any s in 0..phrase.steps.size { least == cost_if_continued(phrase, passage, n, s) }
+      }
+
+      least = min(least, cost_if_continued(phrase, passage, notes, steps))
+    }
+  }
+
+  least
+}
+
+pub spec fn cost_if_continued(phrase: Phrase, passage: [Note], notes: Int, steps: Int) -> Int {
+  require 0 <= notes <= passage.size, 0 <= steps <= phrase.steps.size
+
+  paired_cost(phrase, passage, notes, steps) + (passage.size - notes) * phrase.prices.ornament
+}
+
+// The notes after a pair make no difference to its cost.
+pub proof fn later_notes_are_ignored(
+  phrase: Phrase,
+  melody: [Note],
+  size: Int,
+  notes: Int,
+  steps: Int,
+) {
+  require 0 <= notes <= size <= melody.size, 0 <= steps <= phrase.steps.size
+  decreases notes
+  claim paired_cost(phrase, melody[..size], notes, steps)
+    == paired_cost(phrase, melody, notes, steps)
+
+  if notes == 0 {
+    paired_cost_at_start(phrase, melody)
+    paired_cost_at_start(phrase, melody[..size])
+    return
+  }
+
+  prove every n in 0..=notes { rise(melody[..size], n) == rise(melody, n) }
+  prove every n in 0..notes {
+    every s in 0..steps {
+      paired_cost(phrase, melody[..size], n, s) == paired_cost(phrase, melody, n, s)
+        and paired_cost(phrase, melody, notes, steps)
+          <= paired_cost(phrase, melody, n, s)
+            + link_cost(phrase, melody[..size], n, s, notes, steps)
+        and paired_cost(phrase, melody[..size], notes, steps)
+          <= paired_cost(phrase, melody, n, s) + link_cost(phrase, melody, n, s, notes, steps)
+    }
+  } by {
+    later_notes_are_ignored(phrase, melody, size, n, s)
+    paired_cost_is_least(phrase, melody, n, s, notes, steps)
+    paired_cost_is_least(phrase, melody[..size], n, s, notes, steps)
+  }
+
+  if paired_cost(phrase, melody, notes, steps) <= phrase.tolerance {
+    paired_cost_is_reached(phrase, melody, notes, steps)
+  }
+
+  if paired_cost(phrase, melody[..size], notes, steps) <= phrase.tolerance {
+    paired_cost_is_reached(phrase, melody[..size], notes, steps)
+  }
+}

@@ -1,0 +1,168 @@
+// Why `search` gives each passage its verdict.
+part of search
+
+spec fn cost_with_missing(phrase: Phrase, anchor: Anchor) -> Int {
+  anchor.cost + (phrase.steps.size - anchor.steps) * phrase.prices.missing
+}
+
+spec fn cost_with_ornaments(phrase: Phrase, anchor: Anchor, size: Int) -> Int {
+  anchor.cost + (size - anchor.notes) * phrase.prices.ornament
+}
+
+spec fn has_candidate(candidates: [Candidate], start: Int, end: Int, cost: Int) -> Bool {
+  any it in candidates { it.start == start and it.end == end and it.cost == cost }
+}
+
+spec fn has_span(candidates: [Candidate], start: Int, end: Int) -> Bool {
+  any it in candidates { it.start == start and it.end == end }
+}
+
+// A passage may be listed several times, once for each step that it could end on.
+spec fn are_candidates(reading: Reading, candidates: [Candidate]) -> Bool {
+  every it in candidates {
+    reading.cost(it.start, it.end) <= it.cost <= reading.phrase.tolerance
+  }
+}
+
+spec fn has_all_before(reading: Reading, candidates: [Candidate], limit: Int) -> Bool {
+  every start in 0..limit {
+    every end in 0..=reading.melody.size + 1 {
+      if reading.cost(start, end) <= reading.phrase.tolerance {
+        has_candidate(candidates, start, end, reading.cost(start, end))
+      }
+    }
+  }
+}
+
+proof fn anchors_give_the_costs(reading: Reading, start: Int, anchors: [Anchor]) {
+  spec phrase = reading.phrase
+  spec rest = reading.melody[start..]
+
+  require 0 <= start < reading.melody.size
+  require pairing.has_every_pair(phrase, rest, anchors, rest.size)
+  require every anchor in anchors { pairing.is_cheapest(phrase, rest, anchor) }
+
+  claim every anchor in anchors {
+    (anchor.notes == 0
+        or reading.cost(start, start + anchor.notes) <= cost_with_missing(phrase, anchor))
+      and (anchor.steps == phrase.steps.size
+        or cost_so_far(phrase, rest) <= cost_with_ornaments(phrase, anchor, rest.size))
+  } by {
+    costs.later_notes_are_ignored(phrase, rest, anchor.notes, anchor.notes, anchor.steps)
+    prove rest[..anchor.notes] == reading.melody[start..start + anchor.notes]
+    prove costs.cost_if_ended(phrase, rest[..anchor.notes], anchor.steps)
+      == cost_with_missing(phrase, anchor)
+    prove costs.cost_if_continued(phrase, rest, anchor.notes, anchor.steps)
+      == cost_with_ornaments(phrase, anchor, rest.size)
+  }
+
+  claim every end in start + 1..=reading.melody.size {
+    if reading.cost(start, end) <= phrase.tolerance {
+      any anchor in anchors {
+        start + anchor.notes == end
+          and cost_with_missing(phrase, anchor) == reading.cost(start, end)
+      }
+    }
+  } by {
+    prove rest[..end - start] == reading.melody[start..end]
+    prove reading.cost(start, end) == match_cost(phrase, rest[..end - start])
+    prove every steps in 0..=phrase.steps.size {
+      costs.paired_cost(phrase, rest[..end - start], end - start, steps)
+        == costs.paired_cost(phrase, rest, end - start, steps)
+    } by {
+      costs.later_notes_are_ignored(phrase, rest, end - start, end - start, steps)
+    }
+  }
+
+  claim if cost_so_far(phrase, rest) <= phrase.tolerance {
+    any anchor in anchors {
+      anchor.steps < phrase.steps.size
+        and cost_with_ornaments(phrase, anchor, rest.size) == cost_so_far(phrase, rest)
+    }
+  }
+}
+
+// What `choose` claims of its answer, if it's given all of a reading's candidates.
+spec fn is_judged(reading: Reading, candidates: [Candidate], choice: Choice) -> Bool {
+  are_candidates(reading, candidates)
+    and has_all_before(reading, candidates, reading.melody.size)
+    and (every it in choice.best { candidates.has(it) })
+    and (every it in choice.waiting { candidates.has(it) })
+    and every it in candidates {
+      clusters.is_judged_rightly(it, choice.best, choice.waiting, reading.melody.size)
+    }
+}
+
+// Listing a passage again at a higher cost changes nothing.
+proof fn only_least_cost_counts(reading: Reading, candidates: [Candidate], choice: Choice) {
+  require is_judged(reading, candidates, choice)
+  claim every it in choice.best { it.cost == reading.cost(it.start, it.end) } by {
+    prove has_candidate(candidates, it.start, it.end, reading.cost(it.start, it.end))
+  }
+
+  claim every it in choice.waiting {
+    has_candidate(choice.waiting, it.start, it.end, reading.cost(it.start, it.end))
+  } by {
+    prove has_candidate(candidates, it.start, it.end, reading.cost(it.start, it.end))
+  }
+}
+
+proof fn verdict_is_right(
+  reading: Reading,
+  candidates: [Candidate],
+  choice: Choice,
+  start: Int,
+  end: Int,
+) {
+  require is_judged(reading, candidates, choice)
+  decreases (reading.cost(start, end), max(end, 0), max(end - start, 0))
+  claim (reading.verdict(start, end) is :chosen) == has_span(choice.best, start, end)
+  claim (reading.verdict(start, end) is :waiting) == has_span(choice.waiting, start, end)
+
+  if reading.cost(start, end) > reading.phrase.tolerance { return }
+  only_least_cost_counts(reading, candidates, choice)
+  prove every from in 0..end {
+    every to in from + 1..=reading.melody.size + 1 {
+      if reading.beats(from, to, start, end) {
+        (reading.verdict(from, to) is :chosen) == has_span(choice.best, from, to)
+          and (reading.verdict(from, to) is :waiting) == has_span(choice.waiting, from, to)
+      }
+    }
+  } by {
+    verdict_is_right(reading, candidates, choice, from, to)
+  }
+
+  prove has_candidate(candidates, start, end, reading.cost(start, end))
+  if candidates.first_where(
+    it => it.start == start and it.end == end and it.cost == reading.cost(start, end)
+  ) is some(own) {
+    prove reading.is_beaten_by(:chosen, start, end) == clusters.is_beaten(own, choice.best)
+    prove reading.is_beaten_by(:waiting, start, end) == clusters.is_beaten(own, choice.waiting)
+    unfold reading.verdict(start, end)
+  }
+}
+
+proof fn choice_is_right(reading: Reading, candidates: [Candidate], choice: Choice) {
+  require is_judged(reading, candidates, choice)
+  require every it in choice.best { it.end <= choice.settled }
+  require every j in 0..choice.best.size {
+    every i in 0..j { choice.best[i].end <= choice.best[j].start }
+  }
+
+  require every it in choice.waiting { it.start >= choice.settled }
+  require choice.settled == reading.melody.size
+    or choice.waiting.any(it => it.start == choice.settled)
+  claim is_right_choice(reading, choice)
+
+  only_least_cost_counts(reading, candidates, choice)
+  prove every start in 0..reading.melody.size {
+    every end in 0..=reading.melody.size + 1 {
+      (reading.verdict(start, end) is :chosen) == has_span(choice.best, start, end)
+        and (reading.verdict(start, end) is :waiting) == has_span(choice.waiting, start, end)
+    }
+  } by {
+    verdict_is_right(reading, candidates, choice, start, end)
+  }
+
+  prove every it in choice.waiting { reading.verdict(it.start, it.end) is :waiting }
+}

@@ -272,3 +272,97 @@ pub proof fn later_notes_are_ignored(
     paired_cost_is_reached(phrase, melody[..size], notes, steps)
   }
 }
+
+// Each note beyond the number of steps is an ornament.
+proof fn extra_notes_cost(phrase: Phrase, melody: [Note], notes: Int, steps: Int) {
+  require 0 <= notes <= melody.size, 0 <= steps <= phrase.steps.size
+  require paired_cost(phrase, melody, notes, steps) <= phrase.tolerance
+  decreases notes
+  claim (notes - steps) * phrase.prices.ornament <= paired_cost(phrase, melody, notes, steps)
+
+  if notes == 0 { return }
+  paired_cost_is_reached(phrase, melody, notes, steps)
+  prove every n in 0..notes {
+    every s in 0..steps {
+      if paired_cost(phrase, melody, n, s) <= phrase.tolerance {
+        (notes - steps) * phrase.prices.ornament
+          <= paired_cost(phrase, melody, n, s) + link_cost(phrase, melody, n, s, notes, steps)
+      }
+    }
+  } by {
+    extra_notes_cost(phrase, melody, n, s)
+  }
+}
+
+pub proof fn matches_are_short(phrase: Phrase, passage: [Note]) {
+  claim if match_cost(phrase, passage) <= phrase.tolerance {
+    passage.size <= phrase.longest_match()
+  }
+
+  claim if cost_so_far(phrase, passage) <= phrase.tolerance {
+    passage.size < phrase.longest_match()
+  }
+
+  prove every notes in 0..=passage.size {
+    every steps in 0..=phrase.steps.size {
+      if cost_if_continued(phrase, passage, notes, steps) <= phrase.tolerance {
+        passage.size - steps <= phrase.tolerance / phrase.prices.ornament
+      }
+    }
+  } by {
+    extra_notes_cost(phrase, passage, notes, steps)
+  }
+
+  prove every steps in 0..=phrase.steps.size {
+    cost_if_continued(phrase, passage, passage.size, steps) <= cost_if_ended(phrase, passage, steps)
+  }
+}
+
+proof fn later_pair_costs_more(phrase: Phrase, passage: [Note], size: Int, notes: Int, steps: Int) {
+  require 0 <= size < notes <= passage.size, 0 <= steps <= phrase.steps.size
+  decreases notes
+  claim cost_so_far(phrase, passage[..size]) <= paired_cost(phrase, passage, notes, steps)
+
+  if paired_cost(phrase, passage, notes, steps) > phrase.tolerance { return }
+  paired_cost_is_reached(phrase, passage, notes, steps)
+  prove every n in 0..notes {
+    every s in 0..steps {
+      cost_so_far(phrase, passage[..size])
+        <= paired_cost(phrase, passage, n, s) + link_cost(phrase, passage, n, s, notes, steps)
+    }
+  } by {
+    if n > size {
+      later_pair_costs_more(phrase, passage, size, n, s)
+    } else {
+      later_notes_are_ignored(phrase, passage, size, n, s)
+      prove cost_so_far(phrase, passage[..size]) <= cost_if_continued(phrase, passage[..size], n, s)
+    }
+  }
+}
+
+// However a passage goes on, it costs at least what it had cost so far.
+pub proof fn cost_only_grows(phrase: Phrase, passage: [Note], size: Int) {
+  require 0 <= size < passage.size
+  claim cost_so_far(phrase, passage[..size]) <= match_cost(phrase, passage)
+  claim cost_so_far(phrase, passage[..size]) <= cost_so_far(phrase, passage)
+
+  prove every steps in 0..=phrase.steps.size {
+    cost_so_far(phrase, passage[..size]) <= cost_if_ended(phrase, passage, steps)
+  } by {
+    later_pair_costs_more(phrase, passage, size, passage.size, steps)
+  }
+
+  prove every notes in 0..=passage.size {
+    every steps in 0..phrase.steps.size {
+      cost_so_far(phrase, passage[..size]) <= cost_if_continued(phrase, passage, notes, steps)
+    }
+  } by {
+    if notes > size {
+      later_pair_costs_more(phrase, passage, size, notes, steps)
+    } else {
+      later_notes_are_ignored(phrase, passage, size, notes, steps)
+      prove cost_so_far(phrase, passage[..size])
+        <= cost_if_continued(phrase, passage[..size], notes, steps)
+    }
+  }
+}

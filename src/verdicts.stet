@@ -62,3 +62,219 @@ pub spec fn Reading.is_beaten_by(self, verdict: Verdict, start: Int, end: Int) -
     }
   }
 }
+
+// ## What follows from that
+
+// Chosen passages never overlap each other, or one that waits.
+pub proof fn chosen_excludes_others(reading: Reading, from: Int, to: Int, start: Int, end: Int) {
+  require reading.verdict(from, to) is :chosen
+  require max(from, start) < min(to, end), (from, to) != (start, end)
+  claim reading.verdict(start, end) is :rejected
+
+  unfold reading.verdict(from, to)
+  unfold reading.verdict(start, end)
+  prove reading.beats(from, to, start, end) or reading.beats(start, end, from, to)
+}
+
+// Nothing waits in a finished manuscript, and an exact match never has to.
+pub proof fn waits_only_for_cheaper(reading: Reading, start: Int, end: Int) {
+  require end <= reading.melody.size, reading.is_whole or reading.cost(start, end) == 0
+  decreases (reading.cost(start, end), max(end, 0), max(end - start, 0))
+  claim reading.verdict(start, end) is not :waiting
+
+  if reading.cost(start, end) > reading.phrase.tolerance { return }
+  prove every from in 0..end {
+    every to in from + 1..=reading.melody.size + 1 {
+      if reading.beats(from, to, start, end) { reading.verdict(from, to) is not :waiting }
+    }
+  } by {
+    waits_only_for_cheaper(reading, from, to)
+  }
+
+  unfold reading.verdict(start, end)
+}
+
+// In a finished manuscript, any passage within the tolerance overlaps a chosen one that costs no
+// more.
+pub proof fn no_match_is_overlooked(reading: Reading, start: Int, end: Int) {
+  require reading.is_whole, 0 <= start < end <= reading.melody.size
+  require match_cost(reading.phrase, reading.melody[start..end]) <= reading.phrase.tolerance
+  claim any from in 0..end {
+    any to in start + 1..=reading.melody.size {
+      reading.verdict(from, to) is :chosen
+        and reading.cost(from, to) <= match_cost(reading.phrase, reading.melody[start..end])
+    }
+  }
+
+  waits_only_for_cheaper(reading, start, end)
+  unfold reading.verdict(start, end)
+}
+
+pub proof fn passages_are_short(reading: Reading, start: Int, end: Int) {
+  require reading.cost(start, end) <= reading.phrase.tolerance
+  claim end - start <= reading.phrase.longest_match()
+
+  costs.matches_are_short(reading.phrase, reading.melody[start..min(end, reading.melody.size)])
+  unfold reading.cost(start, end)
+}
+
+// A passage only waits for a chain of overlapping ones that reaches the melody's end. Each that
+// ends later than the one before has to be strictly cheaper, so the cost limits the chain.
+pub proof fn waits_near_the_end(reading: Reading, start: Int, end: Int) {
+  require reading.verdict(start, end) is :waiting
+  decreases (reading.cost(start, end), max(end, 0), max(end - start, 0))
+  claim end + reading.cost(start, end) * reading.phrase.longest_match() > reading.melody.size
+
+  prove every from in 0..end {
+    every to in from + 1..=reading.melody.size + 1 {
+      if reading.beats(from, to, start, end) and reading.verdict(from, to) is :waiting {
+        end + reading.cost(start, end) * reading.phrase.longest_match() > reading.melody.size
+      }
+    }
+  } by {
+    waits_near_the_end(reading, from, to)
+    passages_are_short(reading, from, to)
+  }
+
+  unfold reading.verdict(start, end)
+}
+
+// The reading as it was when only `size` notes had been typed.
+pub spec fn Reading.up_to(self, size: Int) -> Reading {
+  require 0 <= size <= @melody.size
+
+  Reading { phrase: @phrase, melody: @melody[..size], is_whole: false }
+}
+
+// The reading without the notes before `position`.
+pub spec fn Reading.from(self, position: Int) -> Reading {
+  require 0 <= position <= @melody.size
+
+  Reading { phrase: @phrase, melody: @melody[position..], is_whole: @is_whole }
+}
+
+proof fn cost_up_to(reading: Reading, size: Int, start: Int, end: Int) {
+  require 0 <= size <= reading.melody.size, start < size
+  claim if end <= size {
+    reading.up_to(size).cost(start, end) == reading.cost(start, end)
+  }
+
+  claim if end > size {
+    reading.up_to(size).cost(start, size + 1) <= reading.cost(start, end)
+  }
+
+  unfold reading.cost(start, end)
+  unfold reading.up_to(size).cost(start, min(end, size + 1))
+  if start < 0 or end <= start { return }
+  if end <= size {
+    prove reading.melody[..size][start..end] == reading.melody[start..end]
+  } else {
+    passage = reading.melody[start..min(end, reading.melody.size)]
+    prove passage[..size - start] == reading.melody[..size][start..]
+    if size < reading.melody.size { costs.cost_only_grows(reading.phrase, passage, size - start) }
+  }
+}
+
+// Once a passage is chosen or rejected, it stays so, whatever is typed next and whenever the
+// manuscript is finished.
+pub proof fn verdict_is_final(reading: Reading, size: Int, start: Int, end: Int) {
+  spec early = reading.up_to(size)
+
+  require 0 <= size <= reading.melody.size, start < size
+  require early.verdict(start, min(end, size + 1)) is not :waiting
+  decreases (reading.cost(start, end), max(end, 0), max(end - start, 0))
+
+  claim reading.verdict(start, end) == early.verdict(start, min(end, size + 1))
+
+  cost_up_to(reading, size, start, end)
+  unfold reading.verdict(start, end)
+  unfold early.verdict(start, min(end, size + 1))
+  if reading.cost(start, end) > reading.phrase.tolerance { return }
+
+  if early.verdict(start, min(end, size + 1)) is :chosen {
+    prove every from in 0..end {
+      every to in from + 1..=reading.melody.size + 1 {
+        if reading.beats(from, to, start, end) { reading.verdict(from, to) is :rejected }
+      }
+    } by {
+      cost_up_to(reading, size, from, to)
+      prove early.beats(from, min(to, size + 1), start, end)
+      verdict_is_final(reading, size, from, to)
+    }
+  } else {
+    prove every from in 0..end {
+      every to in from + 1..=size + 1 {
+        if early.beats(from, to, start, min(end, size + 1)) and early.verdict(from, to) is :chosen {
+          reading.is_beaten_by(:chosen, start, end)
+        }
+      }
+    } by {
+      unfold early.verdict(from, to)
+      cost_up_to(reading, size, from, to)
+      prove reading.beats(from, to, start, end)
+      verdict_is_final(reading, size, from, to)
+    }
+  }
+}
+
+// No passage that's chosen or waiting has notes on both sides of this position.
+pub spec fn Reading.is_clear_at(self, position: Int) -> Bool {
+  every start in 0..position {
+    every end in position + 1..=@melody.size + 1 { @verdict(start, end) is :rejected }
+  }
+}
+
+proof fn cost_from(reading: Reading, position: Int, start: Int, end: Int) {
+  require 0 <= position <= reading.melody.size, position <= start
+  claim reading.from(position).cost(start - position, end - position) == reading.cost(start, end)
+
+  unfold reading.cost(start, end)
+  unfold reading.from(position).cost(start - position, end - position)
+  if start < end <= reading.melody.size {
+    prove reading.melody[position..][start - position..end - position] == reading.melody[start..end]
+  }
+
+  if start < reading.melody.size {
+    prove reading.melody[position..][start - position..] == reading.melody[start..]
+  }
+}
+
+// The notes before a clear position make no difference to the passages after it.
+pub proof fn earlier_notes_are_ignored(reading: Reading, position: Int, start: Int, end: Int) {
+  spec rest = reading.from(position)
+
+  require 0 <= position <= reading.melody.size, position <= start, reading.is_clear_at(position)
+  decreases (reading.cost(start, end), max(end, 0), max(end - start, 0))
+
+  claim reading.verdict(start, end) == rest.verdict(start - position, end - position)
+
+  cost_from(reading, position, start, end)
+  if reading.cost(start, end) > reading.phrase.tolerance { return }
+
+  prove every from in 0..end {
+    every to in from + 1..=reading.melody.size + 1 {
+      if reading.beats(from, to, start, end) and reading.verdict(from, to) is not :rejected {
+        rest.is_beaten_by(reading.verdict(from, to), start - position, end - position)
+      }
+    }
+  } by {
+    cost_from(reading, position, from, to)
+    earlier_notes_are_ignored(reading, position, from, to)
+    prove rest.beats(from - position, to - position, start - position, end - position)
+  }
+
+  prove every from in 0..end - position {
+    every to in from + 1..=rest.melody.size + 1 {
+      if rest.beats(from, to, start - position, end - position) {
+        reading.is_beaten_by(rest.verdict(from, to), start, end)
+      }
+    }
+  } by {
+    cost_from(reading, position, from + position, to + position)
+    prove reading.beats(from + position, to + position, start, end)
+    earlier_notes_are_ignored(reading, position, from + position, to + position)
+  }
+
+  unfold reading.verdict(start, end)
+  unfold rest.verdict(start - position, end - position)
+}

@@ -2,9 +2,13 @@
 //
 // Two facts make that safe. A note can't affect a match that starts more than `reach` notes before
 // it. And a search that begins anywhere outside a match finds the same matches from there on.
+import ./clusters { Candidate, Choice }
 import ./notes { Note }
 import ./phrases { Phrase }
-import ./search { search }
+import ./search { is_right_choice, search }
+import ./verdicts { Reading }
+
+part proofs/tracking
 
 // A match keeps its notes, so that a correction inside it is noticed even if it still matches.
 pub data Match { start: Size, notes: List<Note> }
@@ -27,6 +31,64 @@ pub data TooManyMatches {}
 // in turn. But each of those has to be strictly cheaper, so the tolerance limits the chain.
 fn reach(phrase: Phrase) -> Size { (phrase.tolerance + 1) * phrase.longest_match() }
 
+// `matches` has just the chosen passages that start from `from` up to `to`, in order, and each has
+// the notes that the melody has there.
+spec fn has_chosen_between(reading: Reading, matches: [Match], from: Int, to: Int) -> Bool {
+  (every it in matches {
+    from <= it.start < to
+      and it.start + it.notes.size <= reading.melody.size
+      and reading.verdict(it.start, it.start + it.notes.size) is :chosen
+      and it.notes == reading.melody[it.start..it.start + it.notes.size]
+  })
+    and (every j in 0..matches.size {
+      every i in 0..j { matches[i].start < matches[j].start }
+    })
+    and every start in from..to {
+      every end in 0..=reading.melody.size {
+        if reading.verdict(start, end) is :chosen {
+          matches.any(it => it.start == start and it.start + it.notes.size == end)
+        }
+      }
+    }
+}
+
+// These are the matches that a scholar should hold.
+pub spec fn are_right_matches(reading: Reading, matches: [Match]) -> Bool {
+  has_chosen_between(reading, matches, 0, reading.melody.size)
+}
+
+// A manuscript as it was at the last rescan, and as it is now.
+pub data Versions { was: List<Note>, was_finished: Bool, now: List<Note> }
+
+// The change covers all that differs between the two.
+pub spec fn Change.describes(self, versions: Versions) -> Bool {
+  (was, now) = (versions.was, versions.now)
+  now.size == @size
+    and @start <= was.size
+    and was[..@start] == now[..@start]
+    and (@end == @size
+      or (was.size == @size
+        and was[@end..] == now[@end..]
+        and versions.was_finished == @is_finished))
+}
+
+spec fn is_true_account(
+  phrase: Phrase,
+  held: [Match],
+  change: Change,
+  versions: Versions,
+  read: fn(Size, Size) -> List<Note>,
+) -> Bool {
+  change.describes(versions)
+    and are_right_matches(
+      Reading { phrase, melody: versions.was, is_whole: versions.was_finished },
+      held,
+    )
+    and every start in 0..=change.size {
+      every end in start..=change.size { read(start, end) == versions.now[start..end] }
+    }
+}
+
 // `held` is the matches from before the change, in order. `read` returns the manuscript's notes
 // between two positions, and is asked for about `batch_size` at a time.
 pub fn rescan(
@@ -37,18 +99,74 @@ pub fn rescan(
   max_matches: Size,
   batch_size: Size = 256,
 ) -> Update {
+  // If the matches were right before the change, then they're right once the update is applied.
+  claim every versions: Versions {
+    if succeeds and is_true_account(phrase, held, change, versions, read) {
+      result.first <= result.last <= held.size
+        and are_right_matches(
+          Reading { phrase, melody: versions.now, is_whole: change.is_finished },
+          held[..result.first] + result.matches + held[result.last..],
+        )
+    }
+  }
+
   var start: Size = max(change.start - reach(phrase), 0)
   first = held.partition_point(it => it.start < start)
   if held[..first].last() is some(kept) { start = max(start, kept.end()) }
 
+  prove every versions: Versions {
+    if is_true_account(phrase, held, change, versions, read) {
+      start <= change.start
+        and is_done_up_to(reading_now(phrase, change, versions), held[..first], start)
+    }
+  } by {
+    earlier_matches_stay(phrase, held, change, versions, first, start)
+  }
+
   var matches = List<Match>(), end = change.start
   loop {
+    invariant every versions: Versions {
+      if is_true_account(phrase, held, change, versions, read) {
+        start <= end <= change.size
+          and is_done_up_to(reading_now(phrase, change, versions), held[..first] + matches, start)
+      }
+    }
+
     end = min(end + batch_size, change.size)
     is_at_end = end == change.size
     melody = read(start, end)
     choice = search(phrase, melody, is_at_end and change.is_finished)
-    for chosen in choice.best {
+    spec earlier_matches = matches
+    for at, chosen in choice.best {
+      invariant matches.size == earlier_matches.size + at
+        and matches[..earlier_matches.size] == earlier_matches
+      invariant are_copied(matches[earlier_matches.size..], choice.best[..at], melody, start)
+
       matches.push(Match { start: start + chosen.start, notes: melody[chosen.start..chosen.end] })
+    }
+
+    prove every versions: Versions {
+      if is_true_account(phrase, held, change, versions, read) {
+        is_done_up_to(
+          reading_now(phrase, change, versions),
+          held[..first] + matches,
+          start + choice.settled,
+        )
+          and (not is_at_end
+            or are_right_matches(reading_now(phrase, change, versions), held[..first] + matches))
+      }
+    } by {
+      prove melody == versions.now[start..end]
+      prove held[..first] + matches
+        == held[..first] + earlier_matches + matches[earlier_matches.size..]
+      batch_is_right(
+        reading_now(phrase, change, versions),
+        held[..first] + earlier_matches,
+        matches[earlier_matches.size..],
+        start,
+        end,
+        choice,
+      )
     }
 
     if matches.size > max_matches { fail TooManyMatches {} }
@@ -60,6 +178,17 @@ pub fn rescan(
     last = held.partition_point(it => it.start < start)
     is_inside_old_match = held[..last].last() is some(earlier) and earlier.end() > start
     if change.end <= start <= change.size - reach(phrase) and not is_inside_old_match {
+      prove every versions: Versions {
+        if is_true_account(phrase, held, change, versions, read) {
+          are_right_matches(
+            reading_now(phrase, change, versions),
+            held[..first] + matches + held[last..],
+          )
+        }
+      } by {
+        later_matches_stay(phrase, held, change, versions, held[..first] + matches, last, start)
+      }
+
       return Update { first, last, matches }
     }
   }
@@ -67,6 +196,7 @@ pub fn rescan(
 
 pub fn apply(edit held: List<Match>, update: Update) -> News {
   require update.first <= update.last <= held.size
+  claim held == (old held)[..update.first] + update.matches + (old held)[update.last..]
 
   // The scholar hears of each match that went or came, and nothing is sent needlessly.
   claim every it in old held { held.has(it) or result.withdrawn.has(it) }

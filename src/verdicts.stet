@@ -42,6 +42,7 @@ pub spec fn Reading.verdict(self, start: Int, end: Int) -> Verdict {
 
   decreases (@cost(start, end), max(end, 0), max(end - start, 0), 1)
   claim result is :rejected or @cost(start, end) <= @phrase.tolerance
+  claim result is not :chosen or end <= @melody.size
 
   if @cost(start, end) > @phrase.tolerance or @is_beaten_by(:chosen, start, end) {
     :rejected

@@ -1,7 +1,10 @@
 // Sets a passage beside a phrase, note by note, and lists their differences.
+import ./costs { match_cost }
 import ./notes { Note, Step }
-import ./pairing { find_anchors }
+import ./pairing { Anchor, find_anchors }
 import ./phrases { Phrase, Prices }
+
+part proofs/alignment
 
 pub type Row =
   | same(Note, Step)
@@ -57,20 +60,47 @@ spec fn is_labeled_truly(rows: [Row]) -> Bool {
   }
 }
 
+// The number of ornaments since the last pair of notes.
+spec fn loose_ornaments(rows: [Row]) -> Int {
+  claim result >= 0
+
+  last = rows.last() else return 0
+  match last {
+    :same(_, _) | :altered(_, _) => 0
+    :ornament(_) => loose_ornaments(rows[..rows.size - 1]) + 1
+    :missing(_) => loose_ornaments(rows[..rows.size - 1])
+  }
+}
+
 // Returns the cheapest alignment of a passage that's known to match.
 pub fn align(phrase: Phrase, passage: [Note]) -> Alignment {
+  proved require match_cost(phrase, passage) <= phrase.tolerance
+  claim never panics
   claim result.cost == result.rows.sum(row => row.cost(phrase.prices))
   claim result.cost <= phrase.tolerance
   claim result.rows.filter_map(row => row.note()) == passage
   claim result.rows.filter_map(row => row.step()) == phrase.steps
   claim is_labeled_truly(result.rows)
+  claim loose_ornaments(result.rows) == 0
 
+  // That's the cost by which the search chose this passage.
+  claim result.cost == match_cost(phrase, passage)
+
+  moves = cheapest_moves(phrase, passage)
   var rows = List<Row>(), notes_done: Size = 0, steps_done: Size = 0, gap = 0
-  for move in cheapest_moves(phrase, passage) {
+  for at, move in reverse moves {
     invariant notes_done <= passage.size and steps_done <= phrase.steps.size
     invariant rows.filter_map(row => row.note()) == passage[..notes_done]
     invariant rows.filter_map(row => row.step()) == phrase.steps[..steps_done]
     invariant gap == drift(rows) and is_labeled_truly(rows)
+    invariant -99 * (notes_done + steps_done) <= gap <= 99 * (notes_done + steps_done)
+    invariant notes_done < passage.size or loose_ornaments(rows) == 0
+    invariant finishes(phrase, passage, moves[..at], Progress {
+      notes: notes_done,
+      steps: steps_done,
+      offset: offset_at(phrase, passage, notes_done, steps_done) - gap,
+      cost: rows.sum(row => row.cost(phrase.prices)),
+    })
 
     match move {
       :pair => {
@@ -93,29 +123,63 @@ pub fn align(phrase: Phrase, passage: [Note]) -> Alignment {
     }
   }
 
-  cost = rows.sum(row => row.cost(phrase.prices))
-  if notes_done != passage.size or steps_done != phrase.steps.size or cost > phrase.tolerance {
-    panic("the moves don't align the passage with the phrase")
-  }
-
-  Alignment { rows, cost }
+  Alignment { cost: rows.sum(row => row.cost(phrase.prices)), rows }
 }
 
-// Follows the best anchor at the passage's last note back to the start.
+// Follows the best anchor at the passage's last note back to the start, so the last move is first.
 fn cheapest_moves(phrase: Phrase, passage: [Note]) -> List<Move> {
+  proved require match_cost(phrase, passage) <= phrase.tolerance
+  claim never panics
+  claim finishes(phrase, passage, result, Progress { notes: 0, steps: 0, offset: 0, cost: 0 })
+
   anchors = find_anchors(phrase, passage)
   endings = anchors.filter(anchor => anchor.notes == passage.size)
+  prove any it in endings {
+    costs.cost_if_ended(phrase, passage, it.steps) == match_cost(phrase, passage)
+  }
+
   var anchor =
     endings.min_by(ending => ending.final_cost(phrase)) else panic("the passage doesn't match")
 
+  prove costs.cost_if_ended(phrase, passage, anchor.steps) == match_cost(phrase, passage)
   var moves = List.filled(phrase.steps.size - anchor.steps, Move.skip_step)
+  proof skip_steps(phrase, passage, [], moves, Progress {
+    ..progress_at(phrase, passage, anchor),
+    steps: phrase.steps.size,
+    cost: match_cost(phrase, passage),
+  })
+
   while anchor.notes > 0 {
+    invariant anchors.has(anchor)
+      and finishes(phrase, passage, moves, progress_at(phrase, passage, anchor))
+
     previous = anchors[anchor.previous]
+    spec later = moves
     moves.push(:pair)
     moves.grow_by(anchor.steps - previous.steps - 1, :skip_step)
+    spec without_ornaments = moves
     moves.grow_by(anchor.notes - previous.notes - 1, :skip_note)
+    proof {
+      from = progress_at(phrase, passage, previous)
+      ornamented = Progress {
+        ..from,
+        notes: anchor.notes - 1,
+        cost: from.cost + (anchor.notes - previous.notes - 1) * phrase.prices.ornament,
+      }
+
+      ready = Progress {
+        ..ornamented,
+        steps: anchor.steps - 1,
+        cost: ornamented.cost + (anchor.steps - previous.steps - 1) * phrase.prices.missing,
+      }
+
+      prove finishes(phrase, passage, later + [Move.pair], ready)
+      skip_steps(phrase, passage, later + [Move.pair], without_ornaments, ready)
+      skip_notes(phrase, passage, without_ornaments, moves, ornamented)
+    }
+
     anchor = previous
   }
 
-  moves.reversed()
+  moves
 }

@@ -3,7 +3,7 @@ import ./library { Library }
 import ./names { Name }
 import ./phrases { Phrase }
 import ./refusal { Refusal }
-import ./tracking { Match, News, TooManyMatches, Update }
+import ./tracking { are_within_tolerance, Match, News, TooManyMatches, Update }
 
 const max_phrases = 64
 
@@ -18,6 +18,10 @@ pub type Following { subscriptions: Map<Name, Subscription> = Map(), max_matches
 
 // What brings one phrase's matches up to a revision of the library.
 pub type Findings { revision: Int, updates: List<(Name, Update)>, match_count: Size }
+
+pub spec fn Findings.are_for(self, phrase: Phrase) -> Bool {
+  every (_, update) in @updates { are_within_tolerance(phrase, update.matches) }
+}
 
 // A connection has to remember each match in order to withdraw it, so their number is limited.
 pub fn Following.new(max_matches: Size = 100_000) -> Following { Following { max_matches } }
@@ -48,6 +52,8 @@ pub fn Following.names_behind(self, revision: Int) -> List<Name> {
 
 // Searches what has changed. This is the slow part, and it changes nothing.
 pub fn Following.look(self, name: Name, library: Library) -> Findings {
+  claim if succeeds { result.are_for(@phrase(name)) }
+
   subscription = @subscription(name)
   room =
     @max_matches - (@subscriptions.map((_, it) => it.match_count).sum() - subscription.match_count)
@@ -75,6 +81,11 @@ pub fn Following.look(self, name: Name, library: Library) -> Findings {
 
 // Records what `look` just found, and returns the news from each manuscript.
 pub fn Following.accept(edit self, name: Name, findings: Findings) -> List<(Name, News)> {
+  claim @phrase(name) == (old self).phrase(name)
+  claim if findings.are_for(@phrase(name)) {
+    every (_, news) in result { are_within_tolerance(@phrase(name), news.found) }
+  }
+
   edit subscription = @subscriptions.get(name) else panic("the phrase is followed")
   subscription.revision = findings.revision
   subscription.match_count = findings.match_count

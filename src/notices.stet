@@ -1,11 +1,14 @@
 // The lines that a scholar is sent without asking.
 import ./alignment { align, Row }
+import ./costs { match_cost }
 import ./names { Name }
 import ./notes { format_note, format_step }
 import ./phrases { Phrase }
 import ./tracking { Match }
 
 pub fn found(name: Name, phrase: Phrase, manuscript: Name, passage: Match) -> Text {
+  proved require match_cost(phrase, passage.notes) <= phrase.tolerance
+
   aligned = align(phrase, passage.notes)
   var text =
     "MATCH {name} {manuscript} {span(passage)} cost={aligned.cost} rows={aligned.rows.size}\n"

@@ -90,6 +90,8 @@ fn send_notices(edit connection: listener.Connection, edit following: Following)
 
 // A new phrase is sought in the whole library, so this lets other connections run.
 fn look(following: Following, name: Name) -> Findings {
+  claim if succeeds { result.are_for(following.phrase(name)) }
+
   library = database.state()
   cores.compute(() => following.look(name, library)) else fail listener.EndReason.draining
 }

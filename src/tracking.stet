@@ -3,6 +3,7 @@
 // Two facts make that safe. A note can't affect a match that starts more than `reach` notes before
 // it. And a search that begins anywhere outside a match finds the same matches from there on.
 import ./clusters { Candidate, Choice }
+import ./costs { match_cost }
 import ./notes { Note }
 import ./phrases { Phrase }
 import ./search { is_right_choice, search }
@@ -57,6 +58,10 @@ pub spec fn are_right_matches(reading: Reading, matches: [Match]) -> Bool {
   has_chosen_between(reading, matches, 0, reading.melody.size)
 }
 
+pub spec fn are_within_tolerance(phrase: Phrase, matches: [Match]) -> Bool {
+  every it in matches { match_cost(phrase, it.notes) <= phrase.tolerance }
+}
+
 // A manuscript as it was at the last rescan, and as it is now.
 pub data Versions { was: List<Note>, was_finished: Bool, now: List<Note> }
 
@@ -99,6 +104,8 @@ pub fn rescan(
   max_matches: Size,
   batch_size: Size = 256,
 ) -> Update {
+  claim if succeeds { are_within_tolerance(phrase, result.matches) }
+
   // If the matches were right before the change, then they're right once the update is applied.
   claim every versions: Versions {
     if succeeds and is_true_account(phrase, held, change, versions, read) {
@@ -125,6 +132,7 @@ pub fn rescan(
 
   var matches = List<Match>(), end = change.start
   loop {
+    invariant are_within_tolerance(phrase, matches)
     invariant every versions: Versions {
       if is_true_account(phrase, held, change, versions, read) {
         start <= end <= change.size
@@ -138,6 +146,7 @@ pub fn rescan(
     choice = search(phrase, melody, is_at_end and change.is_finished)
     spec earlier_matches = matches
     for at, chosen in choice.best {
+      invariant are_within_tolerance(phrase, matches)
       invariant matches.size == earlier_matches.size + at
         and matches[..earlier_matches.size] == earlier_matches
       invariant are_copied(matches[earlier_matches.size..], choice.best[..at], melody, start)
@@ -202,6 +211,7 @@ pub fn apply(edit held: List<Match>, update: Update) -> News {
   claim every it in old held { held.has(it) or result.withdrawn.has(it) }
   claim every it in held { (old held).has(it) or result.found.has(it) }
   claim every it in result.withdrawn { (old held).has(it) and not update.matches.has(it) }
+  claim every it in result.found { update.matches.has(it) }
   claim every it in result.found {
     held.has(it) and not (old held)[update.first..update.last].has(it)
   }

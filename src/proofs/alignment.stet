@@ -1,0 +1,93 @@
+// Why `align` spells out a whole passage at its least cost.
+part of alignment
+
+// How much of an alignment is done. `offset` is `offset_at` its last pair.
+spec data Progress { notes: Int, steps: Int, offset: Int, cost: Int }
+
+// How much further the first `notes` notes rise than the first `steps` steps.
+spec fn offset_at(phrase: Phrase, passage: [Note], notes: Int, steps: Int) -> Int {
+  require 0 <= notes <= passage.size, 0 <= steps <= phrase.steps.size
+
+  costs.rise(passage, notes) - costs.phrase_rise(phrase, steps)
+}
+
+spec fn progress_at(phrase: Phrase, passage: [Note], anchor: Anchor) -> Progress {
+  require anchor.notes <= passage.size, anchor.steps <= phrase.steps.size
+
+  Progress {
+    notes: anchor.notes,
+    steps: anchor.steps,
+    offset: offset_at(phrase, passage, anchor.notes, anchor.steps),
+    cost: anchor.cost,
+  }
+}
+
+// Taken from last to first, these moves complete the alignment at the passage's least cost.
+spec fn finishes(phrase: Phrase, passage: [Note], moves: [Move], done: Progress) -> Bool {
+  decreases moves.size
+
+  (notes, steps) = (done.notes + 1, done.steps + 1)
+  if done.notes < 0 or done.steps < 0 { return false }
+  move = moves.last()
+    else return done.notes == passage.size
+      and done.steps == phrase.steps.size
+      and done.cost == match_cost(phrase, passage)
+
+  rest = moves[..moves.size - 1]
+  match move {
+    :pair => {
+      if notes > passage.size or steps > phrase.steps.size { return false }
+      offset = offset_at(phrase, passage, notes, steps)
+      cost = done.cost + if offset == done.offset { 0 } else { phrase.prices.altered }
+      finishes(phrase, passage, rest, Progress { notes, steps, offset, cost })
+    }
+    :skip_note => notes < passage.size and finishes(phrase, passage, rest, Progress {
+      ..done,
+      notes,
+      cost: done.cost + phrase.prices.ornament,
+    })
+    :skip_step => steps <= phrase.steps.size and finishes(phrase, passage, rest, Progress {
+      ..done,
+      steps,
+      cost: done.cost + phrase.prices.missing,
+    })
+  }
+}
+
+proof fn skip_steps(phrase: Phrase, passage: [Note], later: [Move], moves: [Move], done: Progress) {
+  spec count = moves.size - later.size
+
+  require 0 <= count <= done.steps <= phrase.steps.size, moves[..later.size] == later
+  require every i in later.size..moves.size { moves[i] is :skip_step }
+  require finishes(phrase, passage, later, done)
+  decreases moves.size
+
+  claim finishes(phrase, passage, moves, Progress {
+    ..done,
+    steps: done.steps - count,
+    cost: done.cost - count * phrase.prices.missing,
+  })
+
+  if count > 0 {
+    skip_steps(phrase, passage, later, moves[..moves.size - 1], done)
+  }
+}
+
+proof fn skip_notes(phrase: Phrase, passage: [Note], later: [Move], moves: [Move], done: Progress) {
+  spec count = moves.size - later.size
+
+  require 0 <= count <= done.notes < passage.size, moves[..later.size] == later
+  require every i in later.size..moves.size { moves[i] is :skip_note }
+  require finishes(phrase, passage, later, done)
+  decreases moves.size
+
+  claim finishes(phrase, passage, moves, Progress {
+    ..done,
+    notes: done.notes - count,
+    cost: done.cost - count * phrase.prices.ornament,
+  })
+
+  if count > 0 {
+    skip_notes(phrase, passage, later, moves[..moves.size - 1], done)
+  }
+}

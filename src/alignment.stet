@@ -126,6 +126,20 @@ pub fn align(phrase: Phrase, passage: [Note]) -> Alignment {
   Alignment { cost: rows.sum(row => row.cost(phrase.prices)), rows }
 }
 
+// No true alignment of a passage costs less than the search says. `align` shows that one costs just
+// that, so `match_cost` is the cost of the cheapest alignment, whenever that's within the
+// tolerance.
+pub proof fn no_alignment_is_cheaper(phrase: Phrase, passage: [Note], rows: [Row]) {
+  require rows.filter_map(row => row.note()) == passage
+  require rows.filter_map(row => row.step()) == phrase.steps
+  require is_labeled_truly(rows), loose_ornaments(rows) == 0
+  claim match_cost(phrase, passage) <= rows.sum(row => row.cost(phrase.prices))
+
+  beginning_is_no_cheaper(phrase, passage, rows, passage.size, phrase.steps.size)
+  prove match_cost(phrase, passage)
+    <= costs.cost_if_ended(phrase, passage, phrase.steps.size - loose_steps(rows))
+}
+
 // Follows the best anchor at the passage's last note back to the start, so the last move is first.
 fn cheapest_moves(phrase: Phrase, passage: [Note]) -> List<Move> {
   proved require match_cost(phrase, passage) <= phrase.tolerance

@@ -91,3 +91,68 @@ proof fn skip_notes(phrase: Phrase, passage: [Note], later: [Move], moves: [Move
     skip_notes(phrase, passage, later, moves[..moves.size - 1], done)
   }
 }
+
+// The number of missing steps since the last pair of notes.
+spec fn loose_steps(rows: [Row]) -> Int {
+  claim result >= 0
+
+  last = rows.last() else return 0
+  match last {
+    :same(_, _) | :altered(_, _) => 0
+    :ornament(_) => loose_steps(rows[..rows.size - 1])
+    :missing(_) => loose_steps(rows[..rows.size - 1]) + 1
+  }
+}
+
+// `rows` aligns the first `notes` notes with the first `steps` steps.
+proof fn beginning_is_no_cheaper(
+  phrase: Phrase,
+  passage: [Note],
+  rows: [Row],
+  notes: Int,
+  steps: Int,
+) {
+  spec paired_notes = notes - loose_ornaments(rows)
+  spec paired_steps = steps - loose_steps(rows)
+
+  require 0 <= notes <= passage.size, 0 <= steps <= phrase.steps.size, is_labeled_truly(rows)
+  require rows.filter_map(row => row.note()) == passage[..notes]
+  require rows.filter_map(row => row.step()) == phrase.steps[..steps]
+  decreases rows.size
+
+  claim paired_notes >= 0 and paired_steps >= 0
+  claim drift(rows)
+    == offset_at(phrase, passage, notes, steps)
+      - offset_at(phrase, passage, paired_notes, paired_steps)
+  claim costs.paired_cost(phrase, passage, paired_notes, paired_steps)
+      + loose_ornaments(rows) * phrase.prices.ornament
+      + loose_steps(rows) * phrase.prices.missing
+    <= rows.sum(row => row.cost(phrase.prices))
+
+  if rows.size == 0 { return }
+  (earlier, last) = (rows[..rows.size - 1], rows[rows.size - 1])
+  n = if last is :missing(_) { notes } else { notes - 1 }
+  s = if last is :ornament(_) { steps } else { steps - 1 }
+  prove rows == earlier + [last]
+  prove n >= 0 and earlier.filter_map(row => row.note()) == passage[..n]
+  prove s >= 0 and earlier.filter_map(row => row.step()) == phrase.steps[..s]
+  beginning_is_no_cheaper(phrase, passage, earlier, n, s)
+  if last.note() is some(note) {
+    prove costs.rise(passage, notes) == costs.rise(passage, n) + note.step
+  }
+
+  if last.step() is some(step) {
+    prove costs.phrase_rise(phrase, steps) == costs.phrase_rise(phrase, s) + step
+  }
+
+  if n < notes and s < steps {
+    costs.paired_cost_is_least(
+      phrase,
+      passage,
+      n - loose_ornaments(earlier),
+      s - loose_steps(earlier),
+      notes,
+      steps,
+    )
+  }
+}

@@ -39,12 +39,64 @@ pub Library is saved_state.Stored {
     })
 
     tx.guard_rule("a page that changes gets a new revision", are_announced)
+    if not tx.skips_proof {
+      proved require if before.is_valid() { after.is_valid() }
+    }
   }
 }
 
 pub const database = saved_state.Database<Library>.new()
 
 pub fn Library.new() -> Library { Library {} }
+
+// ## What the pages stand for
+
+// A manuscript that hasn't been begun is like an empty one.
+pub spec fn Library.state_of(self, name: Name) -> Manuscript {
+  @manuscripts.row(name) else Manuscript {}
+}
+
+spec fn Library.page_notes(self, name: Name, number: Int) -> [Note] {
+  if @pages.row((name, number)) is some(page) { page.notes } else { [] }
+}
+
+spec fn Library.note_at(self, name: Name, position: Int) -> Note {
+  @page_notes(name, position / page_size).get(position % page_size) else Note { step: 0 }
+}
+
+pub spec fn Library.melody(self, name: Name) -> [Note] {
+  opaque
+
+  claim result.size == @state_of(name).size
+  claim every i in 0..result.size { result[i] == @note_at(name, i) }
+
+  range_list(0, @state_of(name).size).map(i => @note_at(name, i))
+}
+
+// Each manuscript has just the pages that its size calls for, and all but the last are full.
+pub spec fn Library.is_valid(self) -> Bool {
+  every name: Name {
+    every number: Int {
+      size = @state_of(name).size
+      is_needed = @manuscripts.row(name) is not none and 0 <= number <= size / page_size
+      match @pages.row((name, number)) {
+        some(page) => is_needed and page.notes.size == min(page_size, size - number * page_size)
+        none => not is_needed
+      }
+    }
+  }
+}
+
+pub proof fn new_library_is_valid() { claim Library {}.is_valid() }
+
+// No other manuscript has changed.
+pub spec fn Library.differs_only_in(self, earlier: Library, name: Name) -> Bool {
+  @manuscripts.differs_only_at(earlier.manuscripts, name) and every other: Name {
+    every number: Int {
+      other == name or @pages.row((other, number)) == earlier.pages.row((other, number))
+    }
+  }
+}
 
 // ## Reading
 
@@ -54,10 +106,18 @@ pub fn Library.manuscript(self, name: Name) -> Manuscript {
 
 // Returns the notes from `start` up to `end`, all of which have to exist.
 pub fn Library.notes(self, name: Name, start: Size, end: Size) -> List<Note> {
+  claim if @is_valid() and start <= end <= @state_of(name).size {
+    result == @melody(name)[start..end]
+  }
+
   var found = List<Note>()
   first_page = start / page_size
-  for row in @pages.all().from((name, first_page)).through((name, end / page_size)) {
-    found.extend(row.value().notes)
+  for number in first_page..end / page_size + 1 {
+    invariant if @is_valid() and start <= end <= @state_of(name).size {
+      found == @melody(name)[first_page * page_size..min(number * page_size, @state_of(name).size)]
+    }
+
+    found.extend(@page(name, number))
   }
 
   skipped = first_page * page_size
@@ -87,6 +147,25 @@ pub fn Library.changes_since(self, revision: Int) -> Map<Name, Change> {
 // Adds notes at the end of a manuscript, or begins a new one, and returns its new size. The scribe
 // says where that end is, so that a message that's sent twice can't be added twice.
 pub fn Library.append(edit self, name: Name, position: Size, added: [Note]) -> Size {
+  claim if (old self).is_valid() and succeeds {
+    @is_valid() and @melody(name) == (old self).melody(name) + added
+  }
+
+  claim if succeeds {
+    @differs_only_in(old self, name)
+      and @state_of(name).size == result
+      and not @state_of(name).is_finished
+  }
+
+  // Notes are only added where the scribe says, so a message that has been saved is refused.
+  claim if succeeds { position == (old self).state_of(name).size }
+  claim if position == (old self).state_of(name).size
+      and not (old self).state_of(name).is_finished {
+    succeeds or fails Refusal.full
+  }
+
+  claim if fails { identical(self, old self) }
+
   manuscript = @manuscripts.get(name) else Manuscript {}
   if manuscript.is_finished { fail Refusal.finished }
   if position != manuscript.size { fail Refusal.next(manuscript.size + 1) }
@@ -96,7 +175,18 @@ pub fn Library.append(edit self, name: Name, position: Size, added: [Note]) -> S
   if @pages.size() + new_pages > max_pages { fail Refusal.full }
 
   tail = @page(name, position / page_size) + added
-  for i in 0..=tail.size / page_size {
+  for i in 0..tail.size / page_size + 1 {
+    invariant identical(@manuscripts, old @manuscripts) and @differs_only_in(old self, name)
+    invariant every number: Int {
+      at = number - position / page_size
+      if 0 <= at < i {
+        @pages.row((name, number)) is some(page)
+          and page.notes == tail[at * page_size..min((at + 1) * page_size, tail.size)]
+      } else {
+        @pages.row((name, number)) == (old @pages).row((name, number))
+      }
+    }
+
     @put_page(name, position / page_size + i, tail[i * page_size..].first_items(page_size))
   }
 
@@ -106,10 +196,34 @@ pub fn Library.append(edit self, name: Name, position: Size, added: [Note]) -> S
 
 // Replaces notes that are already there, even in a finished manuscript, and returns its size.
 pub fn Library.correct(edit self, name: Name, position: Size, corrected: [Note]) -> Size {
+  spec was = (old self).melody(name)
+  claim if (old self).is_valid() and succeeds {
+    @is_valid() and @melody(name) == was[..position] + corrected + was[position + corrected.size..]
+  }
+
+  claim if succeeds {
+    @differs_only_in(old self, name) and @state_of(name) == (old self).state_of(name)
+  }
+
+  claim succeeds
+    == ((old @manuscripts).row(name) is not none and position + corrected.size <= was.size)
+  claim if fails { identical(self, old self) }
+
   size = @manuscript(name).size
   if position + corrected.size > size { fail Refusal.number }
 
   for i, note in corrected {
+    invariant identical(@manuscripts, old @manuscripts) and @differs_only_in(old self, name)
+    invariant if (old self).is_valid() { @is_valid() }
+    invariant every at in 0..size {
+      @note_at(name, at)
+        == if position <= at < position + i {
+          corrected[at - position]
+        } else {
+          (old self).note_at(name, at)
+        }
+    }
+
     number = (position + i) / page_size
     var page = @page(name, number)
     page[(position + i) % page_size] = note
@@ -122,10 +236,46 @@ pub fn Library.correct(edit self, name: Name, position: Size, corrected: [Note])
 // Removes the notes from `position` on, so that they can be typed again, and returns the new size.
 // The manuscript is no longer finished.
 pub fn Library.erase(edit self, name: Name, position: Size) -> Size {
+  claim if (old self).is_valid() and succeeds {
+    @is_valid() and @melody(name) == (old self).melody(name)[..position]
+  }
+
+  claim if succeeds {
+    @differs_only_in(old self, name) and not @state_of(name).is_finished
+  }
+
+  claim succeeds
+    == ((old @manuscripts).row(name) is not none and position <= (old self).state_of(name).size)
+  claim if fails { identical(self, old self) }
+
   if position > @manuscript(name).size { fail Refusal.number }
 
   last = position / page_size
-  for key in @pages.all().under(name).after((name, last)).keys() { @pages.remove(key) }
+  keys = @pages.all().under(name).after((name, last)).keys()
+  prove every key in keys { key.0 == name and key.1 > last }
+  prove every number: Int {
+    if number > last and @pages.row((name, number)) is not none { keys.has((name, number)) }
+  }
+
+  for at, key in keys {
+    invariant identical(@manuscripts, old @manuscripts)
+    invariant every other: Name {
+      every number: Int {
+        @pages.row((other, number))
+          == if keys[..at].has((other, number)) { none } else { (old @pages).row((other, number)) }
+      }
+    }
+
+    @pages.remove(key)
+  }
+
+  prove every other: Name {
+    every number: Int {
+      @pages.row((other, number))
+        == if other == name and number > last { none } else { (old @pages).row((other, number)) }
+    }
+  }
+
   @put_page(name, last, @page(name, last)[..position % page_size])
   @manuscripts.put(name, Manuscript { size: position, is_finished: false })
   position
@@ -133,6 +283,17 @@ pub fn Library.erase(edit self, name: Name, position: Size) -> Size {
 
 // Says that no notes will follow, so that matches near the end needn't wait. Returns the size.
 pub fn Library.finish(edit self, name: Name) -> Size {
+  claim if (old self).is_valid() and succeeds {
+    @is_valid() and @melody(name) == (old self).melody(name)
+  }
+
+  claim if succeeds {
+    @differs_only_in(old self, name) and @state_of(name).is_finished
+  }
+
+  claim succeeds == ((old @manuscripts).row(name) is not none)
+  claim if fails { identical(self, old self) }
+
   size = @manuscript(name).size
   @manuscripts.put(name, Manuscript { size, is_finished: true })
 

@@ -4,7 +4,9 @@ import server/store
 import ./names { Name }
 import ./notes { Note }
 import ./refusal { Refusal }
-import ./tracking { Change }
+import ./tracking { Change, Versions }
+
+part proofs/library
 
 // Notes are saved in pages, so that a change doesn't rewrite a whole manuscript.
 const page_size = 64
@@ -40,7 +42,7 @@ pub Library is saved_state.Stored {
 
     tx.guard_rule("a page that changes gets a new revision", are_announced)
     if not tx.skips_proof {
-      proved require if before.is_valid() { after.is_valid() }
+      proved require if before.is_valid() { after.is_valid() and after.follows(before) }
     }
   }
 }
@@ -75,12 +77,14 @@ pub spec fn Library.melody(self, name: Name) -> [Note] {
 
 // Each manuscript has just the pages that its size calls for, and all but the last are full.
 pub spec fn Library.is_valid(self) -> Bool {
-  every name: Name {
+  @revision >= 0 and every name: Name {
     every number: Int {
       size = @state_of(name).size
       is_needed = @manuscripts.row(name) is not none and 0 <= number <= size / page_size
       match @pages.row((name, number)) {
-        some(page) => is_needed and page.notes.size == min(page_size, size - number * page_size)
+        some(page) => is_needed
+          and page.notes.size == min(page_size, size - number * page_size)
+          and 0 < page.revision <= @revision
         none => not is_needed
       }
     }
@@ -88,6 +92,61 @@ pub spec fn Library.is_valid(self) -> Bool {
 }
 
 pub proof fn new_library_is_valid() { claim Library {}.is_valid() }
+
+// Each page that differs from an earlier library's has a newer revision than that library. So does
+// the last page of each manuscript that has been resized, finished or reopened.
+pub spec fn Library.follows(self, earlier: Library) -> Bool {
+  @has_renewed_pages(earlier) and every name: Name {
+    @manuscripts.row(name) == earlier.manuscripts.row(name)
+      or @is_newer(name, @state_of(name).size / page_size, earlier.revision)
+  }
+}
+
+spec fn Library.has_renewed_pages(self, earlier: Library) -> Bool {
+  earlier.revision <= @revision and every name: Name {
+    every number: Int {
+      if @pages.row((name, number)) is some(page) and page.revision <= earlier.revision {
+        earlier.pages.row((name, number)) == some(page)
+      }
+    }
+  }
+}
+
+spec fn Library.is_newer(self, name: Name, number: Int, revision: Int) -> Bool {
+  @pages.row((name, number)) is some(page) and page.revision > revision
+}
+
+// So a scholar may skip any number of revisions.
+pub proof fn follows_over_several_changes(first: Library, second: Library, third: Library) {
+  require second.is_valid(), third.is_valid(), second.follows(first), third.follows(second)
+  claim third.follows(first)
+}
+
+// A new phrase starts from here.
+pub spec fn nothing_yet() -> Library { Library { revision: 0 } }
+
+pub proof fn every_library_follows_nothing(library: Library) {
+  require library.is_valid()
+  claim nothing_yet().is_valid() and library.follows(nothing_yet())
+}
+
+pub spec fn Library.versions_since(self, earlier: Library, name: Name) -> Versions {
+  Versions {
+    was: earlier.melody(name),
+    was_finished: earlier.state_of(name).is_finished,
+    now: @melody(name),
+  }
+}
+
+// The manuscript has the same notes as it had, except for what `change` covers.
+pub spec fn Library.has_changed_by(self, earlier: Library, name: Name, change: Change?) -> Bool {
+  is_finished = @state_of(name).is_finished
+  match change {
+    some(it) => it.describes(@versions_since(earlier, name)) and it.is_finished == is_finished
+    none =>
+      @melody(name) == earlier.melody(name) and is_finished == earlier.state_of(name).is_finished
+  }
+}
 
 // No other manuscript has changed.
 pub spec fn Library.differs_only_in(self, earlier: Library, name: Name) -> Bool {
@@ -126,8 +185,28 @@ pub fn Library.notes(self, name: Name, start: Size, end: Size) -> List<Note> {
 
 // Returns what has changed in each manuscript since a revision. Since 0, that's everything.
 pub fn Library.changes_since(self, revision: Int) -> Map<Name, Change> {
+  claim every earlier: Library {
+    if @is_valid() and earlier.is_valid() and @follows(earlier) and earlier.revision == revision {
+      every name: Name { @has_changed_by(earlier, name, result.get(name)) }
+    }
+  } by {
+    prove every name: Name { @has_changed_by(earlier, name, result.get(name)) } by {
+      changes_are_covered(self, earlier, name, result.get(name))
+    }
+  }
+
   var changes = Map<Name, Change>()
-  for (name, number) in @pages.all_by(it => it.revision).after(revision).keys() {
+  keys = @pages.all_by(it => it.revision).after(revision).keys()
+  prove every name: Name {
+    every number: Int {
+      if @is_newer(name, number, revision) { keys.has((name, number)) }
+    }
+  }
+
+  for at, (name, number) in keys {
+    invariant every key in keys[..at] { @covers_page(changes.get(key.0), key.0, key.1) }
+    invariant every other, change in changes { @fits(change, other) }
+
     manuscript = @manuscripts.get(name) else panic("a page belongs to a manuscript")
     start = number * page_size
     end = min(start + page_size, manuscript.size)
@@ -139,6 +218,7 @@ pub fn Library.changes_since(self, revision: Int) -> Map<Name, Change> {
     }
   }
 
+  prove every name: Name { @covers_newer_pages(changes.get(name), name, revision) }
   changes
 }
 
@@ -148,7 +228,7 @@ pub fn Library.changes_since(self, revision: Int) -> Map<Name, Change> {
 // says where that end is, so that a message that's sent twice can't be added twice.
 pub fn Library.append(edit self, name: Name, position: Size, added: [Note]) -> Size {
   claim if (old self).is_valid() and succeeds {
-    @is_valid() and @melody(name) == (old self).melody(name) + added
+    @is_valid() and @follows(old self) and @melody(name) == (old self).melody(name) + added
   }
 
   claim if succeeds {
@@ -177,10 +257,12 @@ pub fn Library.append(edit self, name: Name, position: Size, added: [Note]) -> S
   tail = @page(name, position / page_size) + added
   for i in 0..tail.size / page_size + 1 {
     invariant identical(@manuscripts, old @manuscripts) and @differs_only_in(old self, name)
+    invariant @revision >= old @revision
     invariant every number: Int {
       at = number - position / page_size
       if 0 <= at < i {
         @pages.row((name, number)) is some(page)
+          and old @revision < page.revision <= @revision
           and page.notes == tail[at * page_size..min((at + 1) * page_size, tail.size)]
       } else {
         @pages.row((name, number)) == (old @pages).row((name, number))
@@ -198,7 +280,9 @@ pub fn Library.append(edit self, name: Name, position: Size, added: [Note]) -> S
 pub fn Library.correct(edit self, name: Name, position: Size, corrected: [Note]) -> Size {
   spec was = (old self).melody(name)
   claim if (old self).is_valid() and succeeds {
-    @is_valid() and @melody(name) == was[..position] + corrected + was[position + corrected.size..]
+    @is_valid()
+      and @follows(old self)
+      and @melody(name) == was[..position] + corrected + was[position + corrected.size..]
   }
 
   claim if succeeds {
@@ -214,7 +298,7 @@ pub fn Library.correct(edit self, name: Name, position: Size, corrected: [Note])
 
   for i, note in corrected {
     invariant identical(@manuscripts, old @manuscripts) and @differs_only_in(old self, name)
-    invariant if (old self).is_valid() { @is_valid() }
+    invariant if (old self).is_valid() { @is_valid() and @has_renewed_pages(old self) }
     invariant every at in 0..size {
       @note_at(name, at)
         == if position <= at < position + i {
@@ -237,7 +321,7 @@ pub fn Library.correct(edit self, name: Name, position: Size, corrected: [Note])
 // The manuscript is no longer finished.
 pub fn Library.erase(edit self, name: Name, position: Size) -> Size {
   claim if (old self).is_valid() and succeeds {
-    @is_valid() and @melody(name) == (old self).melody(name)[..position]
+    @is_valid() and @follows(old self) and @melody(name) == (old self).melody(name)[..position]
   }
 
   claim if succeeds {
@@ -258,7 +342,7 @@ pub fn Library.erase(edit self, name: Name, position: Size) -> Size {
   }
 
   for at, key in keys {
-    invariant identical(@manuscripts, old @manuscripts)
+    invariant identical(@manuscripts, old @manuscripts) and @revision == old @revision
     invariant every other: Name {
       every number: Int {
         @pages.row((other, number))
@@ -284,7 +368,7 @@ pub fn Library.erase(edit self, name: Name, position: Size) -> Size {
 // Says that no notes will follow, so that matches near the end needn't wait. Returns the size.
 pub fn Library.finish(edit self, name: Name) -> Size {
   claim if (old self).is_valid() and succeeds {
-    @is_valid() and @melody(name) == (old self).melody(name)
+    @is_valid() and @follows(old self) and @melody(name) == (old self).melody(name)
   }
 
   claim if succeeds {

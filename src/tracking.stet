@@ -63,7 +63,7 @@ pub spec fn are_within_tolerance(phrase: Phrase, matches: [Match]) -> Bool {
 }
 
 // A manuscript as it was at the last rescan, and as it is now.
-pub data Versions { was: List<Note>, was_finished: Bool, now: List<Note> }
+pub spec data Versions { was: List<Note>, was_finished: Bool, now: List<Note> }
 
 // The change covers all that differs between the two.
 pub spec fn Change.describes(self, versions: Versions) -> Bool {

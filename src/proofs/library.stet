@@ -1,0 +1,46 @@
+// Why `changes_since` misses nothing.
+part of library
+
+spec fn Library.fits(self, change: Change, name: Name) -> Bool {
+  change.size == @state_of(name).size and change.is_finished == @state_of(name).is_finished
+}
+
+spec fn Library.covers_page(self, change: Change?, name: Name, number: Int) -> Bool {
+  change is some(it)
+    and it.start <= number * page_size
+    and it.end >= min((number + 1) * page_size, @state_of(name).size)
+}
+
+spec fn Library.covers_newer_pages(self, change: Change?, name: Name, revision: Int) -> Bool {
+  (if change is some(it) { @fits(it, name) } else { true }) and every number: Int {
+    if @is_newer(name, number, revision) { @covers_page(change, name, number) }
+  }
+}
+
+proof fn old_page_is_unchanged(library: Library, earlier: Library, name: Name, position: Int) {
+  require library.is_valid(), earlier.is_valid(), library.follows(earlier)
+  require 0 <= position < library.state_of(name).size
+  require not library.is_newer(name, position / page_size, earlier.revision)
+  claim position < earlier.state_of(name).size
+    and library.note_at(name, position) == earlier.note_at(name, position)
+}
+
+proof fn changes_are_covered(library: Library, earlier: Library, name: Name, change: Change?) {
+  require library.is_valid(), earlier.is_valid(), library.follows(earlier)
+  require library.covers_newer_pages(change, name, earlier.revision)
+  claim library.has_changed_by(earlier, name, change)
+
+  size = library.state_of(name).size
+  (start, end) = (change?.start else 0, change?.end else 0)
+  prove every position in 0..size {
+    if position < start or position >= end {
+      position < earlier.state_of(name).size
+        and library.melody(name)[position] == earlier.melody(name)[position]
+    }
+  } by {
+    old_page_is_unchanged(library, earlier, name, position)
+  }
+
+  if start > 0 { old_page_is_unchanged(library, earlier, name, start - 1) }
+  prove (change is not none and end == size) or library.state_of(name) == earlier.state_of(name)
+}

@@ -32,6 +32,12 @@ pub data TooManyMatches {}
 // in turn. But each of those has to be strictly cheaper, so the tolerance limits the chain.
 fn reach(phrase: Phrase) -> Size { (phrase.tolerance + 1) * phrase.longest_match() }
 
+pub spec fn are_in_order(matches: [Match]) -> Bool {
+  every j in 0..matches.size {
+    every i in 0..j { matches[i].start < matches[j].start }
+  }
+}
+
 // `matches` has just the chosen passages that start from `from` up to `to`, in order, and each has
 // the notes that the melody has there.
 spec fn has_chosen_between(reading: Reading, matches: [Match], from: Int, to: Int) -> Bool {
@@ -41,9 +47,7 @@ spec fn has_chosen_between(reading: Reading, matches: [Match], from: Int, to: In
       and reading.verdict(it.start, it.start + it.notes.size) is :chosen
       and it.notes == reading.melody[it.start..it.start + it.notes.size]
   })
-    and (every j in 0..matches.size {
-      every i in 0..j { matches[i].start < matches[j].start }
-    })
+    and are_in_order(matches)
     and every start in from..to {
       every end in 0..=reading.melody.size {
         if reading.verdict(start, end) is :chosen {
@@ -56,6 +60,40 @@ spec fn has_chosen_between(reading: Reading, matches: [Match], from: Int, to: In
 // These are the matches that a scholar should hold.
 pub spec fn are_right_matches(reading: Reading, matches: [Match]) -> Bool {
   has_chosen_between(reading, matches, 0, reading.melody.size)
+}
+
+// A melody has only one right list of matches, so it doesn't matter how it was typed or corrected.
+pub proof fn same_melody_same_matches(reading: Reading, matches: [Match], others: [Match]) {
+  require are_right_matches(reading, matches), are_right_matches(reading, others)
+  claim matches == others
+
+  prove every it in matches { others.has(it) }
+  prove every it in others { matches.has(it) }
+
+  same_members_in_order(matches, others)
+}
+
+// Typing more notes, or finishing the manuscript, never takes a match away.
+pub proof fn more_notes_withdraw_nothing(
+  reading: Reading,
+  size: Int,
+  earlier: [Match],
+  later: [Match],
+) {
+  require 0 <= size <= reading.melody.size
+  require are_right_matches(reading.up_to(size), earlier), are_right_matches(reading, later)
+  claim every it in earlier { later.has(it) } by {
+    verdicts.verdict_is_final(reading, size, it.start, it.start + it.notes.size)
+    prove it.notes == reading.melody[it.start..it.start + it.notes.size]
+  }
+}
+
+// The news is just the difference between two lists of matches, with each match once and in order.
+pub spec fn News.is_difference(self, was: [Match], now: [Match]) -> Bool {
+  are_in_order(@withdrawn) and are_in_order(@found) and every it: Match {
+    @withdrawn.has(it) == (was.has(it) and not now.has(it))
+      and @found.has(it) == (now.has(it) and not was.has(it))
+  }
 }
 
 pub spec fn are_within_tolerance(phrase: Phrase, matches: [Match]) -> Bool {
@@ -207,6 +245,8 @@ pub fn apply(edit held: List<Match>, update: Update) -> News {
   require update.first <= update.last <= held.size
   claim held == (old held)[..update.first] + update.matches + (old held)[update.last..]
 
+  claim if are_in_order(old held) and are_in_order(held) { result.is_difference(old held, held) }
+
   // The scholar hears of each match that went or came, and nothing is sent needlessly.
   claim every it in old held { held.has(it) or result.withdrawn.has(it) }
   claim every it in held { (old held).has(it) or result.found.has(it) }
@@ -230,6 +270,9 @@ pub fn apply(edit held: List<Match>, update: Update) -> News {
 }
 
 fn without(matches: [Match], others: [Match]) -> List<Match> {
+  claim every it: Match { result.has(it) == (matches.has(it) and not others.has(it)) }
+  claim if are_in_order(matches) { are_in_order(result) }
+
   excluded = Set.of(others)
   matches.filter(it => not excluded.has(it))
 }

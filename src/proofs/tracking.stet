@@ -219,3 +219,19 @@ proof fn later_matches_stay(
   prove has_chosen_between(now, held[last..], position, change.size)
   join(now, done, held[last..], position, change.size)
 }
+
+proof fn same_members_in_order(matches: [Match], others: [Match]) {
+  require are_in_order(matches), are_in_order(others)
+  require every it in matches { others.has(it) }
+  require every it in others { matches.has(it) }
+  decreases matches.size
+  claim matches == others
+
+  if matches.size == 0 or others.size == 0 {
+    prove matches.first() is none and others.first() is none
+    return
+  }
+
+  prove matches[0] == others[0]
+  same_members_in_order(matches[1..], others[1..])
+}

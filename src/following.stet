@@ -1,9 +1,11 @@
 // The phrases that one connection follows, and the matches that it has been sent.
-import ./library { Library }
+import ./library { Library, nothing_yet }
 import ./names { Name }
 import ./phrases { Phrase }
 import ./refusal { Refusal }
-import ./tracking { are_within_tolerance, Match, News, TooManyMatches, Update }
+import ./tracking {
+  are_in_order, are_right_matches, are_within_tolerance, Match, News, TooManyMatches, Update,
+}
 
 const max_phrases = 64
 
@@ -23,10 +25,87 @@ pub spec fn Findings.are_for(self, phrase: Phrase) -> Bool {
   every (_, update) in @updates { are_within_tolerance(phrase, update.matches) }
 }
 
+// The matches that the scholar has been told of.
+pub spec fn Following.held(self, name: Name, manuscript: Name) -> [Match] {
+  subscription = @subscriptions.get(name) else return []
+  subscription.held(manuscript)
+}
+
+spec fn Subscription.held(self, manuscript: Name) -> [Match] { @matches.get(manuscript) else [] }
+
+// In every manuscript of this library, the scholar holds just the right matches for this phrase.
+pub spec fn Following.is_up_to_date(self, name: Name, library: Library) -> Bool {
+  @subscriptions.get(name) is some(it)
+    and it.revision == library.revision
+    and every manuscript: Name {
+      are_right_matches(library.reading(it.phrase, manuscript), @held(name, manuscript))
+    }
+}
+
+// Each update would make its manuscript's matches right, and the rest are right already.
+pub spec fn Findings.are_right(self, following: Following, name: Name, library: Library) -> Bool {
+  subscription = following.subscriptions.get(name) else return false
+  @revision == library.revision
+    and are_right_updates(following, name, subscription.phrase, library, @updates)
+    and every manuscript: Name {
+      has_update(@updates, manuscript)
+        or are_right_matches(
+          library.reading(subscription.phrase, manuscript),
+          following.held(name, manuscript),
+        )
+    }
+}
+
+spec fn are_distinct(updates: [(Name, Update)]) -> Bool {
+  every j in 0..updates.size {
+    every i in 0..j { updates[i].0 != updates[j].0 }
+  }
+}
+
+spec fn tells(news: News, was: [Match], now: [Match]) -> Bool {
+  if are_in_order(was) and are_in_order(now) { news.is_difference(was, now) } else { true }
+}
+
+spec fn has_update(updates: [(Name, Update)], manuscript: Name) -> Bool {
+  updates.any(it => it.0 == manuscript)
+}
+
+spec fn are_right_updates(
+  following: Following,
+  name: Name,
+  phrase: Phrase,
+  library: Library,
+  updates: [(Name, Update)],
+) -> Bool {
+  are_distinct(updates) and every (manuscript, update) in updates {
+    update.makes_right(library.reading(phrase, manuscript), following.held(name, manuscript))
+  }
+}
+
+spec fn Following.can_catch_up(self, name: Name, earlier: Library, library: Library) -> Bool {
+  earlier.is_valid()
+    and library.is_valid()
+    and library.follows(earlier)
+    and @is_up_to_date(name, earlier)
+}
+
+spec fn Following.differs_only_in(self, earlier: Following, name: Name) -> Bool {
+  every other: Name {
+    other == name or identical(@subscriptions.get(other), earlier.subscriptions.get(other))
+  }
+}
+
 // A connection has to remember each match in order to withdraw it, so their number is limited.
 pub fn Following.new(max_matches: Size = 100_000) -> Following { Following { max_matches } }
 
 pub fn Following.follow(edit self, name: Name, phrase: Phrase) {
+  claim if succeeds {
+    @is_up_to_date(name, nothing_yet()) and @phrase(name) == phrase
+  }
+
+  claim @differs_only_in(old self, name)
+  claim if fails { identical(self, old self) }
+
   if @subscriptions.has(name) { fail Refusal.exists }
   if @subscriptions.size >= max_phrases { fail Refusal.full }
   @subscriptions[name] = Subscription { phrase }
@@ -34,6 +113,8 @@ pub fn Following.follow(edit self, name: Name, phrase: Phrase) {
 
 // Returns false if no such phrase was followed.
 pub fn Following.unfollow(edit self, name: Name) -> Bool {
+  claim @differs_only_in(old self, name) and not @subscriptions.has(name)
+
   @subscriptions.swap_remove(name) is not none
 }
 
@@ -53,13 +134,28 @@ pub fn Following.names_behind(self, revision: Int) -> List<Name> {
 // Searches what has changed. This is the slow part, and it changes nothing.
 pub fn Following.look(self, name: Name, library: Library) -> Findings {
   claim if succeeds { result.are_for(@phrase(name)) }
+  claim every earlier: Library {
+    if succeeds and @can_catch_up(name, earlier, library) { result.are_right(self, name, library) }
+  }
 
   subscription = @subscription(name)
   room =
     @max_matches - (@subscriptions.map((_, it) => it.match_count).sum() - subscription.match_count)
 
   var updates = List<(Name, Update)>(), match_count = subscription.match_count, found = 0
-  for manuscript, change in library.changes_since(subscription.revision) {
+  changes = library.changes_since(subscription.revision)
+  for manuscript, change in changes {
+    invariant every (done, _) in updates { not _rest.has(done) }
+    invariant every earlier: Library {
+      if @can_catch_up(name, earlier, library) {
+        are_right_updates(self, name, subscription.phrase, library, updates) and every other: Name {
+          _rest.has(other)
+            or has_update(updates, other)
+            or are_right_matches(library.reading(subscription.phrase, other), @held(name, other))
+        }
+      }
+    }
+
     update = tracking.rescan(
       subscription.phrase,
       if subscription.matches.get(manuscript) is some(held) { held[..] } else { [] },
@@ -67,6 +163,31 @@ pub fn Following.look(self, name: Name, library: Library) -> Findings {
       (start, end) => library.notes(manuscript, start, end),
       room - found,
     )
+
+    prove every earlier: Library {
+      if @can_catch_up(name, earlier, library) {
+        update.makes_right(
+          library.reading(subscription.phrase, manuscript),
+          @held(name, manuscript),
+        )
+      }
+    } by {
+      versions = library.versions_since(earlier, manuscript)
+      prove library.has_changed_by(earlier, manuscript, change)
+      prove change.describes(versions)
+      prove every start in 0..=change.size {
+        every end in start..=change.size {
+          if library.notes(manuscript, start, end) returns notes {
+            notes == versions.now[start..end]
+          }
+        }
+      }
+
+      prove are_right_matches(
+        earlier.reading(subscription.phrase, manuscript),
+        @held(name, manuscript),
+      )
+    }
 
     found += update.matches.size
     match_count = match_count - (update.last - update.first) + update.matches.size
@@ -81,7 +202,24 @@ pub fn Following.look(self, name: Name, library: Library) -> Findings {
 
 // Records what `look` just found, and returns the news from each manuscript.
 pub fn Following.accept(edit self, name: Name, findings: Findings) -> List<(Name, News)> {
-  claim @phrase(name) == (old self).phrase(name)
+  claim every library: Library {
+    if findings.are_right(old self, name, library) { @is_up_to_date(name, library) }
+  }
+
+  // The scholar is told of just the matches that came or went.
+  claim every library: Library {
+    if findings.are_right(old self, name, library) {
+      result.map(it => it.0) == findings.updates.map(it => it.0)
+        and (every (manuscript, news) in result {
+          tells(news, (old self).held(name, manuscript), @held(name, manuscript))
+        })
+        and every other: Name {
+          has_update(findings.updates, other) or @held(name, other) == (old self).held(name, other)
+        }
+    }
+  }
+
+  claim @phrase(name) == (old self).phrase(name) and @differs_only_in(old self, name)
   claim if findings.are_for(@phrase(name)) {
     every (_, news) in result { are_within_tolerance(@phrase(name), news.found) }
   }
@@ -91,7 +229,27 @@ pub fn Following.accept(edit self, name: Name, findings: Findings) -> List<(Name
   subscription.match_count = findings.match_count
 
   var news = List<(Name, News)>()
-  for (manuscript, update) in findings.updates {
+  for at, (manuscript, update) in findings.updates {
+    invariant subscription.revision == findings.revision
+      and subscription.phrase == (old self).phrase(name)
+    invariant news.size == at and every i in 0..at { news[i].0 == findings.updates[i].0 }
+    invariant if are_distinct(findings.updates) {
+      every (done, told) in news {
+        tells(told, (old self).held(name, done), subscription.held(done))
+      }
+    }
+
+    invariant if are_distinct(findings.updates) {
+      (every (done, applied) in findings.updates[..at] {
+        applied.fits((old self).held(name, done))
+          and subscription.held(done) == applied.applied_to((old self).held(name, done))
+      })
+        and every other: Name {
+          has_update(findings.updates[..at], other)
+            or subscription.held(other) == (old self).held(name, other)
+        }
+    }
+
     edit held = subscription.matches.get_or_insert(manuscript, [])
     news.push((manuscript, tracking.apply(edit held, update)))
     if held.is_empty() { subscription.matches.swap_remove(manuscript) }

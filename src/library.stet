@@ -3,8 +3,10 @@ import server/saved_state
 import server/store
 import ./names { Name }
 import ./notes { Note }
+import ./phrases { Phrase }
 import ./refusal { Refusal }
 import ./tracking { Change, Versions }
+import ./verdicts { Reading }
 
 part proofs/library
 
@@ -73,6 +75,10 @@ pub spec fn Library.melody(self, name: Name) -> [Note] {
   claim every i in 0..result.size { result[i] == @note_at(name, i) }
 
   range_list(0, @state_of(name).size).map(i => @note_at(name, i))
+}
+
+pub spec fn Library.reading(self, phrase: Phrase, name: Name) -> Reading {
+  Reading { phrase, melody: @melody(name), is_whole: @state_of(name).is_finished }
 }
 
 // Each manuscript has just the pages that its size calls for, and all but the last are full.

@@ -62,6 +62,18 @@ pub spec fn are_right_matches(reading: Reading, matches: [Match]) -> Bool {
   has_chosen_between(reading, matches, 0, reading.melody.size)
 }
 
+pub spec fn Update.fits(self, held: [Match]) -> Bool { @first <= @last <= held.size }
+
+pub spec fn Update.applied_to(self, held: [Match]) -> [Match] {
+  require @fits(held)
+
+  held[..@first] + @matches + held[@last..]
+}
+
+pub spec fn Update.makes_right(self, reading: Reading, held: [Match]) -> Bool {
+  @fits(held) and are_right_matches(reading, @applied_to(held))
+}
+
 // A melody has only one right list of matches, so it doesn't matter how it was typed or corrected.
 pub proof fn same_melody_same_matches(reading: Reading, matches: [Match], others: [Match]) {
   require are_right_matches(reading, matches), are_right_matches(reading, others)
@@ -115,7 +127,12 @@ pub spec fn Change.describes(self, versions: Versions) -> Bool {
         and versions.was_finished == @is_finished))
 }
 
-spec fn is_true_account(
+// To a proof, this is none if the call doesn't return.
+fn answer_of(read: fn(Size, Size) -> List<Note>, start: Size, end: Size) -> List<Note>? {
+  read(start, end)
+}
+
+pub spec fn is_true_account(
   phrase: Phrase,
   held: [Match],
   change: Change,
@@ -128,7 +145,9 @@ spec fn is_true_account(
       held,
     )
     and every start in 0..=change.size {
-      every end in start..=change.size { read(start, end) == versions.now[start..end] }
+      every end in start..=change.size {
+        if answer_of(read, start, end) is some(notes) { notes == versions.now[start..end] }
+      }
     }
 }
 
@@ -147,11 +166,10 @@ pub fn rescan(
   // If the matches were right before the change, then they're right once the update is applied.
   claim every versions: Versions {
     if succeeds and is_true_account(phrase, held, change, versions, read) {
-      result.first <= result.last <= held.size
-        and are_right_matches(
-          Reading { phrase, melody: versions.now, is_whole: change.is_finished },
-          held[..result.first] + result.matches + held[result.last..],
-        )
+      result.makes_right(
+        Reading { phrase, melody: versions.now, is_whole: change.is_finished },
+        held,
+      )
     }
   }
 
@@ -243,7 +261,7 @@ pub fn rescan(
 
 pub fn apply(edit held: List<Match>, update: Update) -> News {
   require update.first <= update.last <= held.size
-  claim held == (old held)[..update.first] + update.matches + (old held)[update.last..]
+  claim held == update.applied_to(old held)
 
   claim if are_in_order(old held) and are_in_order(held) { result.is_difference(old held, held) }
 

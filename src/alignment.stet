@@ -136,8 +136,6 @@ pub proof fn no_alignment_is_cheaper(phrase: Phrase, passage: [Note], rows: [Row
   claim match_cost(phrase, passage) <= rows.sum(row => row.cost(phrase.prices))
 
   beginning_is_no_cheaper(phrase, passage, rows, passage.size, phrase.steps.size)
-  prove match_cost(phrase, passage)
-    <= costs.cost_if_ended(phrase, passage, phrase.steps.size - loose_steps(rows))
 }
 
 // Follows the best anchor at the passage's last note back to the start, so the last move is first.
@@ -148,9 +146,6 @@ fn cheapest_moves(phrase: Phrase, passage: [Note]) -> List<Move> {
 
   anchors = find_anchors(phrase, passage)
   endings = anchors.filter(anchor => anchor.notes == passage.size)
-  prove any it in endings {
-    costs.cost_if_ended(phrase, passage, it.steps) == match_cost(phrase, passage)
-  }
 
   var anchor =
     endings.min_by(ending => ending.final_cost(phrase)) else panic("the passage doesn't match")

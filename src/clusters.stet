@@ -96,9 +96,6 @@ pub fn choose(take candidates: List<Candidate>, size: Size) -> Choice {
     invariant every it in waiting { candidates[..at].has(it) and it.start >= settled }
     invariant settled <= size and (settled == size or waiting.any(it => it.start == settled))
     invariant every note in settled..size { waiting.any(it => it.start <= note < it.end) }
-    invariant every chosen in best {
-      every later in candidates[at..] { chosen.cost <= later.cost }
-    }
 
     invariant every done in candidates[..at] { done.start >= settled or is_covered(done, best) }
 

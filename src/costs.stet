@@ -242,13 +242,8 @@ pub proof fn later_notes_are_ignored(
   claim paired_cost(phrase, melody[..size], notes, steps)
     == paired_cost(phrase, melody, notes, steps)
 
-  if notes == 0 {
-    paired_cost_at_start(phrase, melody)
-    paired_cost_at_start(phrase, melody[..size])
-    return
-  }
+  if notes == 0 { return }
 
-  prove every n in 0..=notes { rise(melody[..size], n) == rise(melody, n) }
   prove every n in 0..notes {
     every s in 0..steps {
       paired_cost(phrase, melody[..size], n, s) == paired_cost(phrase, melody, n, s)
@@ -312,10 +307,6 @@ pub proof fn matches_are_short(phrase: Phrase, passage: [Note]) {
   } by {
     extra_notes_cost(phrase, passage, notes, steps)
   }
-
-  prove every steps in 0..=phrase.steps.size {
-    cost_if_continued(phrase, passage, passage.size, steps) <= cost_if_ended(phrase, passage, steps)
-  }
 }
 
 proof fn later_pair_costs_more(phrase: Phrase, passage: [Note], size: Int, notes: Int, steps: Int) {
@@ -335,7 +326,6 @@ proof fn later_pair_costs_more(phrase: Phrase, passage: [Note], size: Int, notes
       later_pair_costs_more(phrase, passage, size, n, s)
     } else {
       later_notes_are_ignored(phrase, passage, size, n, s)
-      prove cost_so_far(phrase, passage[..size]) <= cost_if_continued(phrase, passage[..size], n, s)
     }
   }
 }
@@ -361,8 +351,6 @@ pub proof fn cost_only_grows(phrase: Phrase, passage: [Note], size: Int) {
       later_pair_costs_more(phrase, passage, size, notes, steps)
     } else {
       later_notes_are_ignored(phrase, passage, size, notes, steps)
-      prove cost_so_far(phrase, passage[..size])
-        <= cost_if_continued(phrase, passage[..size], notes, steps)
     }
   }
 }

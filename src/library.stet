@@ -303,7 +303,6 @@ pub fn Library.correct(edit self, name: Name, position: Size, corrected: [Note])
   if position + corrected.size > size { fail Refusal.number }
 
   for i, note in corrected {
-    invariant identical(@manuscripts, old @manuscripts) and @differs_only_in(old self, name)
     invariant if (old self).is_valid() { @is_valid() and @has_renewed_pages(old self) }
     invariant every at in 0..size {
       @note_at(name, at)

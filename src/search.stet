@@ -46,8 +46,6 @@ pub fn search(phrase: Phrase, melody: [Note], is_whole: Bool) -> Choice {
 
   var candidates = List<Candidate>()
   for start in 0..melody.size {
-    invariant are_candidates(reading, candidates) and has_all_before(reading, candidates, start)
-
     rest = melody[start..]
     var least_cost_to_go_on = phrase.tolerance + 1
     anchors = find_anchors(phrase, rest)

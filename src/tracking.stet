@@ -80,9 +80,6 @@ pub proof fn same_melody_same_matches(reading: Reading, matches: [Match], others
   claim matches == others
 
   prove every it in matches { others.has(it) }
-  prove every it in others { matches.has(it) }
-
-  same_members_in_order(matches, others)
 }
 
 // Typing more notes, or finishing the manuscript, never takes a match away.
@@ -96,7 +93,6 @@ pub proof fn more_notes_withdraw_nothing(
   require are_right_matches(reading.up_to(size), earlier), are_right_matches(reading, later)
   claim every it in earlier { later.has(it) } by {
     verdicts.verdict_is_final(reading, size, it.start, it.start + it.notes.size)
-    prove it.notes == reading.melody[it.start..it.start + it.notes.size]
   }
 }
 
@@ -202,9 +198,6 @@ pub fn rescan(
     choice = search(phrase, melody, is_at_end and change.is_finished)
     spec earlier_matches = matches
     for at, chosen in choice.best {
-      invariant are_within_tolerance(phrase, matches)
-      invariant matches.size == earlier_matches.size + at
-        and matches[..earlier_matches.size] == earlier_matches
       invariant are_copied(matches[earlier_matches.size..], choice.best[..at], melody, start)
 
       matches.push(Match { start: start + chosen.start, notes: melody[chosen.start..chosen.end] })

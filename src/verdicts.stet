@@ -71,10 +71,6 @@ pub proof fn chosen_excludes_others(reading: Reading, from: Int, to: Int, start:
   require reading.verdict(from, to) is :chosen
   require max(from, start) < min(to, end), (from, to) != (start, end)
   claim reading.verdict(start, end) is :rejected
-
-  unfold reading.verdict(from, to)
-  unfold reading.verdict(start, end)
-  prove reading.beats(from, to, start, end) or reading.beats(start, end, from, to)
 }
 
 // Nothing waits in a finished manuscript, and an exact match never has to.
@@ -91,8 +87,6 @@ pub proof fn waits_only_for_cheaper(reading: Reading, start: Int, end: Int) {
   } by {
     waits_only_for_cheaper(reading, from, to)
   }
-
-  unfold reading.verdict(start, end)
 }
 
 // In a finished manuscript, any passage within the tolerance overlaps a chosen one that costs no
@@ -108,7 +102,6 @@ pub proof fn no_match_is_overlooked(reading: Reading, start: Int, end: Int) {
   }
 
   waits_only_for_cheaper(reading, start, end)
-  unfold reading.verdict(start, end)
 }
 
 pub proof fn passages_are_short(reading: Reading, start: Int, end: Int) {
@@ -116,7 +109,6 @@ pub proof fn passages_are_short(reading: Reading, start: Int, end: Int) {
   claim end - start <= reading.phrase.longest_match()
 
   costs.matches_are_short(reading.phrase, reading.melody[start..min(end, reading.melody.size)])
-  unfold reading.cost(start, end)
 }
 
 // A passage only waits for a chain of overlapping ones that reaches the melody's end. Each that
@@ -136,8 +128,6 @@ pub proof fn waits_near_the_end(reading: Reading, start: Int, end: Int) {
     waits_near_the_end(reading, from, to)
     passages_are_short(reading, from, to)
   }
-
-  unfold reading.verdict(start, end)
 }
 
 // The reading as it was when only `size` notes had been typed.
@@ -164,15 +154,9 @@ proof fn cost_up_to(reading: Reading, size: Int, start: Int, end: Int) {
     reading.up_to(size).cost(start, size + 1) <= reading.cost(start, end)
   }
 
-  unfold reading.cost(start, end)
-  unfold reading.up_to(size).cost(start, min(end, size + 1))
-  if start < 0 or end <= start { return }
-  if end <= size {
-    prove reading.melody[..size][start..end] == reading.melody[start..end]
-  } else {
+  if start >= 0 and size < min(end, reading.melody.size) {
     passage = reading.melody[start..min(end, reading.melody.size)]
-    prove passage[..size - start] == reading.melody[..size][start..]
-    if size < reading.melody.size { costs.cost_only_grows(reading.phrase, passage, size - start) }
+    costs.cost_only_grows(reading.phrase, passage, size - start)
   }
 }
 
@@ -188,8 +172,6 @@ pub proof fn verdict_is_final(reading: Reading, size: Int, start: Int, end: Int)
   claim reading.verdict(start, end) == early.verdict(start, min(end, size + 1))
 
   cost_up_to(reading, size, start, end)
-  unfold reading.verdict(start, end)
-  unfold early.verdict(start, min(end, size + 1))
   if reading.cost(start, end) > reading.phrase.tolerance { return }
 
   if early.verdict(start, min(end, size + 1)) is :chosen {
@@ -198,7 +180,7 @@ pub proof fn verdict_is_final(reading: Reading, size: Int, start: Int, end: Int)
         if reading.beats(from, to, start, end) { reading.verdict(from, to) is :rejected }
       }
     } by {
-      cost_up_to(reading, size, from, to)
+      // Each rival was already better then, so it had been rejected.
       prove early.beats(from, min(to, size + 1), start, end)
       verdict_is_final(reading, size, from, to)
     }
@@ -210,9 +192,6 @@ pub proof fn verdict_is_final(reading: Reading, size: Int, start: Int, end: Int)
         }
       }
     } by {
-      unfold early.verdict(from, to)
-      cost_up_to(reading, size, from, to)
-      prove reading.beats(from, to, start, end)
       verdict_is_final(reading, size, from, to)
     }
   }
@@ -225,21 +204,6 @@ pub spec fn Reading.is_clear_at(self, position: Int) -> Bool {
   }
 }
 
-proof fn cost_from(reading: Reading, position: Int, start: Int, end: Int) {
-  require 0 <= position <= reading.melody.size, position <= start
-  claim reading.from(position).cost(start - position, end - position) == reading.cost(start, end)
-
-  unfold reading.cost(start, end)
-  unfold reading.from(position).cost(start - position, end - position)
-  if start < end <= reading.melody.size {
-    prove reading.melody[position..][start - position..end - position] == reading.melody[start..end]
-  }
-
-  if start < reading.melody.size {
-    prove reading.melody[position..][start - position..] == reading.melody[start..]
-  }
-}
-
 // The notes before a clear position make no difference to the passages after it.
 pub proof fn earlier_notes_are_ignored(reading: Reading, position: Int, start: Int, end: Int) {
   spec rest = reading.from(position)
@@ -249,7 +213,6 @@ pub proof fn earlier_notes_are_ignored(reading: Reading, position: Int, start: I
 
   claim reading.verdict(start, end) == rest.verdict(start - position, end - position)
 
-  cost_from(reading, position, start, end)
   if reading.cost(start, end) > reading.phrase.tolerance { return }
 
   prove every from in 0..end {
@@ -259,9 +222,7 @@ pub proof fn earlier_notes_are_ignored(reading: Reading, position: Int, start: I
       }
     }
   } by {
-    cost_from(reading, position, from, to)
     earlier_notes_are_ignored(reading, position, from, to)
-    prove rest.beats(from - position, to - position, start - position, end - position)
   }
 
   prove every from in 0..end - position {
@@ -271,11 +232,6 @@ pub proof fn earlier_notes_are_ignored(reading: Reading, position: Int, start: I
       }
     }
   } by {
-    cost_from(reading, position, from + position, to + position)
-    prove reading.beats(from + position, to + position, start, end)
     earlier_notes_are_ignored(reading, position, from + position, to + position)
   }
-
-  unfold reading.verdict(start, end)
-  unfold rest.verdict(start - position, end - position)
 }

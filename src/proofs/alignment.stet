@@ -133,17 +133,7 @@ proof fn beginning_is_no_cheaper(
   (earlier, last) = (rows[..rows.size - 1], rows[rows.size - 1])
   n = if last is :missing(_) { notes } else { notes - 1 }
   s = if last is :ornament(_) { steps } else { steps - 1 }
-  prove rows == earlier + [last]
-  prove n >= 0 and earlier.filter_map(row => row.note()) == passage[..n]
-  prove s >= 0 and earlier.filter_map(row => row.step()) == phrase.steps[..s]
   beginning_is_no_cheaper(phrase, passage, earlier, n, s)
-  if last.note() is some(note) {
-    prove costs.rise(passage, notes) == costs.rise(passage, n) + note.step
-  }
-
-  if last.step() is some(step) {
-    prove costs.phrase_rise(phrase, steps) == costs.phrase_rise(phrase, s) + step
-  }
 
   if n < notes and s < steps {
     costs.paired_cost_is_least(

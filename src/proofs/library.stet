@@ -37,10 +37,7 @@ proof fn changes_are_covered(library: Library, earlier: Library, name: Name, cha
       position < earlier.state_of(name).size
         and library.melody(name)[position] == earlier.melody(name)[position]
     }
-  } by {
-    old_page_is_unchanged(library, earlier, name, position)
   }
 
   if start > 0 { old_page_is_unchanged(library, earlier, name, start - 1) }
-  prove (change is not none and end == size) or library.state_of(name) == earlier.state_of(name)
 }

@@ -49,11 +49,6 @@ proof fn anchors_give_the_costs(reading: Reading, start: Int, anchors: [Anchor])
         or cost_so_far(phrase, rest) <= cost_with_ornaments(phrase, anchor, rest.size))
   } by {
     costs.later_notes_are_ignored(phrase, rest, anchor.notes, anchor.notes, anchor.steps)
-    prove rest[..anchor.notes] == reading.melody[start..start + anchor.notes]
-    prove costs.cost_if_ended(phrase, rest[..anchor.notes], anchor.steps)
-      == cost_with_missing(phrase, anchor)
-    prove costs.cost_if_continued(phrase, rest, anchor.notes, anchor.steps)
-      == cost_with_ornaments(phrase, anchor, rest.size)
   }
 
   claim every end in start + 1..=reading.melody.size {
@@ -64,8 +59,6 @@ proof fn anchors_give_the_costs(reading: Reading, start: Int, anchors: [Anchor])
       }
     }
   } by {
-    prove rest[..end - start] == reading.melody[start..end]
-    prove reading.cost(start, end) == match_cost(phrase, rest[..end - start])
     prove every steps in 0..=phrase.steps.size {
       costs.paired_cost(phrase, rest[..end - start], end - start, steps)
         == costs.paired_cost(phrase, rest, end - start, steps)
@@ -96,14 +89,10 @@ spec fn is_judged(reading: Reading, candidates: [Candidate], choice: Choice) -> 
 // Listing a passage again at a higher cost changes nothing.
 proof fn only_least_cost_counts(reading: Reading, candidates: [Candidate], choice: Choice) {
   require is_judged(reading, candidates, choice)
-  claim every it in choice.best { it.cost == reading.cost(it.start, it.end) } by {
-    prove has_candidate(candidates, it.start, it.end, reading.cost(it.start, it.end))
-  }
+  claim every it in choice.best { it.cost == reading.cost(it.start, it.end) }
 
   claim every it in choice.waiting {
     has_candidate(choice.waiting, it.start, it.end, reading.cost(it.start, it.end))
-  } by {
-    prove has_candidate(candidates, it.start, it.end, reading.cost(it.start, it.end))
   }
 }
 
@@ -132,13 +121,11 @@ proof fn verdict_is_right(
     verdict_is_right(reading, candidates, choice, from, to)
   }
 
-  prove has_candidate(candidates, start, end, reading.cost(start, end))
   if candidates.first_where(
     it => it.start == start and it.end == end and it.cost == reading.cost(start, end)
   ) is some(own) {
     prove reading.is_beaten_by(:chosen, start, end) == clusters.is_beaten(own, choice.best)
     prove reading.is_beaten_by(:waiting, start, end) == clusters.is_beaten(own, choice.waiting)
-    unfold reading.verdict(start, end)
   }
 }
 
@@ -154,7 +141,6 @@ proof fn choice_is_right(reading: Reading, candidates: [Candidate], choice: Choi
     or choice.waiting.any(it => it.start == choice.settled)
   claim is_right_choice(reading, choice)
 
-  only_least_cost_counts(reading, candidates, choice)
   prove every start in 0..reading.melody.size {
     every end in 0..=reading.melody.size + 1 {
       (reading.verdict(start, end) is :chosen) == has_span(choice.best, start, end)

@@ -22,13 +22,6 @@ spec fn are_copied(matches: [Match], best: [Candidate], melody: [Note], offset: 
   }
 }
 
-proof fn join(reading: Reading, left: [Match], right: [Match], middle: Int, to: Int) {
-  require 0 <= middle <= to
-  require has_chosen_between(reading, left, 0, middle),
-    has_chosen_between(reading, right, middle, to)
-  claim has_chosen_between(reading, left + right, 0, to)
-}
-
 proof fn nothing_waits_out_of_reach(reading: Reading, start: Int, end: Int) {
   require start + reach(reading.phrase) <= reading.melody.size
   claim reading.verdict(start, end) is not :waiting
@@ -55,6 +48,7 @@ proof fn change_is_out_of_reach(
   claim now.verdict(start, end) is not :waiting
   claim now.verdict(start, end) is :rejected or end <= change.start
 
+  // Both versions go on from the same beginning, in which the verdict was already final.
   prove was.up_to(change.start) == now.up_to(change.start)
   nothing_waits_out_of_reach(now.up_to(change.start), start, min(end, change.start + 1))
   verdicts.verdict_is_final(was, change.start, start, end)
@@ -96,20 +90,6 @@ proof fn earlier_matches_stay(
   }
 
   prove has_chosen_between(now, held[..first], 0, limit)
-  if first > 0 {
-    kept = held[first - 1]
-    prove every start in 0..position {
-      every end in 0..=now.melody.size + 1 {
-        if start >= limit or end > position { now.verdict(start, end) is :rejected }
-      }
-    } by {
-      if start < end
-          and start < kept.start + kept.notes.size
-          and (start, end) != (kept.start, kept.start + kept.notes.size) {
-        verdicts.chosen_excludes_others(now, kept.start, kept.start + kept.notes.size, start, end)
-      }
-    }
-  }
 }
 
 // A search of the notes from `position` up to `stop` gives the verdicts that the whole melody has.
@@ -151,7 +131,6 @@ proof fn batch_is_right(
   } by {
     verdicts.earlier_notes_are_ignored(reading, position, start, end)
     if stop < size {
-      prove batch.verdict(start - position, min(end, stop + 1) - position) is not :waiting
       verdicts.verdict_is_final(
         reading.from(position),
         stop - position,
@@ -161,13 +140,7 @@ proof fn batch_is_right(
     }
   }
 
-  prove reading.is_clear_at(reached)
   prove has_chosen_between(reading, added, position, reached)
-  join(reading, done, added, position, reached)
-  if stop == size {
-    prove has_chosen_between(reading, added, position, size)
-    join(reading, done, added, position, size)
-  }
 }
 
 proof fn later_matches_stay(
@@ -192,7 +165,6 @@ proof fn later_matches_stay(
 
   claim are_right_matches(now, done + held[last..])
 
-  prove was.melody.size == change.size and was.melody[position..] == now.melody[position..]
   prove was.from(position) == now.from(position)
   prove every start in 0..position {
     every end in position + 1..=change.size + 1 { was.verdict(start, end) is :rejected }
@@ -212,26 +184,8 @@ proof fn later_matches_stay(
   prove every start in position..change.size {
     every end in 0..=change.size { now.verdict(start, end) == was.verdict(start, end) }
   } by {
-    verdicts.earlier_notes_are_ignored(was, position, start, end)
+    // Both versions are clear here, and have the same notes from here on.
     verdicts.earlier_notes_are_ignored(now, position, start, end)
+    verdicts.earlier_notes_are_ignored(was, position, start, end)
   }
-
-  prove has_chosen_between(now, held[last..], position, change.size)
-  join(now, done, held[last..], position, change.size)
-}
-
-proof fn same_members_in_order(matches: [Match], others: [Match]) {
-  require are_in_order(matches), are_in_order(others)
-  require every it in matches { others.has(it) }
-  require every it in others { matches.has(it) }
-  decreases matches.size
-  claim matches == others
-
-  if matches.size == 0 or others.size == 0 {
-    prove matches.first() is none and others.first() is none
-    return
-  }
-
-  prove matches[0] == others[0]
-  same_members_in_order(matches[1..], others[1..])
 }

@@ -1,8 +1,12 @@
 // These tests run the real main on a simulated network, disk and clock.
+import random
 import tasks
 import server/scenarios {
   checkpoint, power_loss, send_sigterm, set_disk_fault, start, wait, write_bytes,
 }
+import ./model { matches_in, PhraseSample }
+import ./notes { format_note, format_step, Note, Step }
+import ./phrases { Phrase }
 
 with scenarios
 
@@ -296,5 +300,152 @@ test "when two scribes correct one match at once, the scholar ends up with both 
     expect receive("scholar").ends_with(
       "WITHDRAW p a 1-2\nMATCH p a 1-2 cost=0 rows=2\n  1 +1:2 +1 same 0\n  2 -1:3 -1 same 0"
     )
+  })
+}
+
+// ## A whole session
+
+type Action = append | correct | erase | finish | lose_power
+type Actions = List<Action> where it.size <= 12
+
+// One manuscript as a plain list, and the (start, end, cost) of each match that the scholar holds.
+type Session {
+  phrase: Phrase,
+  melody: List<Note> = [],
+  held: List<(Int, Int, Int)> = [],
+  is_finished: Bool = false,
+  restarts: Int = 0,
+}
+
+fn written(notes: [Note]) -> Text { notes.map(note => format_note(note)).join(" ") }
+
+fn random_notes(edit rng: random.Rng, count: Size) -> List<Note> {
+  List.filled_by(count, _ => Note { step: Step(rng.below(3) - 1), beats: u8(1 + rng.below(2)) })
+}
+
+fn number_in(word: Str) -> Int { word.to_int() else panic("{word} isn't a number") }
+
+fn Session.follow(edit self) {
+  prices = @phrase.prices
+  options = "ornament={prices.ornament} missing={prices.missing} altered={prices.altered}"
+  steps = @phrase.steps.map(step => format_step(step)).join(" ")
+  @held.clear()
+  @hear(send("scholar-{@restarts}", "FOLLOW p {@phrase.tolerance} {options} {steps}"))
+}
+
+// Sends a scribe's request, which `melody` already shows, and hears what comes of it.
+fn Session.write(edit self, request: Str) {
+  expect send("scribe-{@restarts}", request) == "OK {@melody.size}"
+  @hear(send("scholar-{@restarts}", "PING"))
+}
+
+fn Session.hear(edit self, text: Str) {
+  lines = text.lines()
+  for at, line in lines {
+    if line == "OK" or line.starts_with(" ") { continue }
+    words = line.words().list()
+    (first, last) = words[3].cut('-')
+    (start, end) = (number_in(first) - 1, number_in(last else ""))
+    if words[..3] == ["WITHDRAW", "p", "a"] {
+      _ = @held.remove(@held.find_where(it => (it.0, it.1) == (start, end)) else panic("not held"))
+      continue
+    }
+
+    expect words[..3] == ["MATCH", "p", "a"]
+    expect @held.all(it => it.1 <= start or end <= it.0)
+    (cost, rows) =
+      (number_in(words[4].trim_prefix("cost=")), number_in(words[5].trim_prefix("rows=")))
+    @check_rows(lines[at + 1..at + 1 + rows], start, end, cost)
+    @held.push((start, end, cost))
+  }
+}
+
+// Checks an alignment from its text alone, as a scholar could.
+fn Session.check_rows(self, rows: [Str], start: Int, end: Int, cost: Int) {
+  var position = start, steps = List<Int>(), gap = 0, total = 0
+  for row in rows {
+    [number, note, step, kind, price] = row.words().list()[..] else panic("a row has five words")
+    if note != "." {
+      expect (number, note) == ("{position + 1}", format_note(@melody[position]))
+      gap += @melody[position].step
+      position += 1
+    }
+
+    if step != "." {
+      steps.push(number_in(step))
+      gap -= number_in(step)
+    }
+
+    expect (kind, number_in(price)) == match (note, step) {
+      (".", _) => ("missing", @phrase.prices.missing)
+      (_, ".") => ("ornament", @phrase.prices.ornament)
+      _ if gap == 0 => ("same", 0)
+      _ => ("altered", @phrase.prices.altered)
+    }
+
+    if note != "." and step != "." { gap = 0 }
+    total += number_in(price)
+  }
+
+  expect position == end and steps == @phrase.steps.map(step => Int(step))
+  expect total == cost and cost <= @phrase.tolerance
+}
+
+fn Session.act(edit self, action: Action, edit rng: random.Rng) {
+  (size, at) = (@melody.size, rng.below(@melody.size + 1))
+  match action {
+    :append => {
+      if @is_finished {
+        expect send("scribe-{@restarts}", "NOTES a {size + 1} 0") == "ERR finished"
+        return
+      }
+
+      held = copy @held
+      added = random_notes(edit rng, 1 + rng.below(20))
+      @melody.extend(added)
+      @write("NOTES a {size + 1} {written(added)}")
+      expect held.all(it => @held.has(it))
+    }
+    :correct => if at < size {
+      corrected = random_notes(edit rng, min(3, size - at))
+      for i, note in corrected { @melody[at + i] = note }
+      @write("CORRECT a {at + 1} {written(corrected)}")
+    }
+    :erase => {
+      @melody.truncate(at)
+      @is_finished = false
+      @write("ERASE a {at + 1}")
+    }
+    :finish => {
+      @is_finished = true
+      @write("FINISH a")
+    }
+    :lose_power => {
+      held = @held.sorted()
+      power_loss()
+      start([])
+      @restarts += 1
+      @follow()
+      expect @held == held
+    }
+  }
+}
+
+test "a scholar who reads the notices ends with the model's matches, despite power failures" (
+  sample: PhraseSample,
+  actions: Actions,
+  seed: u32,
+) {
+  set_time_limit(120s)
+  with_server(() => {
+    var rng = random.new(seed), session = Session { phrase: sample.phrase() }
+    session.follow()
+    session.melody = random_notes(edit rng, 55)  // A page ends at 64.
+    session.write("NOTES a 1 {written(session.melody)}")
+    for action in actions + [:finish] { session.act(action, edit rng) }
+
+    expect session.held.sorted() == matches_in(session.phrase, session.melody)
+    expect send("reader", "READ a 1")
+      == "OK {session.melody.size} {written(session.melody.first_items(256))}".trim_end()
   })
 }

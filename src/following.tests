@@ -31,6 +31,21 @@ test "the quota of matches covers all of a connection's phrases and manuscripts"
   expect catch_up(edit following, "down", library)[0].1.found.size == 1
 }
 
+test "a match that's withdrawn no longer counts toward the quota" {
+  var library = Library(), following = Following(max_matches: 2)
+  following.follow("up", Phrase([1], 0))
+  _ = library.append("a", 0, melody_of([1, 1]))
+  _ = catch_up(edit following, "up", library)
+
+  // The new matches are seen before the old ones are found to be gone.
+  _ = library.append("b", 0, melody_of([1, 1]))
+  _ = library.erase("a", 0)
+  expect catch_up(edit following, "up", library).map(((_, news)) => news.found.size) == [2, 0]
+
+  _ = library.append("a", 0, melody_of([1]))
+  expect following.look("up", library) fails TooManyMatches {}
+}
+
 type Edit = append | correct | erase | finish
 
 // A manuscript as a plain list, and the matches in it that the scholar has been told of.

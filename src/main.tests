@@ -63,6 +63,7 @@ test "a refused request is told why, and changes nothing" {
       ("READ a 3", "number"),
       ("FOLLOW p 0 missing=2", "arguments"),
       ("FOLLOW p 11 +1", "tolerance"),
+      ("FOLLOW p -1 +1", "tolerance"),
       ("FOLLOW p 0 missing=0 +1", "tolerance"),
       ("FOLLOW p 0 rhythm=1 +1", "tolerance"),
       ("FOLLOW p 0 +1:2", "note"),
@@ -108,6 +109,32 @@ test "whatever fails, a message is saved whole or not at all, and a confirmed on
 
     saved = send("reader", "READ a 63")
     expect saved == "OK 65 0 +1 -1" or (saved == "OK 63 0" and reply != "OK 65")
+  })
+}
+
+test "whatever fails, a correction or an erasure is whole or absent, and scholars agree with it" {
+  with_server(() => {
+    // Each request changes two pages.
+    (request, reply_if_saved, notes_if_saved) =
+      each(("CORRECT a 64 -1 +1", "OK 65", "OK 65 0 -1 +1"), ("ERASE a 64", "OK 63", "OK 63 0"))
+    expect send("scribe", "NOTES a 1{" 0".repeat(63)} +1 -1") == "OK 65"
+    reply = simulate(() => send("scribe", request))
+
+    saved = send("reader", "READ a 63")
+    is_saved = saved == notes_if_saved
+    expect is_saved or (saved == "OK 65 0 +1 -1" and reply != reply_if_saved)
+    expect headings(send("scholar", "FOLLOW p 0 +1 -1")).has("MATCH p a 64-65 cost=0 rows=2")
+      == not is_saved
+  })
+}
+
+test "a connection that follows nothing is closed after an hour of silence" {
+  with_server(() => {
+    expect send("client", "FOLLOW p 0 +1\nUNFOLLOW p") == "OK\nOK"
+    wait(59m)
+    expect receive("client") == ""
+    wait(2m)
+    expect receive("client") == "BYE idle"
   })
 }
 
@@ -273,6 +300,20 @@ test "a correction withdraws a match that no longer holds, and sends one that no
     expect receive("scholar") == "WITHDRAW p a 1-4"
     expect send("scribe", "CORRECT a 5 +1") == "OK 8"
     expect receive("scholar") == ""
+  })
+}
+
+test "a correction withdraws a match that could now be displaced, and it's sent again if it isn't" {
+  with_server(() => {
+    expect send("scribe", "NOTES a 1 +1 +5 +3 +1 +9") == "OK 5"
+    expect headings(send("scholar", "FOLLOW p 1 ornament=9 missing=9 +1 +2 +3 +1"))
+      == ["OK", "MATCH p a 1-4 cost=1 rows=4"]
+
+    // An exact match may now be under way from note 4.
+    expect send("scribe", "CORRECT a 5 +2") == "OK 5"
+    expect receive("scholar") == "WITHDRAW p a 1-4"
+    expect send("scribe", "NOTES a 6 +9") == "OK 6"
+    expect headings(receive("scholar")) == ["MATCH p a 1-4 cost=1 rows=4"]
   })
 }
 

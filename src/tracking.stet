@@ -1,7 +1,8 @@
 // Keeps a phrase's matches in one manuscript up to date, by searching again around what changed.
 //
 // Two facts make that safe. A note can't affect a match that starts more than `reach` notes before
-// it. And a search that begins anywhere outside a match finds the same matches from there on.
+// it. And a search that begins outside every match, whether certain or waiting, finds the same
+// matches from there on. They're `change_is_out_of_reach` and `verdicts.earlier_notes_are_ignored`.
 import ./clusters { Candidate, Choice }
 import ./costs { match_cost }
 import ./notes { Note }

@@ -112,20 +112,37 @@ test "whatever fails, a message is saved whole or not at all, and a confirmed on
   })
 }
 
-test "whatever fails, a correction or an erasure is whole or absent, and scholars agree with it" {
+// `run` sends a request that changes two pages, and returns whatever comes back.
+fn check_change_under_faults(run: fn(Str) -> Text) {
   with_server(() => {
-    // Each request changes two pages.
     (request, reply_if_saved, notes_if_saved) =
       each(("CORRECT a 64 -1 +1", "OK 65", "OK 65 0 -1 +1"), ("ERASE a 64", "OK 63", "OK 63 0"))
     expect send("scribe", "NOTES a 1{" 0".repeat(63)} +1 -1") == "OK 65"
-    reply = simulate(() => send("scribe", request))
+    reply = run(request)
 
-    saved = send("reader", "READ a 63")
-    is_saved = saved == notes_if_saved
-    expect is_saved or (saved == "OK 65 0 +1 -1" and reply != reply_if_saved)
-    expect headings(send("scholar", "FOLLOW p 0 +1 -1")).has("MATCH p a 64-65 cost=0 rows=2")
-      == not is_saved
+    // A change that wasn't confirmed may still be on its way to the disk, so this looks twice.
+    first = send("reader", "READ a 63")
+    expect first == notes_if_saved or (first == "OK 65 0 +1 -1" and reply != reply_if_saved)
+    wait(1m)
+    settled = send("reader", "READ a 63")
+    expect settled == first or settled == notes_if_saved
+
+    heard = headings(send("scholar", "FOLLOW p 0 +1 -1"))
+    expect heard.has("MATCH p a 64-65 cost=0 rows=2") == (settled != notes_if_saved)
   })
+}
+
+test "whatever fails, a correction or an erasure is whole or absent, and scholars agree with it" {
+  check_change_under_faults(request => simulate(() => send("scribe", request)))
+}
+
+test "a change that's still being saved when its scribe is cut off is whole or absent" {
+  check_change_under_faults(
+    request => simulate(
+      replay: "random_fault(step, 1), random_fault(step, 2), random_fault(step, 4), order(3264784000), dice(816196)",
+      () => send("scribe", request),
+    )
+  )
 }
 
 test "a connection that follows nothing is closed after an hour of silence" {

@@ -93,6 +93,33 @@ def widest_phrase():
     assert scholar.ask("UNFOLLOW p") == "OK"
 
 
+def full_quota():
+    """A phrase that's at its quota costs the scholar no other, however the notes are divided."""
+    scribe = Client()
+    for at in range(0, 100_000, 2000):
+        assert scribe.ask(f"NOTES common {at + 1}" + " +6" * 2000).startswith("OK")
+    assert scribe.ask("ERASE common 100000") == "OK 99999"
+
+    for messages in (["1 +7 -7 +6"], ["1 +7 -7", "3 +6"]):
+        scholar = following("0 +6")
+        assert scholar.ask("FOLLOW rare 0 +7 -7") == "OK"
+        assert len(scholar.hear()) == 99_999
+        heard = []
+        for message in messages:
+            assert scribe.ask(f"NOTES last {message}").startswith("OK")
+            heard += scholar.hear()
+        assert sorted(heard) == [
+            "MATCH p last 3-3 cost=0 rows=1",
+            "MATCH rare last 1-2 cost=0 rows=2",
+        ], heard
+
+        assert scribe.ask("NOTES last 4 +6") == "OK 4"
+        assert scholar.hear() == ["DROPPED p"]
+        assert scholar.ask("UNFOLLOW rare") == "OK"
+        assert scribe.ask("ERASE last 1") == "OK 0"
+    assert scribe.ask("ERASE common 1") == "OK 0"
+
+
 def fill_library():
     scribe, notes, size = Client(), " ".join(melody(2500)), 0
     while (reply := scribe.ask(f"NOTES long {size + 1} {notes}")).startswith("OK"):
@@ -114,6 +141,7 @@ def main():
     try:
         many_clients()
         widest_phrase()
+        full_quota()
         fill_library()
         stop_broker(broker)
         broker = start_broker()

@@ -112,3 +112,59 @@ test "a scholar who sees several edits at once still ends with the model's match
       == matches_in(sample.phrase(), it.melody).map(((start, end, _)) => (start, end))
   }
 }
+
+// Catches up as a connection does, and returns the names of the phrases that are still followed.
+fn catch_up_all(edit following: Following, library: Library) -> List<Name> {
+  for name in following.names_behind(library.revision) {
+    _ = catch_up(edit following, name, library) catch TooManyMatches(_) {
+      _ = following.unfollow(name)
+    }
+  }
+
+  following.subscriptions.keys().sorted()
+}
+
+test "however melodies are divided, a phrase is dropped just if its own matches pass the quota" (
+  samples: [PhraseSample; 3],
+  seed: u32,
+) {
+  var rng = random.new(seed), library = Library()
+  melodies = List.filled_by(2, _ => melody_of(List.filled_by(40, _ => rng.below(3) - 1)))
+  counts = samples.map(it => melodies.sum(melody => matches_in(it.phrase(), melody).size))
+
+  // One of the phrases is just at the quota, or just over it.
+  quota = max(counts[rng.below(3)] - rng.below(2), 0)
+  var following = Following(max_matches: quota)
+  for i, it in samples { following.follow("p{i}", it.phrase()) }
+  for i, melody in melodies {
+    for part in melody.chunks(1 + rng.below(40)) {
+      _ = library.append("m{i}", library.manuscript("m{i}").size catch _ { 0 }, part)
+      _ = catch_up_all(edit following, library)
+    }
+
+    _ = library.finish("m{i}")
+  }
+
+  kept = catch_up_all(edit following, library)
+  for i, count in counts { expect kept.has("p{i}") == (count <= quota) }
+}
+
+test "whatever is edited, a phrase fares the same beside others as it would alone" (
+  samples: [PhraseSample; 3],
+  quota: u8,
+  seed: u32,
+) {
+  var rng = random.new(seed), library = Library(), mirror = Mirror { name: "a" }
+  var together = Following(max_matches: quota % 60), alone = copy together
+  _ = library.append("a", 0, [])
+  for i, it in samples { together.follow("p{i}", it.phrase()) }
+  name: Name = "p{rng.below(3)}"
+  alone.follow(name, together.phrase(name))
+
+  for _ in 0..12 {
+    mirror.make_random_edit(edit library, edit rng)
+    _ = catch_up_all(edit together, library)
+    _ = catch_up_all(edit alone, library)
+    expect together.subscriptions.get(name)?.matches == alone.subscriptions.get(name)?.matches
+  }
+}

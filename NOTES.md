@@ -6,7 +6,7 @@
 - **Should scribes sign in?** The spec has no accounts, so anyone who can connect may write to any manuscript.
 
 ## What must always hold
-1. The same melody gives me the same notices, however the scribe divides it into messages.
+1. The same melody gives me the same matches, however the scribe divides it into messages, and whatever other phrases I follow.
 2. The differences that a notice lists add up exactly to its cost, and that's within my tolerance.
 3. A notice's alignment is true: it has each note of the passage and each note of my phrase, once and in order.
 4. I get the best of each cluster and no more. My matches never overlap, and any passage within my tolerance overlaps one that costs no more than it does.

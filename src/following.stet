@@ -95,7 +95,9 @@ spec fn Following.differs_only_in(self, earlier: Following, name: Name) -> Bool 
   }
 }
 
-// A connection has to remember each match in order to withdraw it, so their number is limited.
+// A connection has to remember each match in order to withdraw it, so their number is limited. Each
+// phrase has its own quota. If they shared one, which of them was dropped would depend on how the
+// scribes divided their notes.
 pub fn Following.new(max_matches: Size = 100_000) -> Following { Following { max_matches } }
 
 pub fn Following.follow(edit self, name: Name, phrase: Phrase) {
@@ -139,9 +141,6 @@ pub fn Following.look(self, name: Name, library: Library) -> Findings {
   }
 
   subscription = @subscription(name)
-  room =
-    @max_matches - (@subscriptions.map((_, it) => it.match_count).sum() - subscription.match_count)
-
   var updates = List<(Name, Update)>(), match_count = subscription.match_count, found = 0
   changes = library.changes_since(subscription.revision)
   for manuscript, change in changes {
@@ -161,7 +160,7 @@ pub fn Following.look(self, name: Name, library: Library) -> Findings {
       if subscription.matches.get(manuscript) is some(held) { held[..] } else { [] },
       change,
       (start, end) => library.notes(manuscript, start, end),
-      room - found,
+      @max_matches - found,
     )
 
     prove every earlier: Library {
@@ -196,7 +195,7 @@ pub fn Following.look(self, name: Name, library: Library) -> Findings {
     }
   }
 
-  if match_count > room { fail TooManyMatches {} }
+  if match_count > @max_matches { fail TooManyMatches {} }
   Findings { revision: library.revision, updates, match_count }
 }
 

@@ -12,8 +12,8 @@ test "a connection follows at most 64 phrases" {
   expect following.follow("more", Phrase([1], 0)) fails :full
 }
 
-test "the quota of matches covers all of a connection's phrases and manuscripts" {
-  var library = Library(), following = Following(max_matches: 3)
+test "a phrase's quota covers its matches in every manuscript" {
+  var library = Library(), following = Following(max_matches: 2)
   following.follow("up", Phrase([1], 0))
   following.follow("down", Phrase([-1], 0))
   _ = library.append("a", 0, melody_of([1, -1]))
@@ -25,9 +25,8 @@ test "the quota of matches covers all of a connection's phrases and manuscripts"
   _ = library.append("b", 1, melody_of([0]))
   expect catch_up(edit following, "up", library).all(((_, news)) => news.found.is_empty())
 
-  _ = library.append("b", 2, melody_of([-1]))
-  expect following.look("down", library) fails TooManyMatches {}
-  expect following.unfollow("up")
+  _ = library.append("b", 2, melody_of([-1, 1]))
+  expect following.look("up", library) fails TooManyMatches {}
   expect catch_up(edit following, "down", library)[0].1.found.size == 1
 }
 

@@ -24,8 +24,7 @@ pub const options: listener.Options = listener.Options {
   request_read_timeout: 5m,
   shutdown_timeout: 4s,
   files_per_connection: 0,
-  memory_per_connection: 1 << 20,  // That's a few thousand matches. A full quota takes about 80 MB.
-  limits: tasks.Limits { cpu: :per_slice(10s), memory: 256 << 20 },
+  memory_per_connection: 1 << 20,  // That's a few thousand matches. The quotas allow far more.
 }
 
 pub fn handle_connection(edit connection: listener.Connection) {

@@ -1,58 +1,15 @@
 #!/usr/bin/env python3
 """Runs the built broker at its largest sizes. Tests of behavior are in src/main.tests."""
-import os
 import random
-import socket
-import subprocess
 from concurrent.futures import ThreadPoolExecutor
 
-PORT = int(os.environ["PORT"])
+from harness import Client, following, start_broker, stop_broker
+
 rng = random.Random(1)
-
-
-def start_broker():
-    command = [os.environ["PROGRAM"], "--listen", f"127.0.0.1:{PORT}"]
-    broker = subprocess.Popen(command, stdout=subprocess.PIPE)
-    assert broker.stdout.readline().startswith(b"listening"), "the broker didn't start"
-    return broker
-
-
-def stop_broker(broker):
-    broker.terminate()
-    assert broker.wait(20) == 0, "the broker didn't stop cleanly"
-
-
-class Client:
-    def __init__(self):
-        self.socket = socket.create_connection(("127.0.0.1", PORT), timeout=120)
-        self.lines = self.socket.makefile(encoding="utf-8")
-        self.notices = []
-
-    def ask(self, line):
-        """Returns the reply, and keeps the first line of each notice that comes before it."""
-        self.socket.sendall(line.encode() + b"\n")
-        for received in self.lines:
-            if received.startswith(("OK", "ERR", "BYE")):
-                return received.strip()
-            if not received.startswith(" "):
-                self.notices.append(received.strip())
-        raise AssertionError("the broker closed the connection")
-
-    def hear(self):
-        """Returns the notices for everything that has been saved since the last call."""
-        assert self.ask("PING") == "OK"
-        notices, self.notices = self.notices, []
-        return notices
 
 
 def melody(size):
     return rng.choices(["0", "+1", "+1", "-1", "-1", "+2", "-2"], k=size)
-
-
-def following(phrase):
-    scholar = Client()
-    assert scholar.ask(f"FOLLOW p {phrase}") == "OK"
-    return scholar
 
 
 def many_clients():

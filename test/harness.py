@@ -24,9 +24,16 @@ class Client:
         self.lines = self.socket.makefile(encoding="utf-8")
         self.notices = []
 
+    def send(self, line):
+        self.socket.sendall(line.encode() + b"\n")
+
+    def close(self):
+        self.lines.close()
+        self.socket.close()
+
     def ask(self, line):
         """Returns the reply, and keeps the first line of each notice that comes before it."""
-        self.socket.sendall(line.encode() + b"\n")
+        self.send(line)
         for received in self.lines:
             if received.startswith(("OK", "ERR", "BYE")):
                 return received.strip()

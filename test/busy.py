@@ -1,5 +1,9 @@
 #!/usr/bin/env python3
 """Runs the built broker during long searches, which take no time in src/main.tests."""
+import itertools
+import select
+import socket
+import struct
 import time
 
 from harness import Client, following, start_broker, stop_broker
@@ -39,11 +43,81 @@ def abandoned_erasure(broker):
     assert after.ask("READ page 1") == "OK 3 0 +1 +2"
 
 
+def reset(client):
+    client.socket.setsockopt(socket.SOL_SOCKET, socket.SO_LINGER, struct.pack("ii", 1, 0))
+    client.close()
+
+
+def stop_sending_first(client):
+    client.socket.shutdown(socket.SHUT_WR)
+    time.sleep(0.1)
+    client.close()
+
+
+WAYS_TO_LEAVE = [Client.close, reset, stop_sending_first]
+
+
+def abandoned_writes(broker):
+    """However a client leaves, no write that was waiting for its search is made afterward."""
+    writes = ["NOTES {} 4 +1", "CORRECT {} 1 +1", "ERASE {} 1", "FINISH {}"]
+    cases = list(itertools.product(writes, WAYS_TO_LEAVE, [True, False]))
+    scribe = Client()
+    for i, (write, leave, is_pipelined) in enumerate(cases):
+        assert scribe.ask(f"NOTES m{i} 1 0 0 0") == "OK 3"
+        client, request = Client(), write.format(f"m{i}")
+        if is_pipelined:
+            assert client.ask(f"FOLLOW p {SLOW_PHRASE}\nUNFOLLOW p\n{request}") == "OK"
+        else:
+            assert client.ask(f"FOLLOW p {SLOW_PHRASE}") == "OK"
+            client.send(request)
+        leave(client)
+
+    wait_until_idle(broker, 120)
+    for i, case in enumerate(cases):
+        assert scribe.ask(f"NOTES m{i} 4 -1") == "OK 4", case
+        assert scribe.ask(f"READ m{i} 1") == "OK 4 0 0 0 -1", case
+
+
+def piped_session():
+    """A client that has only stopped sending, as one that pipes in a file does, is still served."""
+    client = Client()
+    client.send(f"FOLLOW slow {SLOW_PHRASE}\nFOLLOW p 0 +3\nNOTES piped 1 +3\nPING")
+    client.socket.shutdown(socket.SHUT_WR)
+    assert [line for line in client.lines.read().splitlines() if line] == [
+        "OK", "OK", "OK 1", "MATCH p piped 1-1 cost=0 rows=1", "  1 +3 +3 same 0", "OK",
+    ]
+
+
+def abandoned_searches(broker):
+    """However a client leaves, its search stops, whether its phrase is new or is catching up."""
+    behind = [following(SLOW_PHRASE) for _ in WAYS_TO_LEAVE]
+    assert all(scholar.hear() == [] for scholar in behind)
+    type_run("long-run", 2_000_000)  # SLOW_PHRASE takes a minute over this.
+    new = [following(SLOW_PHRASE) for _ in WAYS_TO_LEAVE]
+
+    # This one stops sending, and only leaves after it has listened for a while.
+    lingering = following(SLOW_PHRASE)
+    lingering.send("PING")
+    lingering.socket.shutdown(socket.SHUT_WR)
+    time.sleep(1)
+    if select.select([lingering.socket], [], [], 0)[0]:
+        lingering.socket.recv(100)
+    lingering.close()
+
+    for scholar, leave in zip(behind + new, WAYS_TO_LEAVE * 2):
+        scholar.send("PING")
+        leave(scholar)
+    wait_until_idle(broker, 15)
+
+
 def main():
     broker = start_broker()
     try:
         type_run("run", 100_000)  # SLOW_PHRASE takes a few seconds over this.
         abandoned_erasure(broker)
+        abandoned_writes(broker)
+        piped_session()
+        abandoned_searches(broker)
         stop_broker(broker)
     finally:
         broker.kill()

@@ -1,14 +1,13 @@
 // Handles one connection. A write gets its reply only once it's on disk, and scholars see only
 // what's on disk. Each scholar's own task does their matching, so there's no queue of notices, and
 // one who reads slowly just sees several changes at once.
-import cores
 import error
 import net
-import tasks
 import server/listener
 import server/rules
-import ./following { Findings, Following }
+import ./following { Following }
 import ./library { database, Library }
+import ./looking
 import ./names { Name }
 import ./notes { format_note }
 import ./notices
@@ -72,7 +71,7 @@ fn read_line_or_news(edit connection: listener.Connection, following: Following)
 fn send_notices(edit connection: listener.Connection, edit following: Following) {
   for name in following.names_behind(database.state().revision) {
     connection.flush()
-    findings = look(following, name) catch TooManyMatches(_) {
+    findings = looking.look(connection.socket, following, name) catch TooManyMatches(_) {
       _ = following.unfollow(name)
       connection.send(notices.dropped(name))
       continue
@@ -85,14 +84,6 @@ fn send_notices(edit connection: listener.Connection, edit following: Following)
       }
     }
   }
-}
-
-// A new phrase is sought in the whole library, so this lets other connections run.
-fn look(following: Following, name: Name) -> Findings {
-  claim if succeeds { result.are_for(following.phrase(name)) }
-
-  library = database.state()
-  cores.compute(() => following.look(name, library)) else fail listener.EndReason.draining
 }
 
 pub fn send_goodbye(socket: net.Conn, reason: listener.EndReason) {

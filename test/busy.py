@@ -110,6 +110,23 @@ def abandoned_searches(broker):
     wait_until_idle(broker, 15)
 
 
+def crowd():
+    """Many scholars' long searches don't hold back the notices of one who's up to date."""
+    scribe, listener = Client(), following("10" + " +4" * 64)
+    assert listener.hear() == []
+
+    listener.socket.settimeout(10)
+    searching = []
+    for size in (8, 16, 64, 128):
+        while len(searching) < size:
+            searching.append(Client())
+            searching[-1].send(f"FOLLOW p {SLOW_PHRASE}")
+        time.sleep(1)
+
+        assert scribe.ask(f"NOTES live-{size} 1" + " +4" * 2560) == "OK 2560"
+        assert len(listener.hear()) == 40
+
+
 def main():
     broker = start_broker()
     try:
@@ -118,6 +135,7 @@ def main():
         abandoned_writes(broker)
         piped_session()
         abandoned_searches(broker)
+        crowd()
         stop_broker(broker)
     finally:
         broker.kill()

@@ -110,12 +110,16 @@ def abandoned_searches(broker):
     wait_until_idle(broker, 15)
 
 
+def promptly(client):
+    client.socket.settimeout(10)
+    return client
+
+
 def crowd():
-    """Many scholars' long searches don't hold back the notices of one who's up to date."""
-    scribe, listener = Client(), following("10" + " +4" * 64)
+    """However many long searches there are, everyone else is served. Returns their clients."""
+    listener = following("10" + " +4" * 64)
     assert listener.hear() == []
 
-    listener.socket.settimeout(10)
     searching = []
     for size in (8, 16, 64, 128):
         while len(searching) < size:
@@ -123,8 +127,18 @@ def crowd():
             searching[-1].send(f"FOLLOW p {SLOW_PHRASE}")
         time.sleep(1)
 
-        assert scribe.ask(f"NOTES live-{size} 1" + " +4" * 2560) == "OK 2560"
-        assert len(listener.hear()) == 40
+        name, scribe, newcomer = f"live-{size}", promptly(Client()), promptly(Client())
+        assert scribe.ask(f"NOTES {name} 1" + " +4" * 2560 + " -8") == "OK 2561"
+        assert promptly(Client()).ask(f"READ {name} 2561") == "OK 2561 -8"
+        assert len(promptly(listener).hear()) == 40
+
+        # A new phrase that's quick to seek doesn't wait for the slow ones.
+        assert newcomer.ask("FOLLOW p 0 -8") == "OK"
+        assert newcomer.hear() == [f"MATCH p {name} 2561-2561 cost=0 rows=1"]
+
+        assert scribe.ask(f"ERASE {name} 1") == "OK 0"
+        assert [notice.split()[0] for notice in listener.hear()] == ["WITHDRAW"] * 40
+    return searching
 
 
 def main():
@@ -135,8 +149,9 @@ def main():
         abandoned_writes(broker)
         piped_session()
         abandoned_searches(broker)
-        crowd()
+        searching = crowd()
         stop_broker(broker)
+        assert all(scholar.lines.read() == "OK\nBYE shutdown\n" for scholar in searching)
     finally:
         broker.kill()
 

@@ -126,6 +126,9 @@ fn Following.subscription(self, name: Name) -> read Subscription {
 
 pub fn Following.phrase(self, name: Name) -> read Phrase { @subscription(name).phrase }
 
+// The phrase hasn't been sought yet.
+pub fn Following.is_new(self, name: Name) -> Bool { @subscription(name).revision == 0 }
+
 // Returns none if nothing is followed.
 pub fn Following.oldest_revision(self) -> Int? { @subscriptions.map((_, it) => it.revision).min() }
 

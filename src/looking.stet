@@ -3,6 +3,7 @@ import cores
 import net
 import tasks
 import server/listener { EndReason }
+import server/slots
 import ./following { Findings, Following }
 import ./library { database }
 import ./names { Name }
@@ -15,11 +16,24 @@ const long_search = 500ms
 pub fn look(socket: net.ConnId, following: Following, name: Name) -> Findings {
   claim if succeeds { result.are_for(following.phrase(name)) }
 
-  findings = tasks.cancel_when(() => compute(following, name), () => wait_for_hang_up(socket))
+  findings = tasks.cancel_when(() => look_in_turn(following, name), () => wait_for_hang_up(socket))
   findings else fail if tasks.is_canceled() { EndReason.draining } else { EndReason.closed }
 }
 
-// Returns none if it's canceled.
+// A new phrase is sought in the whole library. If that takes long, it starts again when a core is
+// free for it, since a crowd of such searches would hold up everyone's notices.
+fn look_in_turn(following: Following, name: Name) -> Findings? {
+  if not following.is_new(name) { return compute(following, name) }
+
+  quick = tasks.limit_waits(long_search, () => compute(following, name))
+  if quick is not none { return quick }
+
+  // A tenant is a client's address. The spare slot is so that one address can't hold them all.
+  count = cores.count()
+  try slots.run_when_free("search", () => count + 1, forever, count, () => compute(following, name))
+}
+
+// Returns none if it's canceled or runs out of time.
 fn compute(following: Following, name: Name) -> Findings? {
   library = database.state()
   cores.compute(() => following.look(name, library))

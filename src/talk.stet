@@ -22,6 +22,7 @@ pub const options: listener.Options = listener.Options {
   idle_timeout: 1h,  // A scribe may spend a long time over one faded sign.
   request_read_timeout: 5m,
   shutdown_timeout: 4s,
+  queues_new_callers: false,  // A scribe mustn't wait in line behind scholars' searches.
   files_per_connection: 0,
   memory_per_connection: 1 << 20,  // That's a few thousand matches. The quotas allow far more.
 }

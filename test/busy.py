@@ -1,6 +1,7 @@
 #!/usr/bin/env python3
 """Runs the built broker during long searches, which take no time in src/main.tests."""
 import itertools
+import os
 import select
 import socket
 import struct
@@ -8,14 +9,18 @@ import time
 
 from harness import Client, following, start_broker, stop_broker
 
+CORES = 2
+
 # In a run of +5 this never matches, but it takes 50 notes to find that out from each start.
 SLOW_PHRASE = "10" + " +5" * 50 + " +9" * 14
 
 
-def type_run(name, size):
+def retype_run(size):
+    """Sets the length of the run of +5. SLOW_PHRASE takes about a second for each 20,000 notes."""
     scribe = Client()
+    assert scribe.ask("ERASE run 1") in ("OK 0", "ERR missing")
     for at in range(0, size, 2500):
-        assert scribe.ask(f"NOTES {name} {at + 1}" + " +5" * 2500).startswith("OK")
+        assert scribe.ask(f"NOTES run {at + 1}" + " +5" * 2500).startswith("OK")
 
 
 def wait_until_idle(broker, timeout):
@@ -78,21 +83,28 @@ def abandoned_writes(broker):
         assert scribe.ask(f"READ m{i} 1") == "OK 4 0 0 0 -1", case
 
 
-def piped_session():
-    """A client that has only stopped sending, as one that pipes in a file does, is still served."""
-    client = Client()
-    client.send(f"FOLLOW slow {SLOW_PHRASE}\nFOLLOW p 0 +3\nNOTES piped 1 +3\nPING")
-    client.socket.shutdown(socket.SHUT_WR)
-    assert [line for line in client.lines.read().splitlines() if line] == [
-        "OK", "OK", "OK 1", "MATCH p piped 1-1 cost=0 rows=1", "  1 +3 +3 same 0", "OK",
-    ]
+def piped_sessions():
+    """A client that has only stopped sending, as one that pipes in a file does, is still served.
+
+    There are more of them than cores, so one has to wait for its turn.
+    """
+    retype_run(25_000)
+    clients = [Client() for _ in range(CORES + 1)]
+    for i, client in enumerate(clients):
+        client.send(f"FOLLOW slow {SLOW_PHRASE}\nFOLLOW p 0 -{i + 2}\nNOTES p{i} 1 -{i + 2}\nPING")
+        client.socket.shutdown(socket.SHUT_WR)
+    for i, client in enumerate(clients):
+        match = [f"MATCH p p{i} 1-1 cost=0 rows=1", f"  1 -{i + 2} -{i + 2} same 0"]
+        heard = [line for line in client.lines.read().splitlines() if line]
+        assert heard == ["OK", "OK", "OK 1", *match, "OK"], heard
 
 
 def abandoned_searches(broker):
     """However a client leaves, its search stops, whether its phrase is new or is catching up."""
+    retype_run(0)
     behind = [following(SLOW_PHRASE) for _ in WAYS_TO_LEAVE]
     assert all(scholar.hear() == [] for scholar in behind)
-    type_run("long-run", 2_000_000)  # SLOW_PHRASE takes a minute over this.
+    retype_run(1_000_000)
     new = [following(SLOW_PHRASE) for _ in WAYS_TO_LEAVE]
 
     # This one stops sending, and only leaves after it has listened for a while.
@@ -107,7 +119,7 @@ def abandoned_searches(broker):
     for scholar, leave in zip(behind + new, WAYS_TO_LEAVE * 2):
         scholar.send("PING")
         leave(scholar)
-    wait_until_idle(broker, 15)
+    wait_until_idle(broker, 10)
 
 
 def promptly(client):
@@ -142,12 +154,13 @@ def crowd():
 
 
 def main():
+    os.environ["STET_CORES"] = str(CORES)
     broker = start_broker()
     try:
-        type_run("run", 100_000)  # SLOW_PHRASE takes a few seconds over this.
+        retype_run(100_000)
         abandoned_erasure(broker)
         abandoned_writes(broker)
-        piped_session()
+        piped_sessions()
         abandoned_searches(broker)
         searching = crowd()
         stop_broker(broker)

@@ -76,6 +76,7 @@ spec fn loose_ornaments(rows: [Row]) -> Int {
 pub fn align(phrase: Phrase, passage: [Note]) -> Alignment {
   proved require match_cost(phrase, passage) <= phrase.tolerance
   claim never panics
+  claim terminates
   claim result.cost == result.rows.sum(row => row.cost(phrase.prices))
   claim result.cost <= phrase.tolerance
   claim result.rows.filter_map(row => row.note()) == passage
@@ -159,6 +160,7 @@ fn cheapest_moves(phrase: Phrase, passage: [Note]) -> List<Move> {
   })
 
   while anchor.notes > 0 {
+    decreases anchor.notes
     invariant anchors.has(anchor)
       and finishes(phrase, passage, moves, progress_at(phrase, passage, anchor))
 

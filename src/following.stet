@@ -138,6 +138,7 @@ pub fn Following.names_behind(self, revision: Int) -> List<Name> {
 
 // Searches what has changed. This is the slow part, and it changes nothing.
 pub fn Following.look(self, name: Name, library: Library) -> Findings {
+  claim terminates
   claim if succeeds { result.are_for(@phrase(name)) }
   claim every earlier: Library {
     if succeeds and @can_catch_up(name, earlier, library) { result.are_right(self, name, library) }

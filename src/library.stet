@@ -292,7 +292,9 @@ pub fn Library.correct(edit self, name: Name, position: Size, corrected: [Note])
   }
 
   claim if succeeds {
-    @differs_only_in(old self, name) and @state_of(name) == (old self).state_of(name)
+    @differs_only_in(old self, name)
+      and @state_of(name) == (old self).state_of(name)
+      and @state_of(name).size == result
   }
 
   claim succeeds
@@ -330,7 +332,9 @@ pub fn Library.erase(edit self, name: Name, position: Size) -> Size {
   }
 
   claim if succeeds {
-    @differs_only_in(old self, name) and not @state_of(name).is_finished
+    @differs_only_in(old self, name)
+      and @state_of(name).size == result
+      and not @state_of(name).is_finished
   }
 
   claim succeeds
@@ -377,7 +381,9 @@ pub fn Library.finish(edit self, name: Name) -> Size {
   }
 
   claim if succeeds {
-    @differs_only_in(old self, name) and @state_of(name).is_finished
+    @differs_only_in(old self, name)
+      and @state_of(name).size == result
+      and @state_of(name).is_finished
   }
 
   claim succeeds == ((old @manuscripts).row(name) is not none)

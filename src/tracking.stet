@@ -158,6 +158,7 @@ pub fn rescan(
   max_matches: Size,
   batch_size: Size = 256,
 ) -> Update {
+  require batch_size > 0
   claim if succeeds { are_within_tolerance(phrase, result.matches) }
 
   // If the matches were right before the change, then they're right once the update is applied.
@@ -185,6 +186,7 @@ pub fn rescan(
 
   var matches = List<Match>(), end = change.start
   loop {
+    decreases change.size - end
     invariant are_within_tolerance(phrase, matches)
     invariant every versions: Versions {
       if is_true_account(phrase, held, change, versions, read) {

@@ -130,6 +130,15 @@ pub proof fn waits_near_the_end(reading: Reading, start: Int, end: Int) {
   }
 }
 
+// That bound comes from the search's own `longest_match`, so this gives one that doesn't.
+pub proof fn waits_are_short(reading: Reading, start: Int, end: Int) {
+  require reading.verdict(start, end) is :waiting
+  claim reading.melody.size - end
+    < reading.cost(start, end) * (reading.phrase.steps.size + reading.phrase.tolerance)
+
+  waits_near_the_end(reading, start, end)
+}
+
 // The reading as it was when only `size` notes had been typed.
 pub spec fn Reading.up_to(self, size: Int) -> Reading {
   require 0 <= size <= @melody.size

@@ -22,3 +22,23 @@ test "notes have to carry on from the end" {
   _ = library.append("a", 0, scale(0, 3))
   expect library.append("a", each(0, 2, 4), scale(0, 3)) fails :next(4)
 }
+
+test "notes are refused just when they need a page past the limit, and erasing makes room" {
+  set_time_limit(120s)
+  var library = Library.new()
+  _ = library.append("a", 0, scale(0, 60))
+  for i in 0..159_997 { _ = library.append("m{i}", 0, scale(0, 1)) }
+
+  // Two of the 160,000 pages are left, and a manuscript's last page is never full.
+  expect library.append("a", 60, scale(60, 192)) fails :full
+  expect library.append("b", 0, scale(0, 128)) fails :full
+  expect library.append("a", 60, scale(60, 190)) == 190
+  expect library.append("a", 190, scale(190, 191)) == 191
+  expect library.append("a", 191, scale(191, 192)) fails :full
+  expect library.append("b", 0, scale(0, 1)) fails :full
+
+  expect library.correct("a", 0, scale(1, 192)) == 191
+  expect library.finish("a") == 191
+  expect library.erase("a", 127) == 127
+  expect library.append("b", 0, scale(0, 63)) == 63
+}

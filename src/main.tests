@@ -163,6 +163,19 @@ test "notes that can't be saved aren't confirmed" {
   })
 }
 
+test "a repeated message isn't refused as saved until the first is on disk" {
+  with_server(() => {
+    expect send("first", "NOTES a 1 0") == "OK 1"
+    set_disk_fault(:slow(1m))
+    expect send("first", "NOTES a 2 +1") == ""
+    expect send("again", "NOTES a 2 +1") == ""
+    expect send("reader", "READ a 1") == "OK 1 0"
+
+    wait(5m)
+    expect (receive("first"), receive("again")) == ("OK 2", "ERR next 3")
+  })
+}
+
 // ## Scholars
 
 test "a scholar is sent a match as it's typed, aligned note by note" {
@@ -288,7 +301,7 @@ test "a long phrase is matched when it's typed one note to a message" {
   })
 }
 
-test "a scholar who stops reading holds up nobody, and misses nothing" {
+test "a scholar who stops reading for a while holds up nobody, and misses nothing" {
   with_server(() => {
     expect send("slow", "FOLLOW p 0 +1") == "OK"
     expect send("quick", "FOLLOW p 0 -1") == "OK"
@@ -298,6 +311,16 @@ test "a scholar who stops reading holds up nobody, and misses nothing" {
 
     heard = headings(receive("slow"))
     expect heard.size == 2_501 and heard.last() == "WITHDRAW p a 1-1"
+  })
+}
+
+test "a scholar who leaves a backlog unread for over a minute is cut off" {
+  with_server(() => {
+    expect send("slow", "FOLLOW p 0 +1") == "OK"
+    expect send("scribe", "NOTES a 1{" +1".repeat(2_500)}") == "OK 2500"
+    (pause, is_cut_off) = each((50s, false), (70s, true))
+    wait(pause)
+    expect write_bytes("slow", "", 1s).is_closed() == is_cut_off
   })
 }
 

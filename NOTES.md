@@ -4,12 +4,15 @@
 - **Should durations count toward a match?** The spec's tolerance names only ornaments, missing notes and altered steps. So durations are saved and shown in notices, but cost nothing, and a phrase has none.
 - **Where does a cluster end?** Here it's the best match and all that overlap it, and then the best of what's left, and so on. If chains of overlaps were one cluster, a phrase that's sung twice in a row would be reported once.
 - **Should scribes sign in?** The spec has no accounts, so anyone who can connect may write to any manuscript.
+- **Should `CORRECT` and `ERASE` say which version they're for?** They act on the manuscript as it is when they run. One that's held up, by the network, a slow disk or a search, may run after its scribe has sent it again and gone on, and then it undoes confirmed notes, against rule 6. The broker only prevents that where it sees the client leave during a long search. A version number in each request would rule it out, but would change the protocol.
+- **Should a manuscript be removable?** An emptied one keeps its name and one of the library's 160,000 pages. So a runaway client that begins that many fills the library for good. Removing one would need a new request.
+- **Should a near match at the end wait for `FINISH` forever?** It does here, so a scholar never hears of it if the scribe just stops. Sending it after a pause would mean that more notes could withdraw it.
 
 ## What must always hold
 1. The same melody gives me the same matches, however the scribe divides it into messages, and whatever other phrases I follow.
 2. The differences that a notice lists add up exactly to its cost, and that's within my tolerance.
 3. A notice's alignment is true: it has each note of the passage and each note of my phrase, once and in order.
-4. I get the best of each cluster and no more. My matches never overlap, and any passage within my tolerance overlaps one that costs no more than it does.
+4. I get the best of each cluster and no more. My matches never overlap, and once a manuscript is finished, any passage within my tolerance overlaps one that costs no more than it does.
 5. After a correction, I hold just the matches that I'd hold if the scribe had typed it right the first time. Only correcting or erasing notes withdraws a match.
 6. A note that the broker has confirmed is never lost, and sending it again never adds it twice.
 
@@ -20,9 +23,10 @@
 - A correction also withdraws a match that a better one now displaces, or could displace as more notes are typed. If that doesn't happen after all, the match is sent again.
 - Correcting only a duration withdraws the match that shows it, and sends it again.
 - Notices are in order of position for one phrase in one manuscript, with a change's withdrawals first. There's no order between phrases or manuscripts.
-- A scholar who falls behind gets the net result of the changes since, and may never hear of a match that came and went.
+- A scholar who falls behind gets the net result of the changes since, and may never hear of a match that came and went. If they read nothing for a minute while notices are backed up, their connection is reset.
+- Changes that a scholar catches up on together are searched as one stretch, from the first to the last. So two corrections at opposite ends of a manuscript can take as long as searching all of it.
 - A scholar who reconnects has to follow their phrases again, and is then sent all the current matches. They should discard the ones that they had, as they should after `UNFOLLOW` or `DROPPED`, since those will no longer be withdrawn.
-- A finished manuscript can be corrected. `ERASE` reopens it, and removes nothing if it's given the number after the last note. A manuscript can be emptied, but its name stays.
+- A finished manuscript can be corrected. `ERASE` reopens it, and removes nothing if it's given the number after the last note. Either way, a near match at the new end is withdrawn if more notes could displace it.
 - Names are compared byte by byte, so case and the encoding of accents matter.
 - Durations are shown in lowest terms. Blank lines are ignored.
 - A connection that follows nothing is closed after an hour of silence.

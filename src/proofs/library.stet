@@ -39,5 +39,6 @@ proof fn changes_are_covered(library: Library, earlier: Library, name: Name, cha
     }
   }
 
+  // The note before the change was there already, so the change starts within the earlier melody.
   if start > 0 { old_page_is_unchanged(library, earlier, name, start - 1) }
 }

@@ -170,6 +170,8 @@ proof fn later_matches_stay(
     every end in position + 1..=change.size + 1 { was.verdict(start, end) is :rejected }
   } by {
     nothing_waits_out_of_reach(was, start, end)
+
+    // A match that reached past `position` would overlap the last one that was held before it.
     if last > 0 and start <= held[last - 1].start and was.verdict(start, end) is :chosen {
       verdicts.chosen_excludes_others(
         was,

@@ -1,12 +1,7 @@
 # Notes
 
 ## Open questions
-- **Should durations count toward a match?** The spec's tolerance names only ornaments, missing notes and altered steps. So durations are saved and shown in notices, but cost nothing, and a phrase has none.
-- **Where does a cluster end?** Here it's the best match and all that overlap it, and then the best of what's left, and so on. If chains of overlaps were one cluster, a phrase that's sung twice in a row would be reported once.
-- **Should scribes sign in?** The spec has no accounts, so anyone who can connect may write to any manuscript.
 - **Should `CORRECT` and `ERASE` say which version they're for?** They act on the manuscript as it is when they run. One that's held up, by the network, a slow disk or a search, may run after its scribe has sent it again and gone on, and then it undoes confirmed notes, against rule 6. The broker only prevents that where it sees the client leave during a long search. A version number in each request would rule it out, but would change the protocol.
-- **Should a manuscript be removable?** An emptied one keeps its name and one of the library's 160,000 pages. So a runaway client that begins that many fills the library for good. Removing one would need a new request.
-- **Should a near match at the end wait for `FINISH` forever?** It does here, so a scholar never hears of it if the scribe just stops. Sending it after a pause would mean that more notes could withdraw it.
 
 ## What must always hold
 1. The same melody gives me the same matches, however the scribe divides it into messages, and whatever other phrases I follow.
@@ -17,6 +12,11 @@
 6. A note that the broker has confirmed is never lost, and sending it again never adds it twice.
 
 ## Other rules
+- Durations are saved and shown in notices, but cost nothing in `FOLLOW`, and a phrase has none.
+- A cluster is the best match and those that overlap it, and not a whole chain of overlaps. So a phrase that's sung twice in a row is reported twice.
+- A near match at the end waits for more notes or `FINISH`, however long that takes.
+- There's no sign-in, so anyone who can connect may write to any manuscript.
+- A manuscript can't be removed. So a client that begins 160,000 of them fills the library for good.
 - A phrase's first step counts like any other, and is measured from the note before the passage.
 - A passage ends on a paired note. If calling the phrase's last note missing costs no more than calling it altered, it's reported as missing, since ties go to the match that ends first.
 - A phrase is refused if its tolerance would pay for every step to be missing, or every step to be altered.

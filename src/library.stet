@@ -14,7 +14,11 @@ part proofs/library
 const page_size = 64
 const max_pages = 160_000  // That's about ten million notes.
 
-pub data Manuscript { size: Size = 0, is_finished: Bool = false }
+// `version` counts the writes to a manuscript. One that was saved without a version starts at 1.
+pub data Manuscript { size: Size = 0, is_finished: Bool = false, version: Int = 1 }
+
+// A manuscript that hasn't been begun is like an empty one.
+const not_begun: Manuscript = Manuscript { version: 0 }
 
 // A manuscript's last page is never full, so it may be empty.
 data Page { notes: List<Note> = [], revision: Int = 1 }
@@ -42,7 +46,12 @@ pub Library is saved_state.Stored {
       before.revision < page.revision <= after.revision
     })
 
+    are_counted = after.manuscripts.all_changes(before.manuscripts, (_, was, now) => {
+      now?.version == (was?.version else 0) + 1
+    })
+
     tx.guard_rule("a page that changes gets a new revision", are_announced)
+    tx.guard_rule("a manuscript that changes gets its next version", are_counted)
     if not tx.skips_proof {
       proved require if before.is_valid() { after.is_valid() and after.follows(before) }
     }
@@ -55,9 +64,8 @@ pub fn Library.new() -> Library { Library {} }
 
 // ## What the pages stand for
 
-// A manuscript that hasn't been begun is like an empty one.
 pub spec fn Library.state_of(self, name: Name) -> Manuscript {
-  @manuscripts.row(name) else Manuscript {}
+  @manuscripts.row(name) else not_begun
 }
 
 spec fn Library.page_notes(self, name: Name, number: Int) -> [Note] {
@@ -103,9 +111,14 @@ pub proof fn new_library_is_valid() { claim Library {}.is_valid() }
 // the last page of each manuscript that has been resized, finished or reopened.
 pub spec fn Library.follows(self, earlier: Library) -> Bool {
   @has_renewed_pages(earlier) and every name: Name {
-    @manuscripts.row(name) == earlier.manuscripts.row(name)
+    @has_same_end(earlier, name)
       or @is_newer(name, @state_of(name).size / page_size, earlier.revision)
   }
+}
+
+spec fn Library.has_same_end(self, earlier: Library, name: Name) -> Bool {
+  (was, now) = (earlier.manuscripts.row(name), @manuscripts.row(name))
+  now?.size == was?.size and now?.is_finished == was?.is_finished
 }
 
 spec fn Library.has_renewed_pages(self, earlier: Library) -> Bool {
@@ -168,6 +181,8 @@ pub spec fn Library.differs_only_in(self, earlier: Library, name: Name) -> Bool 
 pub fn Library.manuscript(self, name: Name) -> Manuscript {
   @manuscripts.get(name) else fail Refusal.missing
 }
+
+pub fn Library.version(self, name: Name) -> Int { (@manuscripts.get(name) else not_begun).version }
 
 // Returns the notes from `start` up to `end`, all of which have to exist.
 pub fn Library.notes(self, name: Name, start: Size, end: Size) -> List<Note> {
@@ -252,7 +267,7 @@ pub fn Library.append(edit self, name: Name, position: Size, added: [Note]) -> S
 
   claim if fails { identical(self, old self) }
 
-  manuscript = @manuscripts.get(name) else Manuscript {}
+  manuscript = @manuscripts.get(name) else not_begun
   if manuscript.is_finished { fail Refusal.finished }
   if position != manuscript.size { fail Refusal.next(manuscript.size + 1) }
 
@@ -278,7 +293,7 @@ pub fn Library.append(edit self, name: Name, position: Size, added: [Note]) -> S
     @put_page(name, position / page_size + i, tail[i * page_size..].first_items(page_size))
   }
 
-  @manuscripts.put(name, Manuscript { size })
+  @put_next_version(name, size, is_finished: false)
   size
 }
 
@@ -293,7 +308,7 @@ pub fn Library.correct(edit self, name: Name, position: Size, corrected: [Note])
 
   claim if succeeds {
     @differs_only_in(old self, name)
-      and @state_of(name) == (old self).state_of(name)
+      and @has_same_end(old self, name)
       and @state_of(name).size == result
   }
 
@@ -301,7 +316,7 @@ pub fn Library.correct(edit self, name: Name, position: Size, corrected: [Note])
     == ((old @manuscripts).row(name) is not none and position + corrected.size <= was.size)
   claim if fails { identical(self, old self) }
 
-  size = @manuscript(name).size
+  Manuscript { size, is_finished, .. } = @manuscript(name)
   if position + corrected.size > size { fail Refusal.number }
 
   for i, note in corrected {
@@ -321,6 +336,7 @@ pub fn Library.correct(edit self, name: Name, position: Size, corrected: [Note])
     @put_page(name, number, page)
   }
 
+  @put_next_version(name, size, is_finished)
   size
 }
 
@@ -370,7 +386,7 @@ pub fn Library.erase(edit self, name: Name, position: Size) -> Size {
   }
 
   @put_page(name, last, @page(name, last)[..position % page_size])
-  @manuscripts.put(name, Manuscript { size: position, is_finished: false })
+  @put_next_version(name, position, is_finished: false)
   position
 }
 
@@ -390,7 +406,7 @@ pub fn Library.finish(edit self, name: Name) -> Size {
   claim if fails { identical(self, old self) }
 
   size = @manuscript(name).size
-  @manuscripts.put(name, Manuscript { size, is_finished: true })
+  @put_next_version(name, size, is_finished: true)
 
   // Scholars only look at pages that have a new revision.
   last = size / page_size
@@ -401,6 +417,10 @@ pub fn Library.finish(edit self, name: Name) -> Size {
 // A page that hasn't been written yet has no notes.
 fn Library.page(self, name: Name, number: Int) -> List<Note> {
   @pages.get((name, number))?.notes else []
+}
+
+fn Library.put_next_version(edit self, name: Name, size: Size, is_finished: Bool) {
+  @manuscripts.put(name, Manuscript { size, is_finished, version: @version(name) + 1 })
 }
 
 fn Library.put_page(edit self, name: Name, number: Int, notes: [Note]) {

@@ -61,6 +61,9 @@ test "a refused request is told why, and changes nothing" {
       ("ERASE a 3", "number"),
       ("READ b 1", "missing"),
       ("READ a 3", "number"),
+      ("VERSION", "arguments"),
+      ("VERSION a 1", "arguments"),
+      ("VERSION {"a".repeat(129)}", "name"),
       ("FOLLOW p 0 missing=2", "arguments"),
       ("FOLLOW p 11 +1", "tolerance"),
       ("FOLLOW p -1 +1", "tolerance"),
@@ -75,6 +78,7 @@ test "a refused request is told why, and changes nothing" {
     }
 
     expect send("scribe", "\r\nREAD a 1\r") == "OK 1 0"
+    expect send("scribe", "VERSION a\nVERSION b") == "OK 1\nOK 0"
   })
 }
 
@@ -126,6 +130,7 @@ fn check_change_under_faults(run: fn(Str) -> Text) {
     wait(1m)
     settled = send("reader", "READ a 63")
     expect settled == first or settled == notes_if_saved
+    expect send("reader", "VERSION a") == if settled == notes_if_saved { "OK 2" } else { "OK 1" }
 
     heard = headings(send("scholar", "FOLLOW p 0 +1 -1"))
     expect heard.has("MATCH p a 64-65 cost=0 rows=2") == (settled != notes_if_saved)
@@ -173,6 +178,33 @@ test "a repeated message isn't refused as saved until the first is on disk" {
 
     wait(5m)
     expect (receive("first"), receive("again")) == ("OK 2", "ERR next 3")
+  })
+}
+
+// ## Versions
+
+test "each write adds 1 to its own manuscript's version, even if it changes no note" {
+  with_server(() => {
+    expect send("scribe", "VERSION a") == "OK 0"
+    for i, (request, size) in [
+      ("NOTES a 1{" 0".repeat(200)}", 200),
+      ("CORRECT a 60{" +1".repeat(100)}", 200),
+      ("CORRECT a 1 0", 200),
+      ("ERASE a 201", 200),
+      ("FINISH a", 200),
+      ("FINISH a", 200),
+      ("ERASE a 1", 0),
+      ("ERASE a 1", 0),
+      ("NOTES a 1 0", 1),
+    ] {
+      expect send("scribe", request) == "OK {size}"
+      expect send("other", "NOTES b {i + 1} 0") == "OK {i + 1}"
+      expect send("scribe", "VERSION a") == "OK {i + 1}"
+    }
+
+    power_loss()
+    start([])
+    expect send("after", "VERSION a") == "OK 9"
   })
 }
 

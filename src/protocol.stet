@@ -13,6 +13,7 @@ pub type Write =
 pub type Request =
   | write(manuscript: Name, write: Write)
   | read(manuscript: Name, position: Size)
+  | version(manuscript: Name)
   | follow(name: Name, phrase: Phrase)
   | unfollow(name: Name)
   | ping
@@ -28,12 +29,13 @@ pub fn parse(line: [u8]) -> Request {
     ["ERASE", name, number] => :write(parse_name(name), :erase(parse_position(number)))
     ["FINISH", name] => :write(parse_name(name), :finish)
     ["READ", name, number] => :read(parse_name(name), parse_position(number))
+    ["VERSION", name] => :version(parse_name(name))
     ["FOLLOW", name, tolerance, _, ..] =>
       :follow(parse_name(name), parse_phrase(tolerance, words[3..]))
     ["UNFOLLOW", name] => :unfollow(parse_name(name))
     ["PING"] => :ping
-    ["NOTES" | "CORRECT" | "ERASE" | "FINISH" | "READ" | "FOLLOW" | "UNFOLLOW" | "PING", ..] =>
-      fail Refusal.arguments
+    ["NOTES" | "CORRECT" | "ERASE" | "FINISH", ..] => fail Refusal.arguments
+    ["READ" | "VERSION" | "FOLLOW" | "UNFOLLOW" | "PING", ..] => fail Refusal.arguments
     else => fail Refusal.unknown
   }
 }

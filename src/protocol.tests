@@ -23,7 +23,7 @@ test "a phrase is read as the scholar meant it" (
 }
 
 test "whatever follows a command, the line is read or refused without a panic" (rest: Text) {
-  for command in ["NOTES", "CORRECT", "ERASE", "FINISH", "READ", "FOLLOW", "UNFOLLOW", "PING"] {
+  for command in "NOTES CORRECT ERASE FINISH READ VERSION FOLLOW UNFOLLOW PING".words() {
     for start in ["", "a ", "a 1 ", "a 1 +1:", "a 1 missing="] {
       _ = parse("{command} {start}{rest}") catch refusal { expect refusal is not :unknown }
     }

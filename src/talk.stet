@@ -101,6 +101,7 @@ fn respond(edit following: Following, request: Request) -> Text {
   match request {
     :write(name, write) => "OK {save(name, write)}"
     :read(name, position) => read_notes(database.state(), name, position)
+    :version(name) => "OK {database.state().version(name)}"
     :follow(name, phrase) => {
       following.follow(name, phrase)
       "OK"

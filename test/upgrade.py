@@ -1,0 +1,37 @@
+#!/usr/bin/env python3
+"""Runs the built broker on a folder that an earlier build saved."""
+import pathlib
+import tarfile
+
+from harness import Client, start_broker, stop_broker
+
+# It was saved after `NOTES old 1 0 +1`, `NOTES old 3 -1` and `FINISH old`.
+BEFORE_VERSIONS = pathlib.Path(__file__).parent / "folders" / "before_versions.tar.xz"
+
+
+def check_session(exchanges):
+    broker = start_broker()
+    try:
+        scribe = Client()
+        for request, reply in exchanges:
+            assert scribe.ask(request) == reply, request
+        stop_broker(broker)
+    finally:
+        broker.kill()
+
+
+def main():
+    with tarfile.open(BEFORE_VERSIONS) as folder:
+        folder.extractall()
+
+    check_session([
+        ("READ old 1", "OK 3 0 +1 -1"),
+        ("VERSION old", "OK 1"),
+        ("NOTES old 4 0", "ERR finished"),
+        ("CORRECT old 1 +2", "OK 3"),
+        ("VERSION old", "OK 2"),
+    ])
+    check_session([("VERSION old", "OK 2"), ("READ old 1", "OK 3 +2 +1 -1")])
+
+
+main()

@@ -208,6 +208,21 @@ test "each write adds 1 to its own manuscript's version, even if it changes no n
   })
 }
 
+test "an erasure that arrives late doesn't undo notes that were confirmed since" {
+  with_server(() => {
+    expect send("scribe", "NOTES a version=0 1 0 +3 +2 +4 +4") == "OK 5"
+
+    // The end of this line is held up, so the scribe sends it again on another connection.
+    expect write_bytes("held", "ERASE a version=1 4", 1s).bytes() == ""
+    expect send("again", "ERASE a version=1 4") == "OK 3"
+    expect send("again", "NOTES a version=2 4 -1 -2 0") == "OK 6"
+
+    reply = send("held", "")
+    expect send("again", "READ a 1") == "OK 6 0 +3 +2 -1 -2 0"
+    expect reply == "ERR stale 3"
+  })
+}
+
 // ## Scholars
 
 test "a scholar is sent a match as it's typed, aligned note by note" {

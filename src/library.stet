@@ -54,6 +54,7 @@ pub Library is saved_state.Stored {
     tx.guard_rule("a manuscript that changes gets its next version", are_counted)
     if not tx.skips_proof {
       proved require if before.is_valid() { after.is_valid() and after.follows(before) }
+      proved require after.repeats_no_version_of(before)
     }
   }
 }
@@ -176,6 +177,36 @@ pub spec fn Library.differs_only_in(self, earlier: Library, name: Name) -> Bool 
   }
 }
 
+// ## Versions
+
+// This manuscript has its next version, and no other has changed.
+pub spec fn Library.has_counted_write(self, earlier: Library, name: Name) -> Bool {
+  @state_of(name).version == earlier.state_of(name).version + 1 and @differs_only_in(earlier, name)
+}
+
+// No manuscript's version has gone down, and one that has the same version hasn't changed at all.
+pub spec fn Library.repeats_no_version_of(self, earlier: Library) -> Bool {
+  every name: Name {
+    @state_of(name).version > earlier.state_of(name).version or @is_untouched(earlier, name)
+  }
+}
+
+spec fn Library.is_untouched(self, earlier: Library, name: Name) -> Bool {
+  @manuscripts.row(name) == earlier.manuscripts.row(name) and every number: Int {
+    @pages.row((name, number)) == earlier.pages.row((name, number))
+  }
+}
+
+// So that holds however many changes ago a scribe saw a version.
+pub proof fn no_version_repeats_over_several_changes(
+  first: Library,
+  second: Library,
+  third: Library,
+) {
+  require second.repeats_no_version_of(first), third.repeats_no_version_of(second)
+  claim third.repeats_no_version_of(first)
+}
+
 // ## Reading
 
 pub fn Library.manuscript(self, name: Name) -> Manuscript {
@@ -245,6 +276,42 @@ pub fn Library.changes_since(self, revision: Int) -> Map<Name, Change> {
 
 // ## Writing
 
+pub type Write =
+  | append(position: Size, notes: List<Note>)
+  | correct(position: Size, notes: List<Note>)
+  | erase(position: Size)
+  | finish
+
+// Makes a scribe's write, and returns the manuscript's size. If there's a `version`, the write is
+// only for that version of the manuscript.
+pub fn Library.write(edit self, name: Name, version: Int?, write: Write) -> Size {
+  spec current = (old self).state_of(name).version
+  claim (fails Refusal.stale(_)) == (version is not none and version != current)
+  claim if fails Refusal.stale(reported) { reported == current }
+  claim if fails { identical(self, old self) }
+  claim if succeeds {
+    @state_of(name).version == current + 1 and @differs_only_in(old self, name)
+  }
+
+  claim if (old self).is_valid() { @is_valid() and @follows(old self) }
+
+  // However late or often a write arrives, it only changes the manuscript that its scribe saw.
+  claim every seen: Library {
+    if succeeds
+        and version == seen.state_of(name).version
+        and (old self).repeats_no_version_of(seen) {
+      (old self).is_untouched(seen, name)
+    }
+  }
+
+  match write {
+    :append(position, added) => @append(name, position, added)
+    :correct(position, corrected) => @correct(name, position, corrected)
+    :erase(position) => @erase(name, position)
+    :finish => @finish(name)
+  }
+}
+
 // Adds notes at the end of a manuscript, or begins a new one, and returns its new size. The scribe
 // says where that end is, so that a message that's sent twice can't be added twice.
 pub fn Library.append(edit self, name: Name, position: Size, added: [Note]) -> Size {
@@ -253,7 +320,7 @@ pub fn Library.append(edit self, name: Name, position: Size, added: [Note]) -> S
   }
 
   claim if succeeds {
-    @differs_only_in(old self, name)
+    @has_counted_write(old self, name)
       and @state_of(name).size == result
       and not @state_of(name).is_finished
   }
@@ -265,7 +332,7 @@ pub fn Library.append(edit self, name: Name, position: Size, added: [Note]) -> S
     succeeds or fails Refusal.full
   }
 
-  claim if fails { identical(self, old self) }
+  claim if fails { identical(self, old self) and not (fails Refusal.stale(_)) }
 
   manuscript = @manuscripts.get(name) else not_begun
   if manuscript.is_finished { fail Refusal.finished }
@@ -307,14 +374,14 @@ pub fn Library.correct(edit self, name: Name, position: Size, corrected: [Note])
   }
 
   claim if succeeds {
-    @differs_only_in(old self, name)
+    @has_counted_write(old self, name)
       and @has_same_end(old self, name)
       and @state_of(name).size == result
   }
 
   claim succeeds
     == ((old @manuscripts).row(name) is not none and position + corrected.size <= was.size)
-  claim if fails { identical(self, old self) }
+  claim if fails { identical(self, old self) and not (fails Refusal.stale(_)) }
 
   Manuscript { size, is_finished, .. } = @manuscript(name)
   if position + corrected.size > size { fail Refusal.number }
@@ -348,14 +415,14 @@ pub fn Library.erase(edit self, name: Name, position: Size) -> Size {
   }
 
   claim if succeeds {
-    @differs_only_in(old self, name)
+    @has_counted_write(old self, name)
       and @state_of(name).size == result
       and not @state_of(name).is_finished
   }
 
   claim succeeds
     == ((old @manuscripts).row(name) is not none and position <= (old self).state_of(name).size)
-  claim if fails { identical(self, old self) }
+  claim if fails { identical(self, old self) and not (fails Refusal.stale(_)) }
 
   if position > @manuscript(name).size { fail Refusal.number }
 
@@ -397,13 +464,13 @@ pub fn Library.finish(edit self, name: Name) -> Size {
   }
 
   claim if succeeds {
-    @differs_only_in(old self, name)
+    @has_counted_write(old self, name)
       and @state_of(name).size == result
       and @state_of(name).is_finished
   }
 
   claim succeeds == ((old @manuscripts).row(name) is not none)
-  claim if fails { identical(self, old self) }
+  claim if fails { identical(self, old self) and not (fails Refusal.stale(_)) }
 
   size = @manuscript(name).size
   @put_next_version(name, size, is_finished: true)

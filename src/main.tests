@@ -4,6 +4,7 @@ import tasks
 import server/scenarios {
   checkpoint, power_loss, send_sigterm, set_disk_fault, start, wait, write_bytes,
 }
+import ./library { Write }
 import ./model { matches_in, PhraseSample }
 import ./notes { format_note, format_step, Note, Step }
 import ./phrases { Phrase }
@@ -61,6 +62,15 @@ test "a refused request is told why, and changes nothing" {
       ("ERASE a 3", "number"),
       ("READ b 1", "missing"),
       ("READ a 3", "number"),
+      ("FINISH a version=", "number"),
+      ("FINISH a version=+1", "number"),
+      ("FINISH a version=-1", "number"),
+      ("FINISH a version=99999999999999999999", "number"),
+      ("FINISH a version=1 version=1", "arguments"),
+      ("ERASE a version=x", "arguments"),
+      ("ERASE a 1 version=1", "arguments"),
+      ("ERASE a version=0 0", "number"),
+      ("READ a version=1 1", "arguments"),
       ("VERSION", "arguments"),
       ("VERSION a 1", "arguments"),
       ("VERSION {"a".repeat(129)}", "name"),
@@ -220,6 +230,79 @@ test "an erasure that arrives late doesn't undo notes that were confirmed since"
     reply = send("held", "")
     expect send("again", "READ a 1") == "OK 6 0 +3 +2 -1 -2 0"
     expect reply == "ERR stale 3"
+  })
+}
+
+// A manuscript as a plain list, which answers a write as README.md says.
+type Draft { melody: List<Note> = [], is_finished: Bool = false, version: Int = 0 }
+type Letter { line: Text, version: Int?, write: Write }
+
+fn Draft.answer(edit self, letter: Letter) -> Text {
+  if letter.version is some(version) and version != @version { return "ERR stale {@version}" }
+  if @version == 0 and letter.write is not :append(_, _) { return "ERR missing" }
+  match letter.write {
+    :append(at, added) => {
+      if @is_finished { return "ERR finished" }
+      if at != @melody.size { return "ERR next {@melody.size + 1}" }
+      @melody.extend(added)
+    }
+    :correct(at, corrected) => {
+      if at + corrected.size > @melody.size { return "ERR number" }
+      for i, note in corrected { @melody[at + i] = note }
+    }
+    :erase(at) => {
+      if at > @melody.size { return "ERR number" }
+      @melody.truncate(at)
+      @is_finished = false
+    }
+    :finish => @is_finished = true
+  }
+
+  @version += 1
+  "OK {@melody.size}"
+}
+
+// Most letters are for the draft's version, but some are for the next one, or have none.
+fn Draft.random_letter(self, edit rng: random.Rng) -> Letter {
+  version = [some(@version), @version, @version, @version + 1, none][rng.below(5)]
+  start = if version is some(it) { "a version={it}" } else { "a" }
+  (size, at, sung) = (@melody.size, rng.below(@melody.size + 1), random_notes(edit rng, 2))
+  (line, write) = match rng.below(5) {
+    0 | 1 => ("NOTES {start} {size + 1} {written(sung)}", Write.append(size, sung))
+    2 => ("CORRECT {start} {at + 1} {written(sung)}", Write.correct(at, sung))
+    3 => ("ERASE {start} {at + 1}", Write.erase(at))
+    else => ("FINISH {start}", Write.finish)
+  }
+
+  Letter { line, version, write }
+}
+
+test "however late or often writes arrive, each takes effect only on the version that it's for" (
+  seed: u32,
+) {
+  set_time_limit(120s)
+  with_server(() => {
+    var rng = random.new(seed), draft = Draft {}, letters = List<Letter>()
+    for run in 0..2 {
+      (scribe, scholar) = ("scribe-{run}", "scholar-{run}")
+      expect send(scholar, "FOLLOW p 0 +1").starts_with("OK")
+      for _ in 0..12 {
+        // Either the newest letter arrives, or any of them does, perhaps not for the first time.
+        letters.push(draft.random_letter(edit rng))
+        letter = letters[if rng.below(2) == 0 { letters.size - 1 } else { rng.below(letters.size) }]
+        reply = draft.answer(letter)
+        expect send(scribe, letter.line) == reply
+
+        notes = "OK {draft.melody.size} {written(draft.melody)}".trim_end()
+        expect send(scribe, "VERSION a\nREAD a 1").lines()
+          == ["OK {draft.version}", if draft.version == 0 { "ERR missing" } else { notes }]
+        heard = send(scholar, "PING")
+        expect heard == "OK" or reply.starts_with("OK")
+      }
+
+      power_loss()
+      start([])
+    }
   })
 }
 

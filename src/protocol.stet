@@ -1,17 +1,12 @@
 // Parses a line into a request. README.md lists the commands.
+import ./library { Write }
 import ./names { Name }
 import ./notes { Note }
 import ./phrases { Phrase, Price, Prices, Tolerance }
 import ./refusal { Refusal }
 
-pub type Write =
-  | append(position: Size, notes: List<Note>)
-  | correct(position: Size, notes: List<Note>)
-  | erase(position: Size)
-  | finish
-
 pub type Request =
-  | write(manuscript: Name, write: Write)
+  | write(manuscript: Name, version: Int?, write: Write)
   | read(manuscript: Name, position: Size)
   | version(manuscript: Name)
   | follow(name: Name, phrase: Phrase)
@@ -22,21 +17,38 @@ pub fn parse(line: [u8]) -> Request {
   text = line.utf8() else fail Refusal.unknown
   words = text.words().list()
   match words[..] {
-    ["NOTES", name, number, _, ..] =>
-      :write(parse_name(name), :append(parse_position(number), parse_notes(words[3..])))
-    ["CORRECT", name, number, _, ..] =>
-      :write(parse_name(name), :correct(parse_position(number), parse_notes(words[3..])))
-    ["ERASE", name, number] => :write(parse_name(name), :erase(parse_position(number)))
-    ["FINISH", name] => :write(parse_name(name), :finish)
+    ["NOTES" | "CORRECT" | "ERASE" | "FINISH", ..] => parse_write(words)
     ["READ", name, number] => :read(parse_name(name), parse_position(number))
     ["VERSION", name] => :version(parse_name(name))
     ["FOLLOW", name, tolerance, _, ..] =>
       :follow(parse_name(name), parse_phrase(tolerance, words[3..]))
     ["UNFOLLOW", name] => :unfollow(parse_name(name))
     ["PING"] => :ping
-    ["NOTES" | "CORRECT" | "ERASE" | "FINISH", ..] => fail Refusal.arguments
     ["READ" | "VERSION" | "FOLLOW" | "UNFOLLOW" | "PING", ..] => fail Refusal.arguments
     else => fail Refusal.unknown
+  }
+}
+
+// A write may have "version=n" after the manuscript's name.
+fn parse_write(take words: List<Str>) -> Request {
+  version = words.get(2)?.strip_prefix("version=")
+  if version is not none { _ = words.remove(2) }
+
+  match words[..] {
+    ["NOTES", name, number, _, ..] => :write(
+      parse_name(name),
+      parse_version(version),
+      :append(parse_position(number), parse_notes(words[3..])),
+    )
+    ["CORRECT", name, number, _, ..] => :write(
+      parse_name(name),
+      parse_version(version),
+      :correct(parse_position(number), parse_notes(words[3..])),
+    )
+    ["ERASE", name, number] =>
+      :write(parse_name(name), parse_version(version), :erase(parse_position(number)))
+    ["FINISH", name] => :write(parse_name(name), parse_version(version), :finish)
+    else => fail Refusal.arguments
   }
 }
 
@@ -66,6 +78,10 @@ fn parse_name(word: Str) -> Name { Name.of(word) else fail Refusal.name }
 
 fn parse_notes(words: [Str]) -> List<Note> {
   words.map(word => notes.parse_note(word) else fail Refusal.note)
+}
+
+fn parse_version(digits: Str?) -> Int? {
+  digits.map(it => it.parse_digits(10) else fail Refusal.number)
 }
 
 // Turns a note's number, which counts from 1, into its position.

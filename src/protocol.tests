@@ -1,13 +1,28 @@
 import ./notes { format_note, format_step, Step }
 
-test "a write is read as the scribe meant it" (first: Note, rest: List<Note>, position: u32) {
+test "a write is read as the scribe meant it" (
+  first: Note,
+  rest: List<Note>,
+  position: u32,
+  count: u32,
+) {
   sung = ([first] + rest).filter(it => it.beats.gcd(it.divisor) == 1) + [Note { step: first.step }]
   (number, written) = (Int(position) + 1, sung.map(it => format_note(it)).join(" "))
-  expect parse("NOTES ἦχος {number} {written}") == :write("ἦχος", :append(position, sung))
-  expect parse("CORRECT ἦχος {number} {written}") == :write("ἦχος", :correct(position, sung))
-  expect parse("ERASE ἦχος {number}") == :write("ἦχος", :erase(position))
+  for (start, version) in [("ἦχος", none), ("ἦχος version={count}"[..], some(Int(count)))] {
+    expect parse("NOTES {start} {number} {written}")
+      == :write("ἦχος", version, :append(position, sung))
+    expect parse("CORRECT {start} {number} {written}")
+      == :write("ἦχος", version, :correct(position, sung))
+    expect parse("ERASE {start} {number}") == :write("ἦχος", version, :erase(position))
+    expect parse("FINISH {start}") == :write("ἦχος", version, :finish)
+  }
+
   expect parse(" READ\tἦχος  {number} ") == :read("ἦχος", position)
 }
+
+// A manuscript's name may look like a version.
+expect parse("FINISH version=1") == :write("version=1", none, :finish)
+expect parse("FINISH version=1 version=0") == :write("version=1", 0, :finish)
 
 test "a phrase is read as the scholar meant it" (
   steps: [Step; 11],
@@ -24,7 +39,7 @@ test "a phrase is read as the scholar meant it" (
 
 test "whatever follows a command, the line is read or refused without a panic" (rest: Text) {
   for command in "NOTES CORRECT ERASE FINISH READ VERSION FOLLOW UNFOLLOW PING".words() {
-    for start in ["", "a ", "a 1 ", "a 1 +1:", "a 1 missing="] {
+    for start in ["", "a ", "a version=", "a version=1 ", "a 1 ", "a 1 +1:", "a 1 missing="] {
       _ = parse("{command} {start}{rest}") catch refusal { expect refusal is not :unknown }
     }
   }

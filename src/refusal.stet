@@ -3,11 +3,12 @@ pub type Refusal =
   | unknown     // There's no such command.
   | arguments   // The command has too few or too many words.
   | name        // A name is too long, or has a character that's unsafe to print.
-  | number      // A note's number is malformed, or the manuscript has no such note.
+  | number      // A note's number or a version is malformed, or there's no such note.
   | note        // A step or a duration is malformed or out of range.
   | tolerance   // The tolerance or a price is malformed or out of range.
   | long        // The phrase has too many steps.
   | loose       // The tolerance is so wide that anything would match.
+  | stale(Int)  // The write is for another version of the manuscript. This is its version.
   | missing     // Nothing has that name.
   | exists      // This connection already follows a phrase of that name.
   | next(Size)  // The notes don't carry on from the manuscript's end. This is the next number.
@@ -24,6 +25,7 @@ pub fn Refusal.reply(self) -> Text {
     :tolerance => "ERR tolerance"
     :long => "ERR long"
     :loose => "ERR loose"
+    :stale(version) => "ERR stale {version}"
     :missing => "ERR missing"
     :exists => "ERR exists"
     :next(number) => "ERR next {number}"

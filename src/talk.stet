@@ -6,12 +6,12 @@ import net
 import server/listener
 import server/rules
 import ./following { Following }
-import ./library { database, Library }
+import ./library { database, Library, Write }
 import ./looking
 import ./names { Name }
 import ./notes { format_note }
 import ./notices
-import ./protocol { Request, Write }
+import ./protocol { Request }
 import ./refusal { Refusal }
 import ./tracking { TooManyMatches }
 
@@ -99,7 +99,7 @@ pub fn send_goodbye(socket: net.Conn, reason: listener.EndReason) {
 
 fn respond(edit following: Following, request: Request) -> Text {
   match request {
-    :write(name, write) => "OK {save(name, write)}"
+    :write(name, version, write) => "OK {save(name, version, write)}"
     :read(name, position) => read_notes(database.state(), name, position)
     :version(name) => "OK {database.state().version(name)}"
     :follow(name, phrase) => {
@@ -115,13 +115,8 @@ fn respond(edit following: Following, request: Request) -> Text {
 }
 
 // Returns the manuscript's size once the change is on disk.
-fn save(name: Name, write: Write) -> Size {
-  database.change(rules.no_caller(), (library, _) => match write {
-    :append(position, added) => library.append(name, position, added)
-    :correct(position, corrected) => library.correct(name, position, corrected)
-    :erase(position) => library.erase(name, position)
-    :finish => library.finish(name)
-  })
+fn save(name: Name, version: Int?, write: Write) -> Size {
+  database.change(rules.no_caller(), (library, _) => library.write(name, version, write))
 }
 
 fn read_notes(library: Library, name: Name, position: Size) -> Text {

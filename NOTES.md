@@ -1,15 +1,14 @@
 # Notes
 
-## Open questions
-- **Should `CORRECT` and `ERASE` say which version they're for?** They act on the manuscript as it is when they run. One that's held up, by the network, a slow disk or a search, may run after its scribe has sent it again and gone on, and then it undoes confirmed notes, against rule 6. The broker only prevents that where it sees the client leave during a long search. A version number in each request would rule it out, but would change the protocol.
-
 ## What must always hold
 1. The same melody gives me the same matches, however the scribe divides it into messages, and whatever other phrases I follow.
 2. The differences that a notice lists add up exactly to its cost, and that's within my tolerance.
 3. A notice's alignment is true: it has each note of the passage and each note of my phrase, once and in order.
 4. I get the best of each cluster and no more. My matches never overlap, and once a manuscript is finished, any passage within my tolerance overlaps one that costs no more than it does.
 5. After a correction, I hold just the matches that I'd hold if the scribe had typed it right the first time. Only correcting or erasing notes withdraws a match.
-6. A note that the broker has confirmed is never lost, and sending it again never adds it twice.
+6. A note that the broker has confirmed is never lost, and sending it again never adds it twice. A write with no version isn't protected against arriving late, and may undo what was confirmed since.
+7. A write that gives a version takes effect only on that version of the manuscript. However late or often it arrives, it never undoes a write confirmed since.
+8. A manuscript never has the same version twice, whatever is erased, and across restarts.
 
 ## Other rules
 - Durations are saved and shown in notices, but cost nothing in `FOLLOW`, and a phrase has none.
@@ -27,6 +26,8 @@
 - Changes that a scholar catches up on together are searched as one stretch, from the first to the last. So two corrections at opposite ends of a manuscript can take as long as searching all of it.
 - A scholar who reconnects has to follow their phrases again, and is then sent all the current matches. They should discard the ones that they had, as they should after `UNFOLLOW` or `DROPPED`, since those will no longer be withdrawn.
 - A finished manuscript can be corrected. `ERASE` reopens it, and removes nothing if it's given the number after the last note. Either way, a near match at the new end is withdrawn if more notes could displace it.
+- A manuscript that was saved before there were versions starts at version 1.
+- A malformed `version=n` gets `ERR number`. If a request has several faults, the wrong number of words is reported first, and then the first malformed word.
 - Names are compared byte by byte, so case and the encoding of accents matter.
 - Durations are shown in lowest terms. Blank lines are ignored.
 - A connection that follows nothing is closed after an hour of silence.

@@ -304,6 +304,8 @@ pub fn Library.write(edit self, name: Name, version: Int?, write: Write) -> Size
     }
   }
 
+  if version is some(given) and given != @version(name) { fail Refusal.stale(@version(name)) }
+
   match write {
     :append(position, added) => @append(name, position, added)
     :correct(position, corrected) => @correct(name, position, corrected)

@@ -36,6 +36,7 @@ test "notes are refused just when they need a page past the limit, and erasing m
   expect library.append("a", 190, scale(190, 191)) == 191
   expect library.append("a", 191, scale(191, 192)) fails :full
   expect library.append("b", 0, scale(0, 1)) fails :full
+  expect library.write("b", 1, :append(0, scale(0, 1))) fails :stale(0)
 
   expect library.correct("a", 0, scale(1, 192)) == 191
   expect library.finish("a") == 191

@@ -2,7 +2,7 @@
 import random
 import tasks
 import server/scenarios {
-  checkpoint, power_loss, send_sigterm, set_disk_fault, start, wait, write_bytes,
+  checkpoint, kill, power_loss, send_sigterm, set_disk_fault, start, wait, write_bytes,
 }
 import ./library { Write }
 import ./model { matches_in, PhraseSample }
@@ -218,9 +218,17 @@ test "each write adds 1 to its own manuscript's version, even if it changes no n
   })
 }
 
-test "an erasure that arrives late doesn't undo notes that were confirmed since" {
+fn check_replies(connection: Str, exchanges: [(Str, Str)]) {
+  for (request, reply) in exchanges { expect send(connection, request) == reply }
+}
+
+test "a write that arrives late undoes nothing that was confirmed since" {
   with_server(() => {
-    expect send("scribe", "NOTES a version=0 1 0 +3 +2 +4 +4") == "OK 5"
+    check_replies("scribe", [
+      ("VERSION a", "OK 0"),
+      ("NOTES a version=0 1 0 +3 +2 +4 +4", "OK 5"),
+      ("VERSION a", "OK 1"),
+    ])
 
     // The end of this line is held up, so the scribe sends it again on another connection.
     expect write_bytes("held", "ERASE a version=1 4", 1s).bytes() == ""
@@ -230,6 +238,90 @@ test "an erasure that arrives late doesn't undo notes that were confirmed since"
     reply = send("held", "")
     expect send("again", "READ a 1") == "OK 6 0 +3 +2 -1 -2 0"
     expect reply == "ERR stale 3"
+
+    found = "MATCH amen a 2-5 cost=0 rows=4"
+    expect headings(send("scholar", "FOLLOW amen 0 +3 +2 -1 -2")) == ["OK", found]
+    expect send("scribe", "CORRECT a version=3 4 +1") == "OK 6"
+    expect receive("scholar") == "WITHDRAW amen a 2-5"
+    expect send("scribe", "CORRECT a version=4 4 -1") == "OK 6"
+    expect headings(receive("scholar")) == [found]
+    expect send("held", "CORRECT a version=3 4 +1") == "ERR stale 5"
+    expect send("scholar", "PING") == "OK"
+
+    check_replies("scribe", [
+      ("NOTES a version=5 7 +1 +1", "OK 8"),
+      ("ERASE a version=6 7", "OK 6"),
+      ("NOTES a version=5 7 +1 +1", "ERR stale 7"),
+      ("FINISH a version=7", "OK 6"),
+      ("ERASE a 7", "OK 6"),
+      ("FINISH a version=7", "ERR stale 9"),
+      ("NOTES a version=9 7 0", "OK 7"),
+    ])
+
+    // `ERR stale` comes after a malformed request's refusal, and before any other.
+    check_replies("scribe", [
+      ("CORRECT a version=10 8 0", "ERR number"),
+      ("CORRECT a version=9 8 0", "ERR stale 10"),
+      ("CORRECT a version=11 1 0", "ERR stale 10"),
+      ("CORRECT a version=9 1 +100", "ERR note"),
+      ("ERASE a version=x 1", "ERR number"),
+      ("NOTES a version=10 8", "ERR arguments"),
+      ("FINISH b version=0", "ERR missing"),
+      ("NOTES b version=1 1 0", "ERR stale 0"),
+      ("VERSION a", "OK 10"),
+      ("VERSION b", "OK 0"),
+    ])
+
+    // An emptied manuscript keeps its version, even through a crash.
+    expect send("scribe", "ERASE a version=10 1") == "OK 0"
+    kill()
+    start([])
+    check_replies("after", [
+      ("VERSION a", "OK 11"),
+      ("NOTES a version=0 1 0", "ERR stale 11"),
+      ("NOTES a version=11 1 0 0", "OK 2"),
+    ])
+  })
+}
+
+test "when two scribes write to one version at once, only one succeeds" {
+  with_server(() => {
+    expect send("scribe", "NOTES a 1 0 0") == "OK 2"
+    for _ in 0..11 { expect send("scribe", "CORRECT a 1 0") == "OK 2" }
+
+    steps = ["+1", "-1"]
+    replies = simulate(
+      only: [],
+      () => tasks.map(steps, step => send(step, "CORRECT a version=12 2 {step}")),
+    )
+    expect replies.sorted() == ["ERR stale 13", "OK 2"]
+    expect send("scribe", "READ a 2") == "OK 2 {steps[if replies[0] == "OK 2" { 0 } else { 1 }]}"
+  })
+}
+
+test "whatever fails, a write that's sent again with its version is made just once" {
+  with_server(() => {
+    expect send("scribe", "NOTES a 1 0 0") == "OK 2"
+    first = simulate(() => send("scribe", "ERASE a version=1 2"))
+    second = send("again", "ERASE a version=1 2")
+    expect second == "ERR stale 2" or (second == "OK 1" and first != "OK 1")
+    expect send("again", "NOTES a version=2 2 +1") == "OK 2"
+
+    wait(1m)
+    expect send("again", "VERSION a\nREAD a 1") == "OK 3\nOK 2 0 +1"
+  })
+}
+
+test "nobody is told of a version until it's on disk" {
+  with_server(() => {
+    expect send("first", "NOTES a 1 0") == "OK 1"
+    set_disk_fault(:slow(1m))
+    expect send("first", "CORRECT a version=1 1 +1") == ""
+    expect send("again", "CORRECT a version=1 1 +1") == ""
+    expect send("reader", "VERSION a") == "OK 1"
+
+    wait(5m)
+    expect (receive("first"), receive("again")) == ("OK 1", "ERR stale 2")
   })
 }
 

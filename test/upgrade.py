@@ -27,8 +27,8 @@ def main():
     check_session([
         ("READ old 1", "OK 3 0 +1 -1"),
         ("VERSION old", "OK 1"),
-        ("NOTES old 4 0", "ERR finished"),
-        ("CORRECT old 1 +2", "OK 3"),
+        ("NOTES old version=1 4 0", "ERR finished"),
+        ("CORRECT old version=1 1 +2", "OK 3"),
         ("VERSION old", "OK 2"),
     ])
     check_session([("VERSION old", "OK 2"), ("READ old 1", "OK 3 +2 +1 -1")])

@@ -66,9 +66,19 @@ def too_many_matches():
         return names
 
 
+def just_short_of_the_limit(names):
+    """A scholar who holds all that fits doesn't keep out one who needs far less."""
+    with busy_broker():
+        hoarder = Client()
+        hoard(hoarder, names)
+        newcomers = [following("0 +1") for _ in range(2)]
+        assert [len(scholar.hear()) for scholar in newcomers] == [COMMON] * 2
+
+
 def main():
     os.environ["STET_MEMORY"] = "128M"
-    too_many_matches()
+    names = too_many_matches()
+    just_short_of_the_limit(names)
 
 
 main()

@@ -1,6 +1,7 @@
 #!/usr/bin/env python3
 """Runs the built broker near its memory limit, since it has none in src/main.tests."""
 import contextlib
+import itertools
 import os
 import shutil
 import threading
@@ -66,19 +67,85 @@ def too_many_matches():
         return names
 
 
+# ## Ways to hold all the memory that fits. Each returns its connections, to keep them open.
+
+
+def on_one_connection(names):
+    hoarder = Client()
+    return [hoarder] if hoard(hoarder, names) is None else on_one_connection(names - 1)
+
+
+def on_two_connections(names):
+    return on_one_connection(names // 3) + on_one_connection(names - names // 3)
+
+
+def without_reading(names):
+    [hoarder] = on_one_connection(names - 1)
+    with contextlib.suppress(ConnectionError):
+        hoarder.send("FOLLOW unread 0 +1")
+    return [hoarder]
+
+
+# ## Ways for others to need some. `regular` already has COMMON matches in the manuscript "other".
+
+
+def new_scholars(_regular):
+    with ThreadPoolExecutor(3) as pool:
+        heard = pool.map(lambda _: len(following("0 -1").hear()), range(3))
+        assert list(heard) == [COMMON] * 3
+
+
+def retyping(regular):
+    scribe = Client()
+    assert scribe.ask("ERASE other 1") == "OK 0"
+    assert len(regular.hear()) == COMMON
+    with ThreadPoolExecutor(1) as pool:
+        typing = pool.submit(type_in, scribe, "other", "-1", COMMON)
+        heard = 0
+        while not typing.done():
+            heard += len(regular.hear())
+        typing.result()
+    assert heard + len(regular.hear()) == COMMON
+
+
+def growing_library(_regular):
+    scribe = Client()
+    for at in range(0, 8_000_000, 4000):
+        assert scribe.ask(f"NOTES long {at + 1}" + " 0" * 4000) == f"OK {at + 4000}"
+
+
 def just_short_of_the_limit(names):
     """A scholar who holds all that fits doesn't keep out one who needs far less."""
     with busy_broker():
-        hoarder = Client()
-        hoard(hoarder, names)
+        _hoarders = on_one_connection(names)
         newcomers = [following("0 +1") for _ in range(2)]
         assert [len(scholar.hear()) for scholar in newcomers] == [COMMON] * 2
+
+
+def others_are_served(names, hold, need):
+    """However a scholar holds the memory, and whoever needs it, everyone else is served in full."""
+    with busy_broker():
+        type_in(Client(), "other", "-1", COMMON)
+        regular = following("0 -1")
+        assert len(regular.hear()) == COMMON
+
+        _hoarders = hold(names - 1)
+        need(regular)
+
+        assert Client().ask("CORRECT other 1 0") == f"OK {COMMON}"
+        assert regular.hear() == ["WITHDRAW p other 1-1"]
 
 
 def main():
     os.environ["STET_MEMORY"] = "128M"
     names = too_many_matches()
     just_short_of_the_limit(names)
+    for hold, need in itertools.product(
+        [on_one_connection, on_two_connections, without_reading],
+        [new_scholars, retyping, growing_library],
+    ):
+        print(hold.__name__, need.__name__, flush=True)
+        others_are_served(names, hold, need)
 
 
 main()

@@ -1,5 +1,8 @@
 # Notes
 
+## Open questions
+- **Is a scholar one connection?** With no sign-in, rule 9 takes each connection for a scholar. Someone who spreads their matches over many small connections looks like many scholars, and a scholar who holds more than any of those is reset first.
+
 ## What must always hold
 1. The same melody gives me the same matches, however the scribe divides it into messages, and whatever other phrases I follow.
 2. The differences that a notice lists add up exactly to its cost, and that's within my tolerance.
@@ -9,6 +12,7 @@
 6. A note that the broker has confirmed is never lost, and sending it again never adds it twice. A write with no version isn't protected against arriving late, and may undo what was confirmed since.
 7. A write that gives a version takes effect only on that version of the manuscript. However late or often it arrives, it never undoes a write confirmed since.
 8. A manuscript never has the same version twice, whatever is erased, and across restarts.
+9. A scholar who runs the broker short of memory costs no other client a connection, a write or a notice.
 
 ## Other rules
 - Durations are saved and shown in notices, but cost nothing in `FOLLOW`, and a phrase has none.
@@ -24,6 +28,7 @@
 - Notices are in order of position for one phrase in one manuscript, with a change's withdrawals first. There's no order between phrases or manuscripts.
 - A scholar who falls behind gets the net result of the changes since, and may never hear of a match that came and went. If they read nothing for a minute while notices are backed up, their connection is reset.
 - Changes that a scholar catches up on together are searched as one stretch, from the first to the last. So two corrections at opposite ends of a manuscript can take as long as searching all of it.
+- When memory runs short, the connection that holds the most is reset, even if it's idle and within its quotas. That's at 11/16 of `STET_MEMORY`, less a margin of up to 16 MB. One that holds 1 MB or less is never chosen.
 - A scholar who reconnects has to follow their phrases again, and is then sent all the current matches. They should discard the ones that they had, as they should after `UNFOLLOW` or `DROPPED`, since those will no longer be withdrawn.
 - A finished manuscript can be corrected. `ERASE` reopens it, and removes nothing if it's given the number after the last note. Either way, a near match at the new end is withdrawn if more notes could displace it.
 - A manuscript that was saved before there were versions starts at version 1.

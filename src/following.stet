@@ -203,6 +203,12 @@ pub fn Following.look(self, name: Name, library: Library) -> Findings {
   Findings { revision: library.revision, updates, match_count }
 }
 
+// About how much memory `accept` needs. It makes two copies of each match that comes or goes.
+pub fn Following.bytes_to_accept(self, name: Name, findings: Findings) -> Int {
+  count = findings.updates.sum(((_, it)) => it.last - it.first + it.matches.size)
+  2 * count * (48 + 4 * @phrase(name).longest_match())
+}
+
 // Records what `look` just found, and returns the news from each manuscript.
 pub fn Following.accept(edit self, name: Name, findings: Findings) -> List<(Name, News)> {
   claim every library: Library {

@@ -6,6 +6,7 @@ import server/listener { EndReason }
 import server/slots
 import ./following { Findings, Following }
 import ./library { database }
+import ./memory { Holder }
 import ./names { Name }
 
 // Most searches are over well before this.
@@ -13,30 +14,40 @@ const long_search = 500ms
 
 // The connection ends if its client leaves meanwhile. Otherwise its waiting requests would run
 // later, when the client may have sent them again and gone on to write more.
-pub fn look(socket: net.ConnId, following: Following, name: Name) -> Findings {
+pub fn look(socket: net.ConnId, holder: Holder, following: Following, name: Name) -> Findings {
   claim if succeeds { result.are_for(following.phrase(name)) }
 
-  findings = tasks.cancel_when(() => look_in_turn(following, name), () => wait_for_hang_up(socket))
+  findings =
+    tasks.cancel_when(() => look_in_turn(holder, following, name), () => wait_for_hang_up(socket))
   findings else fail if tasks.is_canceled() { EndReason.draining } else { EndReason.closed }
 }
 
 // A new phrase is sought in the whole library. If that takes long, it starts again when a core is
 // free for it, since a crowd of such searches would hold up everyone's notices.
-fn look_in_turn(following: Following, name: Name) -> Findings? {
-  if not following.is_new(name) { return compute(following, name) }
+fn look_in_turn(holder: Holder, following: Following, name: Name) -> Findings? {
+  if not following.is_new(name) { return compute(holder, following, name) }
 
-  quick = tasks.limit_waits(long_search, () => compute(following, name))
+  quick = tasks.limit_waits(long_search, () => compute(holder, following, name))
   if quick is not none { return quick }
 
   // A tenant is a client's address. The spare slot is so that one address can't hold them all.
   count = cores.count()
-  try slots.run_when_free("search", () => count + 1, forever, count, () => compute(following, name))
+  try slots.run_when_free(
+    "search",
+    () => count + 1,
+    forever,
+    count,
+    () => compute(holder, following, name),
+  )
 }
 
 // Returns none if it's canceled or runs out of time.
-fn compute(following: Following, name: Name) -> Findings? {
+fn compute(holder: Holder, following: Following, name: Name) -> Findings? {
   library = database.state()
-  cores.compute(() => following.look(name, library))
+  tasks.cancel_when(
+    () => cores.compute(() => following.look(name, library)),
+    () => memory.keep_making_room(holder),
+  )
 }
 
 // A client that has stopped sending may still be listening, and only a write can tell. So this

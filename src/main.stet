@@ -9,6 +9,7 @@ import tasks
 import server/listener
 import server/saved_state
 import ./library { database }
+import ./memory
 import ./talk
 
 data Options is cli.Cli {
@@ -22,7 +23,7 @@ fn serve(address: net.Address) {
     address.port,
     talk.options,
     port => Console.line("listening on {address.line_with_port(port)}"),
-    connection => talk.handle_connection(edit connection),
+    connection => memory.as_holder(holder => talk.handle_connection(edit connection, holder)),
     talk.send_goodbye,
   )
   if not has_listened { tasks.quit(1) }
@@ -32,7 +33,7 @@ fn main() {
   system.private_file_modes()
   options = cli.read<Options>("broker")
   data: Path = options.data?.path() else "data"
-  with saved_state.Store = database.open_in(data) {
+  with saved_state.Store = database.open_in(data), memory.Holders = memory.Ledger() {
     database.upkeep().run(() => serve(options.listen))
   }
 }

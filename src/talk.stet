@@ -8,6 +8,7 @@ import server/rules
 import ./following { Following }
 import ./library { database, Library, Write }
 import ./looking
+import ./memory { Holder }
 import ./names { Name }
 import ./notes { format_note }
 import ./notices
@@ -24,16 +25,18 @@ pub const options: listener.Options = listener.Options {
   shutdown_timeout: 4s,
   queues_new_callers: false,  // A scribe mustn't wait in line behind scholars' searches.
   files_per_connection: 0,
-  memory_per_connection: 1 << 20,  // That's a few thousand matches. The quotas allow far more.
+  memory_per_connection: memory.per_connection,
+  limits: memory.limits,
 }
 
-pub fn handle_connection(edit connection: listener.Connection) {
+pub fn handle_connection(edit connection: listener.Connection, holder: Holder) {
   var following = Following()
   loop {
+    memory.make_room(holder)
     received = read_line_or_news(edit connection, following)
 
     // A reply comes after the notices for all that was saved before its request.
-    send_notices(edit connection, edit following)
+    send_notices(edit connection, holder, edit following)
     line = received else continue
     if line.trim().is_empty() { continue }
 
@@ -69,15 +72,16 @@ fn read_line_or_news(edit connection: listener.Connection, following: Following)
   connection.read_line_or(max_line_size, news.key, () => news.is_due())
 }
 
-fn send_notices(edit connection: listener.Connection, edit following: Following) {
+fn send_notices(edit connection: listener.Connection, holder: Holder, edit following: Following) {
   for name in following.names_behind(database.state().revision) {
     connection.flush()
-    findings = looking.look(connection.socket, following, name) catch TooManyMatches(_) {
+    findings = looking.look(connection.socket, holder, following, name) catch TooManyMatches(_) {
       _ = following.unfollow(name)
       connection.send(notices.dropped(name))
       continue
     }
 
+    memory.make_room(holder, following.bytes_to_accept(name, findings))
     for (manuscript, news) in following.accept(name, findings) {
       for gone in news.withdrawn { connection.send(notices.withdrawn(name, manuscript, gone)) }
       for found in news.found {

@@ -1,0 +1,97 @@
+// Decides who is reset when memory runs short. Near the process's limit, the runtime stops the next
+// connection that asks for much, even if another holds nearly all of it. So each connection makes
+// room as it grows, by ending the one that holds the most.
+import runtime
+import serving { Split }
+import tasks
+
+// A connection that holds no more than this isn't the cause of a shortage.
+pub const per_connection = 1 << 20
+
+// A connection can only read its own use of memory as what's left of a limit, so it's given one
+// that's out of reach. The runtime would take a much larger one as no limit.
+pub const limits: tasks.Limits = tasks.Limits { ..tasks.request_limits, memory: 1 << 40 }
+
+const check_interval = 5ms
+
+// The process's use of memory is sampled, so it takes this long to show what has been freed.
+const sample_delay = 30ms
+
+// Identifies a connection, and wakes it when it's chosen.
+pub type Holder = tasks.Notify
+
+pub shared port Holders = Ledger { record, choose_largest, is_chosen }
+
+// The bytes that each connection holds or is about to, if that's more than `per_connection`.
+pub type Ledger {
+  held: Map<Holder, Int> = Map(),
+  chosen: Holder? = none,
+  last_freed: MonotonicTime = MonotonicTime.distant_past(),
+}
+
+pub fn Ledger.new() -> Ledger { Ledger {} }
+
+fn Ledger.record(edit self, holder: Holder, bytes: Int) {
+  if bytes > per_connection {
+    @held[holder] = bytes
+  } else if @held.swap_remove(holder) is not none {
+    @last_freed = Clock.monotonic()
+    if @chosen == holder { @chosen = none }
+  }
+}
+
+// Chooses one at a time, since that may free enough. Returns false if there's nobody to choose.
+fn Ledger.choose_largest(edit self) -> Bool {
+  if @chosen is not none or Clock.monotonic() - @last_freed < sample_delay { return true }
+
+  largest = @held.entry_list().max_by(it => it.value)?.key else return false
+  @chosen = largest
+  largest.wake_all()
+  true
+}
+
+fn Ledger.is_chosen(self, holder: Holder) -> Bool { @chosen == holder }
+
+unique type Entry { holder: Holder } cleanup Holders.record(holder, 0)
+
+// Runs a connection's work, and resets the connection if it's chosen.
+pub fn as_holder<E>(serve: fn(Holder) fails E) {
+  entry = Entry { holder: tasks.Notify.new() }
+  holder = entry.holder
+  tasks.cancel_when(
+    () => serve(holder),
+    () => {
+      if holder.wait_until(forever, () => Holders.is_chosen(holder)) { out_of_memory() }
+    },
+  )
+}
+
+// Waits until there's room for `bytes` more, or no connection is left that could free much.
+pub fn make_room(holder: Holder, bytes: Int = 0) {
+  loop {
+    Holders.record(holder, bytes_held() + bytes)
+    if not is_short(bytes) or not Holders.choose_largest() { return }
+    if tasks.sleep(check_interval) is not :woke { return }
+  }
+}
+
+// Keeps making room until it's canceled, for a search that runs beside it and for the copy of its
+// result.
+pub fn keep_making_room(holder: Holder) {
+  before = bytes_held()
+  while tasks.sleep(check_interval) is :woke { make_room(holder, max(bytes_held() - before, 0)) }
+}
+
+// This includes a search that's under way.
+fn bytes_held() -> Int {
+  limits.memory - (runtime.read(:memory_left) else limits.memory)
+}
+
+// The runtime begins to stop connections at `Split.large`, and counts freed pages that it has kept.
+// The margin is for what searches take between two checks.
+fn is_short(bytes: Int) -> Bool {
+  limit = runtime.read(:memory_limit) else return false
+  used = runtime.read(:memory) else return false
+  margin = min(16 << 20, limit / 8)
+  used + bytes + margin > Split.large.of(limit) - Split.idle.of(limit)
+}

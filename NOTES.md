@@ -1,7 +1,7 @@
 # Notes
 
 ## Open questions
-- **Is a scholar one connection?** With no sign-in, rule 9 takes each connection for a scholar. Someone who spreads their matches over many small connections looks like many scholars, and a scholar who holds more than any of those is reset first.
+None.
 
 ## What must always hold
 1. The same melody gives me the same matches, however the scribe divides it into messages, and whatever other phrases I follow.
@@ -15,6 +15,7 @@
 9. A scholar who runs the broker short of memory costs no other client a connection, a write or a notice.
 
 ## Other rules
+- A scholar is one connection. So someone who spreads their matches over many small connections counts as many scholars, and a scholar who holds more than any of those is reset first.
 - Durations are saved and shown in notices, but cost nothing in `FOLLOW`, and a phrase has none.
 - A cluster is the best match and those that overlap it, and not a whole chain of overlaps. So a phrase that's sung twice in a row is reported twice.
 - A near match at the end waits for more notes or `FINISH`, however long that takes.

@@ -13,19 +13,23 @@ None.
 7. A write that gives a version takes effect only on that version of the manuscript. However late or often it arrives, it never undoes a write confirmed since.
 8. A manuscript never has the same version twice, whatever is erased, and across restarts.
 9. A scholar who runs the broker short of memory costs no other client a connection, a write or a notice.
+10. A notice calls a note shorter or longer, and charges for it, exactly when its duration differs that way from its step's and nothing beside it excuses that. An ornament excuses a shorter note, and a missing step a longer one. No alignment of the passage costs less.
+11. Durations make no difference to the passages or costs of a phrase that has no `rhythm=`, or whose durations are all `*`.
+
+They all hold for a phrase with rhythm, as for one without.
 
 ## Other rules
 - A scholar is one connection. So someone who spreads their matches over many small connections counts as many scholars, and a scholar who holds more than any of those is reset first.
-- Durations are saved and shown in notices, but cost nothing in `FOLLOW`, and a phrase has none.
+- A step may have a duration if `rhythm=` is anywhere in its `FOLLOW`, even after it or with a bad price. Otherwise even `+2:1` gets `ERR note`.
 - A cluster is the best match and those that overlap it, and not a whole chain of overlaps. So a phrase that's sung twice in a row is reported twice.
 - A near match at the end waits for more notes or `FINISH`, however long that takes.
 - There's no sign-in, so anyone who can connect may write to any manuscript.
 - A manuscript can't be removed. So a client that begins 160,000 of them fills the library for good.
 - A phrase's first step counts like any other, and is measured from the note before the passage.
-- A passage ends on a paired note. If calling the phrase's last note missing costs no more than calling it altered, it's reported as missing, since ties go to the match that ends first.
-- A phrase is refused if its tolerance would pay for every step to be missing, or every step to be altered.
+- A passage ends on a paired note. If calling the phrase's last note missing costs no more than calling it altered, shorter or longer, it's reported as missing, since ties go to the match that ends first.
+- A phrase is refused if its tolerance would pay for every step to be missing, or every step to be altered. The rhythm price plays no part in that.
 - A correction also withdraws a match that a better one now displaces, or could displace as more notes are typed. If that doesn't happen after all, the match is sent again.
-- Correcting only a duration withdraws the match that shows it, and sends it again.
+- Correcting only a duration withdraws the match that shows it, and sends it again if it's still the best. For a phrase with rhythm, it can also bring a match, take one away, or change which is best.
 - Notices are in order of position for one phrase in one manuscript, with a change's withdrawals first. There's no order between phrases or manuscripts.
 - A scholar who falls behind gets the net result of the changes since, and may never hear of a match that came and went. If they read nothing for a minute while notices are backed up, their connection is reset.
 - Changes that a scholar catches up on together are searched as one stretch, from the first to the last. So two corrections at opposite ends of a manuscript can take as long as searching all of it.

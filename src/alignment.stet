@@ -1,16 +1,16 @@
 // Sets a passage beside a phrase, note by note, and lists their differences.
 import ./costs { match_cost }
-import ./notes { Note, Step }
+import ./notes { Note }
 import ./pairing { Anchor, find_anchors }
-import ./phrases { Phrase, Prices }
+import ./phrases { Phrase, PhraseStep, Prices }
 
 part proofs/alignment
 
 pub type Row =
-  | same(Note, Step)
-  | altered(Note, Step)
-  | ornament(Note)  // The passage has a note that the phrase doesn't.
-  | missing(Step)   // The phrase has a note that the passage doesn't.
+  | same(Note, PhraseStep)
+  | altered(Note, PhraseStep)
+  | ornament(Note)       // The passage has a note that the phrase doesn't.
+  | missing(PhraseStep)  // The phrase has a note that the passage doesn't.
 
 pub fn Row.note(self) -> Note? {
   match self {
@@ -19,7 +19,7 @@ pub fn Row.note(self) -> Note? {
   }
 }
 
-pub fn Row.step(self) -> Step? {
+pub fn Row.step(self) -> PhraseStep? {
   match self {
     :same(_, step) | :altered(_, step) | :missing(step) => step
     :ornament(_) => none
@@ -45,7 +45,7 @@ spec fn drift(rows: [Row]) -> Int {
   match last {
     :same(_, _) | :altered(_, _) => 0
     :ornament(note) => drift(rows[..rows.size - 1]) + note.step
-    :missing(step) => drift(rows[..rows.size - 1]) - step
+    :missing(step) => drift(rows[..rows.size - 1]) - step.step
   }
 }
 
@@ -54,8 +54,8 @@ spec fn is_labeled_truly(rows: [Row]) -> Bool {
   last = rows.last() else return true
   earlier = rows[..rows.size - 1]
   is_labeled_truly(earlier) and match last {
-    :same(note, step) => drift(earlier) + note.step == step
-    :altered(note, step) => drift(earlier) + note.step != step
+    :same(note, step) => drift(earlier) + note.step == step.step
+    :altered(note, step) => drift(earlier) + note.step != step.step
     :ornament(_) | :missing(_) => true
   }
 }
@@ -106,7 +106,9 @@ pub fn align(phrase: Phrase, passage: [Note]) -> Alignment {
     match move {
       :pair => {
         (note, step) = (passage[notes_done], phrase.steps[steps_done])
-        rows.push(if gap + note.step == step { :same(note, step) } else { :altered(note, step) })
+        rows.push(
+          if gap + note.step == step.step { :same(note, step) } else { :altered(note, step) }
+        )
         gap = 0
         notes_done += 1
         steps_done += 1
@@ -118,7 +120,7 @@ pub fn align(phrase: Phrase, passage: [Note]) -> Alignment {
       }
       :skip_step => {
         rows.push(:missing(phrase.steps[steps_done]))
-        gap -= phrase.steps[steps_done]
+        gap -= phrase.steps[steps_done].step
         steps_done += 1
       }
     }

@@ -1,8 +1,9 @@
-import ./model { cost_of, melody_of, PhraseSample, SmallStep }
+import ./model { cost_of, melody_of, phrase_of, PhraseSample, SmallStep }
+import ./notes { Step }
 
 // Returns a letter for each row: Same, Altered, Ornament or Missing.
 fn kinds(steps: [Step], passage: [Int], prices: Prices = Prices {}) -> Text {
-  align(Phrase(steps, 3, prices), melody_of(passage)).rows
+  align(phrase_of(steps, 3, prices), melody_of(passage)).rows
     .map(row => match row {
       :same(_, _) => "S"
       :altered(_, _) => "A"

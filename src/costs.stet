@@ -17,7 +17,7 @@ pub spec fn phrase_rise(phrase: Phrase, steps: Int) -> Int {
   require 0 <= steps <= phrase.steps.size
   claim -99 * steps <= result <= 99 * steps
 
-  phrase.steps[..steps].sum(step => Int(step))
+  phrase.steps[..steps].sum(it => Int(it.step))
 }
 
 // The cost of pairing note number `notes` with step number `steps`, if the pair before that is

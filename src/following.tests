@@ -1,5 +1,5 @@
 import random
-import ./model { matches_in, melody_of, PhraseSample }
+import ./model { matches_in, melody_of, phrase_of, PhraseSample }
 import ./notes { Note }
 
 fn catch_up(edit following: Following, name: Name, library: Library) -> List<(Name, News)> {
@@ -8,14 +8,14 @@ fn catch_up(edit following: Following, name: Name, library: Library) -> List<(Na
 
 test "a connection follows at most 64 phrases" {
   var following = Following()
-  for i in 0..64 { following.follow("p{i}", Phrase([1], 0)) }
-  expect following.follow("more", Phrase([1], 0)) fails :full
+  for i in 0..64 { following.follow("p{i}", phrase_of([1], 0)) }
+  expect following.follow("more", phrase_of([1], 0)) fails :full
 }
 
 test "a phrase's quota covers its matches in every manuscript" {
   var library = Library(), following = Following(max_matches: 2)
-  following.follow("up", Phrase([1], 0))
-  following.follow("down", Phrase([-1], 0))
+  following.follow("up", phrase_of([1], 0))
+  following.follow("down", phrase_of([-1], 0))
   _ = library.append("a", 0, melody_of([1, -1]))
   _ = library.append("b", 0, melody_of([1]))
   expect catch_up(edit following, "up", library).size == 2
@@ -32,7 +32,7 @@ test "a phrase's quota covers its matches in every manuscript" {
 
 test "a match that's withdrawn no longer counts toward the quota" {
   var library = Library(), following = Following(max_matches: 2)
-  following.follow("up", Phrase([1], 0))
+  following.follow("up", phrase_of([1], 0))
   _ = library.append("a", 0, melody_of([1, 1]))
   _ = catch_up(edit following, "up", library)
 

@@ -631,7 +631,7 @@ fn number_in(word: Str) -> Int { word.to_int() else panic("{word} isn't a number
 fn Session.follow(edit self) {
   prices = @phrase.prices
   options = "ornament={prices.ornament} missing={prices.missing} altered={prices.altered}"
-  steps = @phrase.steps.map(step => format_step(step)).join(" ")
+  steps = @phrase.steps.map(it => format_step(it.step)).join(" ")
   @held.clear()
   @hear(send("scholar-{@restarts}", "FOLLOW p {@phrase.tolerance} {options} {steps}"))
 }
@@ -690,7 +690,7 @@ fn Session.check_rows(self, rows: [Str], start: Int, end: Int, cost: Int) {
     total += number_in(price)
   }
 
-  expect position == end and steps == @phrase.steps.map(step => Int(step))
+  expect position == end and steps == @phrase.steps.map(it => Int(it.step))
   expect total == cost and cost <= @phrase.tolerance
 }
 

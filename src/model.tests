@@ -1,7 +1,7 @@
 // A slow, plain version of the rules in README.md, for tests to compare with. It calls none of the
 // broker's matching code.
 import ./notes { Note, Step }
-import ./phrases { Phrase, Prices }
+import ./phrases { Phrase, PhraseStep, Prices }
 
 // With so few steps, generated melodies are full of near matches and ties.
 pub type SmallStep = i8 where -1 <= it <= 1
@@ -17,9 +17,18 @@ pub data PhraseSample {
 pub fn PhraseSample.phrase(self) -> Phrase {
   prices = Prices { ornament: @prices[0], missing: @prices[1], altered: @prices[2] }
   widest = @size * min(prices.missing, prices.altered) - 1
-  Phrase(@steps[..@size].map(step => Step(step)), min(@tolerance, widest), prices) catch _ {
+  phrase_of(@steps[..@size].map(step => Step(step)), min(@tolerance, widest), prices) catch _ {
     panic("the tolerance was made to fit")
   }
+}
+
+// A phrase that has no rhythm.
+pub fn phrase_of(
+  steps: [Step],
+  tolerance: phrases.Tolerance,
+  prices: Prices = Prices {},
+) -> Phrase {
+  Phrase(steps.map(step => PhraseStep { step }), tolerance, prices)
 }
 
 pub fn melody_of(steps: [Int]) -> List<Note> { steps.map(step => Note { step: Step(step) }) }
@@ -31,7 +40,7 @@ pub fn cost_of(phrase: Phrase, passage: [Note]) -> Int? {
 }
 
 // Tries each choice of the first pair. The passage's last note has to be paired.
-fn least_cost(passage: [Note], steps: [Step], prices: Prices, budget: Int) -> Int? {
+fn least_cost(passage: [Note], steps: [PhraseStep], prices: Prices, budget: Int) -> Int? {
   if passage.is_empty() {
     cost = steps.size * prices.missing
     return if cost <= budget { cost } else { none }
@@ -41,7 +50,7 @@ fn least_cost(passage: [Note], steps: [Step], prices: Prices, budget: Int) -> In
   for i in 0..passage.size {
     for j in 0..steps.size {
       is_same =
-        passage[..i + 1].sum(note => Int(note.step)) == steps[..j + 1].sum(step => Int(step))
+        passage[..i + 1].sum(note => Int(note.step)) == steps[..j + 1].sum(it => Int(it.step))
       cost = i * prices.ornament + j * prices.missing + if is_same { 0 } else { prices.altered }
       if cost > budget { continue }
       rest = least_cost(passage[i + 1..], steps[j + 1..], prices, budget - cost) else continue

@@ -20,7 +20,7 @@ pub fn found(name: Name, phrase: Phrase, manuscript: Name, passage: Match) -> Te
       sung = "{number} {format_note(note)}"
     }
 
-    expected = row.step().map(step => format_step(step)) else "."
+    expected = row.step().map(step => format_step(step.step)) else "."
     text.add("  {sung} {expected} {kind(row)} {row.cost(phrase.prices)}\n")
   }
 

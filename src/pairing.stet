@@ -138,7 +138,7 @@ pub fn find_anchors(phrase: Phrase, melody: [Note]) -> List<Anchor> {
             + (step - from.steps) * phrase.prices.missing
 
         if cost > phrase.tolerance { break }
-        expected += phrase.steps[step]
+        expected += phrase.steps[step].step
         total = if sung == expected { cost } else { cost + phrase.prices.altered }
         prove total
           == from.cost + link_cost(phrase, melody, from.notes, from.steps, position + 1, step + 1)

@@ -10,13 +10,15 @@ pub type Price = Int where 1 <= it <= 99
 // What each kind of difference costs. A price above the tolerance rules that kind out.
 pub data Prices { ornament: Price = 1, missing: Price = 1, altered: Price = 1 }
 
+pub data PhraseStep { step: Step }
+
 pub type Phrase {
-  pub readonly steps: List<Step>,
+  pub readonly steps: List<PhraseStep>,
   pub readonly tolerance: Tolerance,
   pub readonly prices: Prices,
 } where 1 <= steps.size <= max_phrase_size
 
-pub fn Phrase.new(steps: [Step], tolerance: Tolerance, prices: Prices = Prices {}) -> Phrase {
+pub fn Phrase.new(steps: [PhraseStep], tolerance: Tolerance, prices: Prices = Prices {}) -> Phrase {
   if steps.size > max_phrase_size { fail Refusal.long }
 
   // With this much tolerance, a passage could match without having one step right.

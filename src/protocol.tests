@@ -33,7 +33,8 @@ test "a phrase is read as the scholar meant it" (
   prices = "altered={paid.altered} ornament={paid.ornament} missing={paid.missing}"
   for line in ["FOLLOW p {limit} {prices} {written}", "FOLLOW p {limit} {written} {prices}"] {
     :follow("p", phrase) = parse(line) else panic("it's another request")
-    expect phrase.steps == steps and phrase.tolerance == limit and phrase.prices == paid
+    expect phrase.steps == steps.map(step => PhraseStep { step })
+    expect phrase.tolerance == limit and phrase.prices == paid
   }
 }
 

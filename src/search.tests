@@ -1,5 +1,5 @@
 import random
-import ./model { matches_in, melody_of, PhraseSample }
+import ./model { matches_in, melody_of, phrase_of, PhraseSample }
 
 fn spans(phrase: Phrase, melody: [Note], is_whole: Bool) -> List<(Int, Int, Int)> {
   search(phrase, melody, is_whole).best.map(it => (Int(it.start), Int(it.end), Int(it.cost)))
@@ -7,11 +7,11 @@ fn spans(phrase: Phrase, melody: [Note], is_whole: Bool) -> List<(Int, Int, Int)
 
 test "a phrase that's sung twice running matches twice" {
   melody = melody_of([1, 2, -1, -2, 1, 2, -1, -2])
-  expect spans(Phrase([1, 2, -1, -2], 2), melody, true) == [(0, 4, 0), (4, 8, 0)]
+  expect spans(phrase_of([1, 2, -1, -2], 2), melody, true) == [(0, 4, 0), (4, 8, 0)]
 }
 
 test "an exact match is certain at its last note, and a near one waits while it could improve" {
-  phrase = Phrase([1, 2, -1, -2], 1)
+  phrase = phrase_of([1, 2, -1, -2], 1)
   expect spans(phrase, melody_of([1, 2, -1]), false) == []
   expect spans(phrase, melody_of([1, 2, -1, -2]), false) == [(0, 4, 0)]
   expect spans(phrase, melody_of([1, 2, -1, 5]), false) == [(0, 3, 1)]
@@ -34,7 +34,7 @@ test "a search agrees with the model" (sample: PhraseSample, seed: u32) {
 }
 
 test "a search agrees with the model on every melody of six notes" {
-  phrase = Phrase(each([0, 0, 0], [1, -1, 1], [1, 1, 0]), each(0..3))
+  phrase = phrase_of(each([0, 0, 0], [1, -1, 1], [1, 1, 0]), each(0..3))
   for digits in 0..3.pow(6) {
     check_search(phrase, melody_of(List.filled_by(6, i => digits / 3.pow(i) % 3 - 1)))
   }

@@ -1,7 +1,7 @@
 import random
 import ./notes { Step }
 import ./phrases { Prices }
-import ./model { matches_in, melody_of, PhraseSample }
+import ./model { matches_in, melody_of, phrase_of, PhraseSample }
 
 // A manuscript, and a scholar who follows one phrase in it.
 type Scene {
@@ -62,14 +62,14 @@ test "corrections leave the matches of the corrected melody" (sample: PhraseSamp
 }
 
 test "a correction can shift every later match in a long run of one note" {
-  var scene = Scene { phrase: Phrase([0, 0, 0], each(0..3)) }
+  var scene = Scene { phrase: phrase_of([0, 0, 0], each(0..3)) }
   _ = scene.type_in(melody_of(List.filled(each(100..103), 0)))
   _ = scene.correct(each(0..4), Note { step: 5 })
   scene.expect_same_as_fresh_search()
 }
 
 test "correcting a duration replaces the match that shows it, and no other" {
-  var scene = Scene { phrase: Phrase([1, -1], 0) }
+  var scene = Scene { phrase: phrase_of([1, -1], 0) }
   _ = scene.type_in(melody_of([1, -1, 1, -1]))
   before = copy scene.held
   news = scene.correct(3, Note { step: -1, beats: 2 })
@@ -77,7 +77,7 @@ test "correcting a duration replaces the match that shows it, and no other" {
 }
 
 test "a rescan gives up when it finds too many matches" {
-  (phrase, melody) = (Phrase([0], 0), melody_of([0, 0, 0]))
+  (phrase, melody) = (phrase_of([0], 0), melody_of([0, 0, 0]))
   change = Change { start: 0, end: 3, size: 3, is_finished: true }
   expect rescan(phrase, [], change, (from, to) => copy melody[from..to], 3).matches.size == 3
   expect rescan(phrase, [], change, (from, to) => copy melody[from..to], 2) fails TooManyMatches {}
@@ -85,7 +85,10 @@ test "a rescan gives up when it finds too many matches" {
 
 test "a correction can pass back along a chain of overlapping matches" {
   // Four matches, at costs of 3, 2, 1 and 0. Each shares a note with the next.
-  var scene = Scene { phrase: Phrase([9, 1, 2, 3, 4, 5, 9], 3, Prices { ornament: 9, missing: 9 }) }
+  var scene = Scene {
+    phrase: phrase_of([9, 1, 2, 3, 4, 5, 9], 3, Prices { ornament: 9, missing: 9 }),
+  }
+
   _ = scene.type_in(melody_of([
     9, 0, 0, 0, 4, 5, 9, 1, 0, 0, 4, 5, 9, 1, 2, 0, 4, 5, 9, 1, 2, 3, 4, 5, 9,
   ]))
@@ -96,7 +99,7 @@ test "a correction can pass back along a chain of overlapping matches" {
 }
 
 test "a correction can release a later match that was waiting" {
-  var scene = Scene { phrase: Phrase([-1, 0, 0, 1, 0], 4, Prices { ornament: 2, altered: 3 }) }
+  var scene = Scene { phrase: phrase_of([-1, 0, 0, 1, 0], 4, Prices { ornament: 2, altered: 3 }) }
   _ = scene.type_in(melody_of([0, 1, -1, 0, 0, 1]))
   _ = scene.correct(2, Note { step: 0 })
   scene.expect_same_as_fresh_search()
@@ -123,7 +126,7 @@ fn longest_chain(has_ornaments: Bool) -> (Phrase, List<Note>) {
     }
   }
 
-  (Phrase(steps, 10, prices), melody_of(sung))
+  (phrase_of(steps, 10, prices), melody_of(sung))
 }
 
 test "the last note of the longest chain decides about its first match" {
@@ -153,7 +156,7 @@ data LongSample {
 
 // Sings the phrase with about as many differences as the tolerance allows.
 fn varied(edit rng: random.Rng, phrase: Phrase) -> List<Note> {
-  var sung = phrase.steps.map(step => Int(step))
+  var sung = phrase.steps.map(it => Int(it.step))
   for _ in 0..rng.below(phrase.tolerance / 2 + 2) {
     at = rng.below(sung.size - 1)
     match rng.below(3) {
@@ -178,7 +181,7 @@ test "a long phrase is tracked as it's typed a few notes at a time, and correcte
   }
 
   phrase =
-    Phrase(List.filled_by(sample.size, _ => Step(rng.below(15) - 7)), sample.tolerance, prices)
+    phrase_of(List.filled_by(sample.size, _ => Step(rng.below(15) - 7)), sample.tolerance, prices)
   melody = random_melody(edit rng, 10) + varied(edit rng, phrase) + varied(edit rng, phrase)
 
   var scene = Scene { phrase, batch_size: 256 }

@@ -3,7 +3,7 @@
 // How many degrees of the scale a note is above the one before it.
 pub type Step = i8 where -99 <= it <= 99
 
-type Term = u8 where 1 <= it <= 99
+pub type Term = u8 where 1 <= it <= 99
 
 // A note lasts beats/divisor beats. The fraction is in its lowest terms, so that equal durations
 // compare as equal.

@@ -3,30 +3,58 @@
 // The notation is relative, so an ornament changes how the next note is written: a passing note
 // turns +2 into +1 +1. So does a missing note. A paired note is therefore judged by its distance
 // from the previous paired note, and not by its own step, and one difference is charged only once.
+//
+// A note's duration may be excused by what comes after it, so it's only charged for at the next
+// pair or the passage's end. Until then, an alignment that owes for it is kept apart from one that
+// doesn't.
 import ./costs { link_cost, paired_cost, phrase_rise, rise }
 import ./notes { Note }
 import ./phrases { max_phrase_size, Phrase }
+import ./timing { Timing }
 
 part proofs/pairing
 
 // The cheapest alignment of the first `notes` notes with the first `steps` steps that pairs the
-// last of each. The first anchor in a list stands for the note before the passage.
+// last of each, and leaves `owed` to be paid. The first anchor in a list stands for the note before
+// the passage.
 pub data Anchor {
   notes: Size,
   steps: Size,
   cost: Size,
+  owed: Timing,      // the last note's timing, unless what's before it excuses that
   melody_rise: Int,  // the sum of those notes' steps
   previous: Size,    // the index of the anchor that it extends
 }
 
 // The cost of the alignment if the passage ends here, so that the phrase's other steps are missing.
 pub fn Anchor.final_cost(self, phrase: Phrase) -> Size {
-  @cost + (phrase.steps.size - @steps) * phrase.prices.missing
+  missing = phrase.steps.size - @steps
+  @cost + missing * phrase.prices.missing + @owed.beside(0, missing).cost(phrase.prices)
 }
 
-// The cost so far, if all the notes from here up to `position` are ornaments.
+// The cost so far, apart from what's owed, if all the notes from here up to `position` are
+// ornaments.
 pub fn Anchor.cost_at(self, phrase: Phrase, position: Size) -> Size {
   @cost + (position - @notes) * phrase.prices.ornament
+}
+
+// The least that the alignment can come to, if its next pair is a note from `position` on. Adding
+// an ornament or leaving out a step may be cheaper than paying what's owed.
+pub fn Anchor.cost_to_go_on(self, phrase: Phrase, position: Size) -> Size {
+  prices = phrase.prices
+  @cost_at(phrase, position) + match @owed.beside(position - @notes, 0) {
+    :fits => 0
+    :shorter => min(prices.rhythm, prices.ornament)
+    :longer if @steps + 1 < phrase.steps.size => min(prices.rhythm, prices.missing)
+    :longer => prices.rhythm
+  }
+}
+
+// A note has two places for an anchor at each step: one that owes, and one that doesn't.
+const slot_count = 2 * max_phrase_size
+
+fn slot_of(step: Size, owed: Timing) -> Size {
+  2 * step + if owed is :fits { 0 } else { 1 }
 }
 
 // Following `previous` from the anchor at this index spells out an alignment that has its cost.
@@ -75,8 +103,10 @@ pub fn find_anchors(phrase: Phrase, melody: [Note]) -> List<Anchor> {
   claim every at in 0..result.size { is_linked(phrase, melody, result, at) }
   claim never panics
 
-  var anchors: List<Anchor> = [Anchor { notes: 0, steps: 0, cost: 0, melody_rise: 0, previous: 0 }]
-  var latest = [Size(0); max_phrase_size]  // For each step, the last anchor that pairs it.
+  var anchors: List<Anchor> = [
+    Anchor { notes: 0, steps: 0, cost: 0, owed: :fits, melody_rise: 0, previous: 0 },
+  ]
+  var latest = [Size(0); slot_count]  // The last anchor in each slot.
   var oldest = 0, melody_rise = 0
 
   proof costs.paired_cost_at_start(phrase, melody)
@@ -139,18 +169,31 @@ pub fn find_anchors(phrase: Phrase, melody: [Note]) -> List<Anchor> {
 
         if cost > phrase.tolerance { break }
         expected += phrase.steps[step].step
-        total = if sung == expected { cost } else { cost + phrase.prices.altered }
+        (ornaments, missing) = (position - from.notes, step - from.steps)
+        total = cost
+          + from.owed.beside(ornaments, missing).cost(phrase.prices)
+          + if sung == expected { 0 } else { phrase.prices.altered }
         prove total
           == from.cost + link_cost(phrase, melody, from.notes, from.steps, position + 1, step + 1)
         cost += phrase.prices.missing
         if total > phrase.tolerance { continue }
 
-        anchor = Anchor { notes: position + 1, steps: step + 1, cost: total, melody_rise, previous }
-        if latest[step] < first_new {
-          latest[step] = anchors.size
+        owed = Timing.of(note, phrase.steps[step]).beside(ornaments, missing)
+        anchor = Anchor {
+          notes: position + 1,
+          steps: step + 1,
+          cost: total,
+          owed,
+          melody_rise,
+          previous,
+        }
+
+        slot = slot_of(step, owed)
+        if latest[slot] < first_new {
+          latest[slot] = anchors.size
           anchors.push(anchor)
-        } else if total < anchors[latest[step]].cost {
-          anchors[latest[step]] = anchor
+        } else if total < anchors[latest[slot]].cost {
+          anchors[latest[slot]] = anchor
         }
       }
     }

@@ -1,5 +1,5 @@
 // The phrase that a scholar follows, and how far a passage may stray from it.
-import ./notes { Step }
+import ./notes { Step, Term }
 import ./refusal { Refusal }
 
 pub const max_phrase_size = 64
@@ -8,9 +8,15 @@ pub type Tolerance = Int where 0 <= it <= 10
 pub type Price = Int where 1 <= it <= 99
 
 // What each kind of difference costs. A price above the tolerance rules that kind out.
-pub data Prices { ornament: Price = 1, missing: Price = 1, altered: Price = 1 }
+pub data Prices { ornament: Price = 1, missing: Price = 1, altered: Price = 1, rhythm: Price = 1 }
 
-pub data PhraseStep { step: Step }
+// How long a step's note should last.
+pub type Length =
+  | unstated  // The phrase has no rhythm.
+  | free      // Any duration will do.
+  | exactly(beats: Term, divisor: Term)
+
+pub data PhraseStep { step: Step, length: Length = :unstated }
 
 pub type Phrase {
   pub readonly steps: List<PhraseStep>,

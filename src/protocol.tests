@@ -34,7 +34,7 @@ test "a phrase is read as the scholar meant it" (
   for line in ["FOLLOW p {limit} {prices} {written}", "FOLLOW p {limit} {written} {prices}"] {
     :follow("p", phrase) = parse(line) else panic("it's another request")
     expect phrase.steps == steps.map(step => PhraseStep { step })
-    expect phrase.tolerance == limit and phrase.prices == paid
+    expect phrase.tolerance == limit and phrase.prices == Prices { ..paid, rhythm: 1 }
   }
 }
 

@@ -71,7 +71,7 @@ pub fn search(phrase: Phrase, melody: [Note], is_whole: Bool) -> Choice {
       }
 
       if anchor.steps < phrase.steps.size {
-        least_cost_to_go_on = min(least_cost_to_go_on, anchor.cost_at(phrase, rest.size))
+        least_cost_to_go_on = min(least_cost_to_go_on, anchor.cost_to_go_on(phrase, rest.size))
       }
     }
 

@@ -3,33 +3,35 @@ import ./costs { match_cost }
 import ./notes { Note }
 import ./pairing { Anchor, find_anchors }
 import ./phrases { Phrase, PhraseStep, Prices }
+import ./timing { Timing }
 
 part proofs/alignment
 
+// A pair's timing is what it's charged for, so a note that's excused fits.
 pub type Row =
-  | same(Note, PhraseStep)
-  | altered(Note, PhraseStep)
+  | same(Note, PhraseStep, Timing)
+  | altered(Note, PhraseStep, Timing)
   | ornament(Note)       // The passage has a note that the phrase doesn't.
   | missing(PhraseStep)  // The phrase has a note that the passage doesn't.
 
 pub fn Row.note(self) -> Note? {
   match self {
-    :same(note, _) | :altered(note, _) | :ornament(note) => note
+    :same(note, _, _) | :altered(note, _, _) | :ornament(note) => note
     :missing(_) => none
   }
 }
 
 pub fn Row.step(self) -> PhraseStep? {
   match self {
-    :same(_, step) | :altered(_, step) | :missing(step) => step
+    :same(_, step, _) | :altered(_, step, _) | :missing(step) => step
     :ornament(_) => none
   }
 }
 
 pub fn Row.cost(self, prices: Prices) -> Size {
   match self {
-    :same(_, _) => 0
-    :altered(_, _) => prices.altered
+    :same(_, _, timing) => timing.cost(prices)
+    :altered(_, _, timing) => prices.altered + timing.cost(prices)
     :ornament(_) => prices.ornament
     :missing(_) => prices.missing
   }
@@ -37,13 +39,13 @@ pub fn Row.cost(self, prices: Prices) -> Size {
 
 pub data Alignment { rows: List<Row>, cost: Int }
 
-type Move = pair | skip_note | skip_step
+type Move = pair(Timing) | skip_note | skip_step
 
 // How much further the passage has risen than the phrase, since the last pair of notes.
 spec fn drift(rows: [Row]) -> Int {
   last = rows.last() else return 0
   match last {
-    :same(_, _) | :altered(_, _) => 0
+    :same(_, _, _) | :altered(_, _, _) => 0
     :ornament(note) => drift(rows[..rows.size - 1]) + note.step
     :missing(step) => drift(rows[..rows.size - 1]) - step.step
   }
@@ -54,8 +56,8 @@ spec fn is_labeled_truly(rows: [Row]) -> Bool {
   last = rows.last() else return true
   earlier = rows[..rows.size - 1]
   is_labeled_truly(earlier) and match last {
-    :same(note, step) => drift(earlier) + note.step == step.step
-    :altered(note, step) => drift(earlier) + note.step != step.step
+    :same(note, step, _) => drift(earlier) + note.step == step.step
+    :altered(note, step, _) => drift(earlier) + note.step != step.step
     :ornament(_) | :missing(_) => true
   }
 }
@@ -66,7 +68,7 @@ spec fn loose_ornaments(rows: [Row]) -> Int {
 
   last = rows.last() else return 0
   match last {
-    :same(_, _) | :altered(_, _) => 0
+    :same(_, _, _) | :altered(_, _, _) => 0
     :ornament(_) => loose_ornaments(rows[..rows.size - 1]) + 1
     :missing(_) => loose_ornaments(rows[..rows.size - 1])
   }
@@ -104,10 +106,14 @@ pub fn align(phrase: Phrase, passage: [Note]) -> Alignment {
     })
 
     match move {
-      :pair => {
+      :pair(timing) => {
         (note, step) = (passage[notes_done], phrase.steps[steps_done])
         rows.push(
-          if gap + note.step == step.step { :same(note, step) } else { :altered(note, step) }
+          if gap + note.step == step.step {
+            :same(note, step, timing)
+          } else {
+            :altered(note, step, timing)
+          }
         )
         gap = 0
         notes_done += 1
@@ -154,7 +160,8 @@ fn cheapest_moves(phrase: Phrase, passage: [Note]) -> List<Move> {
     endings.min_by(ending => ending.final_cost(phrase)) else panic("the passage doesn't match")
 
   prove costs.cost_if_ended(phrase, passage, anchor.steps) == match_cost(phrase, passage)
-  var moves = List.filled(phrase.steps.size - anchor.steps, Move.skip_step)
+  var ornaments = 0, missing = phrase.steps.size - anchor.steps  // These come after `anchor`.
+  var moves = List.filled(missing, Move.skip_step)
   proof skip_steps(phrase, passage, [], moves, Progress {
     ..progress_at(phrase, passage, anchor),
     steps: phrase.steps.size,
@@ -168,10 +175,13 @@ fn cheapest_moves(phrase: Phrase, passage: [Note]) -> List<Move> {
 
     previous = anchors[anchor.previous]
     spec later = moves
-    moves.push(:pair)
-    moves.grow_by(anchor.steps - previous.steps - 1, :skip_step)
+    pair = Move.pair(anchor.owed.beside(ornaments, missing))
+    moves.push(pair)
+    ornaments = anchor.notes - previous.notes - 1
+    missing = anchor.steps - previous.steps - 1
+    moves.grow_by(missing, :skip_step)
     spec without_ornaments = moves
-    moves.grow_by(anchor.notes - previous.notes - 1, :skip_note)
+    moves.grow_by(ornaments, :skip_note)
     proof {
       from = progress_at(phrase, passage, previous)
       ornamented = Progress {
@@ -186,8 +196,8 @@ fn cheapest_moves(phrase: Phrase, passage: [Note]) -> List<Move> {
         cost: ornamented.cost + (anchor.steps - previous.steps - 1) * phrase.prices.missing,
       }
 
-      prove finishes(phrase, passage, later + [Move.pair], ready)
-      skip_steps(phrase, passage, later + [Move.pair], without_ornaments, ready)
+      prove finishes(phrase, passage, later + [pair], ready)
+      skip_steps(phrase, passage, later + [pair], without_ornaments, ready)
       skip_notes(phrase, passage, without_ornaments, moves, ornamented)
     }
 

@@ -37,8 +37,12 @@ fn span(passage: Match) -> Text { "{passage.start + 1}-{passage.end()}" }
 
 fn kind(row: Row) -> Str {
   match row {
-    :same(_, _) => "same"
-    :altered(_, _) => "altered"
+    :same(_, _, :fits) => "same"
+    :same(_, _, :shorter) => "shorter"
+    :same(_, _, :longer) => "longer"
+    :altered(_, _, :fits) => "altered"
+    :altered(_, _, :shorter) => "altered+shorter"
+    :altered(_, _, :longer) => "altered+longer"
     :ornament(_) => "ornament"
     :missing(_) => "missing"
   }

@@ -35,7 +35,7 @@ spec fn finishes(phrase: Phrase, passage: [Note], moves: [Move], done: Progress)
 
   rest = moves[..moves.size - 1]
   match move {
-    :pair => {
+    :pair(_) => {
       if notes > passage.size or steps > phrase.steps.size { return false }
       offset = offset_at(phrase, passage, notes, steps)
       cost = done.cost + if offset == done.offset { 0 } else { phrase.prices.altered }
@@ -98,7 +98,7 @@ spec fn loose_steps(rows: [Row]) -> Int {
 
   last = rows.last() else return 0
   match last {
-    :same(_, _) | :altered(_, _) => 0
+    :same(_, _, _) | :altered(_, _, _) => 0
     :ornament(_) => loose_steps(rows[..rows.size - 1])
     :missing(_) => loose_steps(rows[..rows.size - 1]) + 1
   }

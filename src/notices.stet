@@ -2,7 +2,7 @@
 import ./alignment { align, Row }
 import ./costs { match_cost }
 import ./names { Name }
-import ./notes { format_note, format_step }
+import ./notes { format_note }
 import ./phrases { Phrase }
 import ./tracking { Match }
 
@@ -20,7 +20,7 @@ pub fn found(name: Name, phrase: Phrase, manuscript: Name, passage: Match) -> Te
       sung = "{number} {format_note(note)}"
     }
 
-    expected = row.step().map(step => format_step(step.step)) else "."
+    expected = row.step().map(step => step.format()) else "."
     text.add("  {sung} {expected} {kind(row)} {row.cost(phrase.prices)}\n")
   }
 

@@ -1,5 +1,5 @@
 // The phrase that a scholar follows, and how far a passage may stray from it.
-import ./notes { Step, Term }
+import ./notes { format_note, format_step, Note, parse_note, parse_step, Step, Term }
 import ./refusal { Refusal }
 
 pub const max_phrase_size = 64
@@ -17,6 +17,25 @@ pub type Length =
   | exactly(beats: Term, divisor: Term)
 
 pub data PhraseStep { step: Step, length: Length = :unstated }
+
+// In a phrase that has rhythm, a step is written like a note, or as "+2:*".
+pub fn PhraseStep.parse(word: Str, has_rhythm: Bool) -> PhraseStep? {
+  if not has_rhythm { return PhraseStep { step: try parse_step(word) } }
+  if word.strip_suffix(":*") is some(step) {
+    return PhraseStep { step: try parse_step(step), length: :free }
+  }
+
+  note = try parse_note(word)
+  PhraseStep { step: note.step, length: :exactly(note.beats, note.divisor) }
+}
+
+pub fn PhraseStep.format(self) -> Text {
+  match @length {
+    :unstated => format_step(@step)
+    :free => "{format_step(@step)}:*"
+    :exactly(beats, divisor) => format_note(Note { step: @step, beats, divisor })
+  }
+}
 
 pub type Phrase {
   pub readonly steps: List<PhraseStep>,

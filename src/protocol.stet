@@ -55,14 +55,16 @@ fn parse_write(take words: List<Str>) -> Request {
 // `words` has the phrase's steps, and any prices, such as "missing=2".
 fn parse_phrase(tolerance_word: Str, words: [Str]) -> Phrase {
   tolerance = Tolerance.of(parse_cost(tolerance_word)) else fail Refusal.tolerance
+  has_rhythm = words.any(word => word.starts_with("rhythm="))
   var steps = List<PhraseStep>(), prices = Prices {}
   for word in words {
     match word.cut('=') {
       ("ornament", some(price)) => prices.ornament = parse_price(price)
       ("missing", some(price)) => prices.missing = parse_price(price)
       ("altered", some(price)) => prices.altered = parse_price(price)
+      ("rhythm", some(price)) => prices.rhythm = parse_price(price)
       (_, some(_)) => fail Refusal.tolerance
-      (_, none) => steps.push(PhraseStep { step: notes.parse_step(word) else fail Refusal.note })
+      (_, none) => steps.push(PhraseStep.parse(word, has_rhythm) else fail Refusal.note)
     }
   }
 

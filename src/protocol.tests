@@ -38,9 +38,32 @@ test "a phrase is read as the scholar meant it" (
   }
 }
 
+test "a phrase with rhythm is read as the scholar meant it" (
+  sung: [Note; 11],
+  limit: Tolerance,
+  paid: Prices,
+) {
+  written =
+    "{sung.map(note => "{format_step(note.step)}:{note.beats}/{note.divisor}").join(" ")} -1:* 0"
+  steps = sung.map(note => {
+    common = note.beats.gcd(note.divisor)
+    PhraseStep { step: note.step, length: :exactly(note.beats / common, note.divisor / common) }
+  }) + [PhraseStep { step: -1, length: :free }, PhraseStep { step: 0, length: :exactly(1, 1) }]
+
+  prices =
+    "altered={paid.altered} rhythm={paid.rhythm} ornament={paid.ornament} missing={paid.missing}"
+  for line in ["FOLLOW p {limit} {prices} {written}", "FOLLOW p {limit} {written} {prices}"] {
+    :follow("p", phrase) = parse(line) else panic("it's another request")
+    expect phrase.steps == steps and phrase.tolerance == limit and phrase.prices == paid
+  }
+}
+
 test "whatever follows a command, the line is read or refused without a panic" (rest: Text) {
   for command in "NOTES CORRECT ERASE FINISH READ VERSION FOLLOW UNFOLLOW PING".words() {
-    for start in ["", "a ", "a version=", "a version=1 ", "a 1 ", "a 1 +1:", "a 1 missing="] {
+    for start in [
+      "", "a ", "a version=", "a version=1 ", "a 1 ", "a 1 +1:", "a 1 missing=", "a 1 rhythm=",
+      "a 1 rhythm=1 +1:",
+    ] {
       _ = parse("{command} {start}{rest}") catch refusal { expect refusal is not :unknown }
     }
   }

@@ -1,5 +1,5 @@
 import random
-import ./model { matches_in, melody_of, phrase_of, PhraseSample }
+import ./model { matches_in, melody_of, phrase_of, random_melody, RhythmSample }
 import ./notes { Note }
 
 fn catch_up(edit following: Following, name: Name, library: Library) -> List<(Name, News)> {
@@ -51,7 +51,8 @@ type Edit = append | correct | erase | finish
 type Mirror { name: Name, melody: List<Note> = [], heard: List<Match> = [] }
 
 fn Mirror.make_random_edit(edit self, edit library: Library, edit rng: random.Rng) {
-  notes = melody_of(List.filled_by(1 + rng.below(60), _ => rng.below(3) - 1))
+  count = 1 + rng.below(60)
+  notes = random_melody(edit rng, count)
   (size, at) = (@melody.size, rng.below(@melody.size + 1))
   match [Edit.append, :append, :correct, :correct, :erase, :finish][rng.below(6)] {
     :append => {
@@ -83,14 +84,15 @@ fn Mirror.hear(edit self, news: News) {
 }
 
 test "a scholar who sees several edits at once still ends with the model's matches" (
-  sample: PhraseSample,
+  sample: RhythmSample,
   seed: u32,
 ) {
   var rng = random.new(seed), library = Library(), following = Following()
   var mirrors = [Mirror { name: "a" }, Mirror { name: "ab" }]
-  following.follow("p", sample.phrase())
+  phrase = sample.each_phrase()
+  following.follow("p", phrase)
   for edit it in mirrors {
-    it.melody = melody_of(List.filled_by(150, _ => rng.below(3) - 1))
+    it.melody = random_melody(edit rng, 150)
     _ = library.append(it.name, 0, it.melody)
   }
 
@@ -108,7 +110,7 @@ test "a scholar who sees several edits at once still ends with the model's match
   for it in mirrors {
     expect library.notes(it.name, 0, library.manuscript(it.name).size) == it.melody
     expect it.heard.map(heard => (Int(heard.start), Int(heard.end())))
-      == matches_in(sample.phrase(), it.melody).map(((start, end, _)) => (start, end))
+      == matches_in(phrase, it.melody).map(((start, end, _)) => (start, end))
   }
 }
 
@@ -123,18 +125,25 @@ fn catch_up_all(edit following: Following, library: Library) -> List<Name> {
   following.subscriptions.keys().sorted()
 }
 
+// The test that calls this runs once with no rhythm, and once with rhythm in all but the first.
+fn mixed(samples: [RhythmSample]) -> List<Phrase> {
+  plain = each(samples.size, 1)
+  samples[..plain].map(it => it.plain.phrase()) + samples[plain..].map(it => it.phrase())
+}
+
 test "however melodies are divided, a phrase is dropped just if its own matches pass the quota" (
-  samples: [PhraseSample; 3],
+  samples: [RhythmSample; 3],
   seed: u32,
 ) {
   var rng = random.new(seed), library = Library()
-  melodies = List.filled_by(2, _ => melody_of(List.filled_by(40, _ => rng.below(3) - 1)))
-  counts = samples.map(it => melodies.sum(melody => matches_in(it.phrase(), melody).size))
+  melodies = List.filled_by(2, _ => random_melody(edit rng, 40))
+  phrases = mixed(samples)
+  counts = phrases.map(it => melodies.sum(melody => matches_in(it, melody).size))
 
   // One of the phrases is just at the quota, or just over it.
   quota = max(counts[rng.below(3)] - rng.below(2), 0)
   var following = Following(max_matches: quota)
-  for i, it in samples { following.follow("p{i}", it.phrase()) }
+  for i, it in phrases { following.follow("p{i}", it) }
   for i, melody in melodies {
     for part in melody.chunks(1 + rng.below(40)) {
       _ = library.append("m{i}", library.manuscript("m{i}").size catch _ { 0 }, part)
@@ -149,14 +158,14 @@ test "however melodies are divided, a phrase is dropped just if its own matches 
 }
 
 test "whatever is edited, a phrase fares the same beside others as it would alone" (
-  samples: [PhraseSample; 3],
+  samples: [RhythmSample; 3],
   quota: u8,
   seed: u32,
 ) {
   var rng = random.new(seed), library = Library(), mirror = Mirror { name: "a" }
   var together = Following(max_matches: quota % 60), alone = copy together
   _ = library.append("a", 0, [])
-  for i, it in samples { together.follow("p{i}", it.phrase()) }
+  for i, it in mixed(samples) { together.follow("p{i}", it) }
   name: Name = "p{rng.below(3)}"
   alone.follow(name, together.phrase(name))
 

@@ -5,8 +5,8 @@ import server/scenarios {
   checkpoint, kill, power_loss, send_sigterm, set_disk_fault, start, wait, write_bytes,
 }
 import ./library { Write }
-import ./model { matches_in, PhraseSample }
-import ./notes { format_note, format_step, Note, Step }
+import ./model { matches_in, random_melody, RhythmSample }
+import ./notes { format_note, Note }
 import ./phrases { Phrase }
 
 with scenarios
@@ -358,7 +358,7 @@ fn Draft.answer(edit self, letter: Letter) -> Text {
 fn Draft.random_letter(self, edit rng: random.Rng) -> Letter {
   version = [some(@version), @version, @version, @version + 1, none][rng.below(5)]
   start = if version is some(it) { "a version={it}" } else { "a" }
-  (size, at, sung) = (@melody.size, rng.below(@melody.size + 1), random_notes(edit rng, 2))
+  (size, at, sung) = (@melody.size, rng.below(@melody.size + 1), random_melody(edit rng, 2))
   (line, write) = match rng.below(5) {
     0 | 1 => ("NOTES {start} {size + 1} {written(sung)}", Write.append(size, sung))
     2 => ("CORRECT {start} {at + 1} {written(sung)}", Write.correct(at, sung))
@@ -494,7 +494,7 @@ test "a near match at the end is sent when the manuscript is finished" {
 
 test "a melody gives the same notices in messages of any size, and to a scholar who comes later" {
   with_server(() => {
-    follow = "FOLLOW p 2 +1 +1 -2 0 +1"
+    follow = each("FOLLOW p 2 +1 +1 -2 0 +1", "FOLLOW p 2 rhythm=1 +1 +1:* -2 0 +1:2")
     melody = "0 +1 +1 -2 0 +1 +1 -1 -1 0 +1:2 +2 -2 0 0 +1 +1 -2 +1 -1 ".repeat(4)
     notes = melody.words().list()
     expect send("early", follow) == "OK"
@@ -763,16 +763,15 @@ type Session {
 
 fn written(notes: [Note]) -> Text { notes.map(note => format_note(note)).join(" ") }
 
-fn random_notes(edit rng: random.Rng, count: Size) -> List<Note> {
-  List.filled_by(count, _ => Note { step: Step(rng.below(3) - 1), beats: u8(1 + rng.below(2)) })
-}
-
 fn number_in(word: Str) -> Int { word.to_int() else panic("{word} isn't a number") }
+
+fn Session.has_rhythm(self) -> Bool { @phrase.steps[0].length is not :unstated }
 
 fn Session.follow(edit self) {
   prices = @phrase.prices
-  options = "ornament={prices.ornament} missing={prices.missing} altered={prices.altered}"
-  steps = @phrase.steps.map(it => format_step(it.step)).join(" ")
+  var options = "ornament={prices.ornament} missing={prices.missing} altered={prices.altered}"
+  if @has_rhythm() { options.add(" rhythm={prices.rhythm}") }
+  steps = @phrase.steps.map(step => step.format()).join(" ")
   @held.clear()
   @hear(send("scholar-{@restarts}", "FOLLOW p {@phrase.tolerance} {options} {steps}"))
 }
@@ -806,8 +805,8 @@ fn Session.hear(edit self, text: Str) {
 
 // Checks an alignment from its text alone, as a scholar could.
 fn Session.check_rows(self, rows: [Str], start: Int, end: Int, cost: Int) {
-  var position = start, steps = List<Int>(), gap = 0, total = 0
-  for row in rows {
+  var position = start, steps = List<Text>(), gap = 0, total = 0
+  for at, row in rows {
     [number, note, step, kind, price] = row.words().list()[..] else panic("a row has five words")
     if note != "." {
       expect (number, note) == ("{position + 1}", format_note(@melody[position]))
@@ -816,23 +815,46 @@ fn Session.check_rows(self, rows: [Str], start: Int, end: Int, cost: Int) {
     }
 
     if step != "." {
-      steps.push(number_in(step))
-      gap -= number_in(step)
+      steps.push(step)
+      gap -= number_in(step.cut(':').0)
     }
 
+    prices = @phrase.prices
     expect (kind, number_in(price)) == match (note, step) {
-      (".", _) => ("missing", @phrase.prices.missing)
-      (_, ".") => ("ornament", @phrase.prices.ornament)
-      _ if gap == 0 => ("same", 0)
-      _ => ("altered", @phrase.prices.altered)
+      (".", _) => ("missing", prices.missing)
+      (_, ".") => ("ornament", prices.ornament)
+      _ => match (gap == 0, if @has_rhythm() { charge_for(rows, at) } else { none }) {
+        (true, none) => ("same", 0)
+        (false, none) => ("altered", prices.altered)
+        (true, some(charge)) => (charge, prices.rhythm)
+        (false, some(charge)) => ("altered+{charge}", prices.altered + prices.rhythm)
+      }
     }
 
     if note != "." and step != "." { gap = 0 }
     total += number_in(price)
   }
 
-  expect position == end and steps == @phrase.steps.map(it => Int(it.step))
+  expect position == end and steps == @phrase.steps.map(step => step.format())
   expect total == cost and cost <= @phrase.tolerance
+}
+
+// Says whether the pair in that row should be charged as "shorter" or "longer".
+fn charge_for(rows: [Str], at: Int) -> Text? {
+  [_, note, step, ..] = rows[at].words().list()[..] else panic("a row has five words")
+  if step.ends_with(":*") { return none }
+
+  from = rows[..at].find_last_where(row => not row.contains(" . ")) else 0
+  to = at + 1 + (rows[at + 1..].find_where(row => not row.contains(" . ")) else rows.size - at - 1)
+  beside = rows[from..to].join("\n")
+  if beats_in(note) < beats_in(step) and not beside.contains("ornament") { return "shorter" }
+  if beats_in(note) > beats_in(step) and not beside.contains("missing") { return "longer" }
+  none
+}
+
+fn beats_in(note: Str) -> F64 {
+  (above, below) = (note.cut(':').1 else "1").cut('/')
+  F64(number_in(above)) / F64(number_in(below else "1"))
 }
 
 fn Session.act(edit self, action: Action, edit rng: random.Rng) {
@@ -845,13 +867,13 @@ fn Session.act(edit self, action: Action, edit rng: random.Rng) {
       }
 
       held = copy @held
-      added = random_notes(edit rng, 1 + rng.below(20))
+      added = random_melody(edit rng, 1 + rng.below(20))
       @melody.extend(added)
       @write("NOTES a {size + 1} {written(added)}")
       expect held.all(it => @held.has(it))
     }
     :correct => if at < size {
-      corrected = random_notes(edit rng, min(3, size - at))
+      corrected = random_melody(edit rng, min(3, size - at))
       for i, note in corrected { @melody[at + i] = note }
       @write("CORRECT a {at + 1} {written(corrected)}")
     }
@@ -876,15 +898,16 @@ fn Session.act(edit self, action: Action, edit rng: random.Rng) {
 }
 
 test "a scholar who reads the notices ends with the model's matches, despite power failures" (
-  sample: PhraseSample,
+  sample: RhythmSample,
   actions: Actions,
   seed: u32,
 ) {
   set_time_limit(120s)
+  phrase = sample.each_phrase()
   with_server(() => {
-    var rng = random.new(seed), session = Session { phrase: sample.phrase() }
+    var rng = random.new(seed), session = Session { phrase }
     session.follow()
-    session.melody = random_notes(edit rng, 55)  // A page ends at 64.
+    session.melody = random_melody(edit rng, 55)  // A page ends at 64.
     session.write("NOTES a 1 {written(session.melody)}")
     for action in actions + [:finish] { session.act(action, edit rng) }
 

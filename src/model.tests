@@ -42,6 +42,11 @@ pub fn RhythmSample.phrase(self) -> Phrase {
   }
 }
 
+// The test that calls this runs twice: without the rhythm, and with it.
+pub fn RhythmSample.each_phrase(self) -> Phrase {
+  if each(false, true) { @phrase() } else { @plain.phrase() }
+}
+
 pub fn random_melody(edit rng: random.Rng, size: Size) -> List<Note> {
   List.filled_by(size, _ => {
     (beats, divisor) = durations[rng.below(durations.size)]

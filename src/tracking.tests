@@ -1,7 +1,7 @@
 import random
 import ./notes { Step }
-import ./phrases { Prices }
-import ./model { matches_in, melody_of, phrase_of, PhraseSample }
+import ./phrases { PhraseStep, Prices }
+import ./model { matches_in, melody_of, phrase_of, random_melody, RhythmSample }
 
 // A manuscript, and a scholar who follows one phrase in it.
 type Scene {
@@ -32,12 +32,8 @@ fn Scene.expect_same_as_fresh_search(self) {
     .map(it => Match { start: it.start, notes: @melody[it.start..it.end] })
 }
 
-fn random_melody(edit rng: random.Rng, size: Size) -> List<Note> {
-  melody_of(List.filled_by(size, _ => rng.below(3) - 1))
-}
-
-test "however a melody is divided, it gives the model's matches" (sample: PhraseSample, seed: u32) {
-  var rng = random.new(seed), scene = Scene { phrase: sample.phrase() }, found = List<Match>()
+test "however a melody is divided, it gives the model's matches" (sample: RhythmSample, seed: u32) {
+  var rng = random.new(seed), scene = Scene { phrase: sample.each_phrase() }, found = List<Match>()
   while scene.melody.size < 80 {
     size = 1 + rng.below(9)
     news = scene.type_in(random_melody(edit rng, size))
@@ -52,8 +48,8 @@ test "however a melody is divided, it gives the model's matches" (sample: Phrase
     == matches_in(scene.phrase, scene.melody).map(((start, end, _)) => (start, end))
 }
 
-test "corrections leave the matches of the corrected melody" (sample: PhraseSample, seed: u32) {
-  var rng = random.new(seed), scene = Scene { phrase: sample.phrase() }
+test "corrections leave the matches of the corrected melody" (sample: RhythmSample, seed: u32) {
+  var rng = random.new(seed), scene = Scene { phrase: sample.each_phrase() }
   _ = scene.type_in(random_melody(edit rng, 120))
   for _ in 0..20 {
     _ = scene.correct(rng.below(120), random_melody(edit rng, 1)[0])
@@ -74,6 +70,19 @@ test "correcting a duration replaces the match that shows it, and no other" {
   before = copy scene.held
   news = scene.correct(3, Note { step: -1, beats: 2 })
   expect news == News { withdrawn: [before[1]], found: [scene.held[1]] }
+}
+
+test "correcting only durations leaves the matches of the corrected melody" (
+  sample: RhythmSample,
+  seed: u32,
+) {
+  var rng = random.new(seed), scene = Scene { phrase: sample.phrase() }
+  _ = scene.type_in(random_melody(edit rng, 120))
+  for _ in 0..20 {
+    at = rng.below(120)
+    _ = scene.correct(at, Note { ..random_melody(edit rng, 1)[0], step: scene.melody[at].step })
+    scene.expect_same_as_fresh_search()
+  }
 }
 
 test "a rescan gives up when it finds too many matches" {
@@ -107,31 +116,41 @@ test "a correction can release a later match that was waiting" {
 
 // ## Long phrases
 
+type Difference = ornament | altered | longer
+
 // Returns a phrase of 64 steps at a tolerance of 10, and a melody of 11 matches, at costs of 10
 // down to 0. Each shares its last note with the next, so the last one decides about the first.
-fn longest_chain(has_ornaments: Bool) -> (Phrase, List<Note>) {
-  steps = List.filled_by(64, i => Step(i % 63 + 1))
-  prices = if has_ornaments {
-    Prices { missing: 99, altered: 99 }
-  } else {
-    Prices { ornament: 99, missing: 99 }
+fn longest_chain(difference: Difference) -> (Phrase, List<Note>) {
+  steps = List.filled_by(64, i => PhraseStep {
+    step: Step(i % 63 + 1),
+    length: if difference is :longer { :exactly(1, 1) } else { :unstated },
+  })
+
+  prices = match difference {
+    :ornament => Prices { missing: 99, altered: 99 }
+    :altered => Prices { ornament: 99, missing: 99 }
+    :longer => Prices { ornament: 99, missing: 99, altered: 99 }
   }
 
-  var sung: List<Int> = [1]
+  var sung = melody_of([1])
   for cost in reverse 0..=10 {
     for i in 1..64 {
-      is_different = 20 <= i < 20 + cost
-      if is_different { sung.push(0) }
-      if has_ornaments or not is_different { sung.push(steps[i]) }
+      (note, other) = (Note { step: steps[i].step }, Note { step: 0 })
+      match difference {
+        _ if i < 20 or i >= 20 + cost => sung.push(note)
+        :ornament => sung.extend([other, note])
+        :altered => sung.push(other)
+        :longer => sung.push(Note { ..note, beats: 2 })
+      }
     }
   }
 
-  (phrase_of(steps, 10, prices), melody_of(sung))
+  (Phrase(steps, 10, prices), sung)
 }
 
 test "the last note of the longest chain decides about its first match" {
   set_time_limit(120s)
-  (phrase, melody) = longest_chain(has_ornaments: each(false, true))
+  (phrase, melody) = longest_chain(each(Difference.all))
   var scene = Scene { phrase, batch_size: 256 }
   last = melody.size - 1
   expect scene.type_in(melody[..last]).found == []
@@ -150,7 +169,7 @@ type LowPrice = Int where 1 <= it <= 4
 data LongSample {
   size: Int where 33 <= it <= 64,
   tolerance: Int where 0 <= it <= 10,
-  prices: [LowPrice; 3],
+  prices: [LowPrice; 4],
   seed: u32,
 }
 
@@ -166,7 +185,10 @@ fn varied(edit rng: random.Rng, phrase: Phrase) -> List<Note> {
     }
   }
 
-  melody_of(sung)
+  var melody = melody_of(sung)
+  for _ in 0..rng.below(3) { melody[rng.below(sung.size)].beats = 2 }
+  for _ in 0..rng.below(3) { melody[rng.below(sung.size)].divisor = 3 }
+  melody
 }
 
 test "a long phrase is tracked as it's typed a few notes at a time, and corrected" (
@@ -178,10 +200,12 @@ test "a long phrase is tracked as it's typed a few notes at a time, and correcte
     ornament: sample.prices[0],
     missing: sample.prices[1],
     altered: sample.prices[2],
+    rhythm: sample.prices[3],
   }
 
-  phrase =
-    phrase_of(List.filled_by(sample.size, _ => Step(rng.below(15) - 7)), sample.tolerance, prices)
+  length = each(phrases.Length.unstated, :exactly(1, 1))
+  steps = List.filled_by(sample.size, _ => PhraseStep { step: Step(rng.below(15) - 7), length })
+  phrase = Phrase(steps, sample.tolerance, prices)
   melody = random_melody(edit rng, 10) + varied(edit rng, phrase) + varied(edit rng, phrase)
 
   var scene = Scene { phrase, batch_size: 256 }

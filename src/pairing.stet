@@ -103,9 +103,10 @@ pub fn find_anchors(phrase: Phrase, melody: [Note]) -> List<Anchor> {
   claim every at in 0..result.size { is_linked(phrase, melody, result, at) }
   claim never panics
 
-  var anchors: List<Anchor> = [
-    Anchor { notes: 0, steps: 0, cost: 0, owed: :fits, melody_rise: 0, previous: 0 },
-  ]
+  var anchors = List<Anchor>()
+  anchors.reserve(16)  // That's usually enough at a small tolerance.
+  anchors.push(Anchor { notes: 0, steps: 0, cost: 0, owed: :fits, melody_rise: 0, previous: 0 })
+
   var latest = [Size(0); slot_count]  // The last anchor in each slot.
   var oldest = 0, melody_rise = 0
 

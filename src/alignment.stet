@@ -1,5 +1,5 @@
 // Sets a passage beside a phrase, note by note, and lists their differences.
-import ./costs { match_cost }
+import ./costs { match_cost, timing_of }
 import ./notes { Note }
 import ./pairing { Anchor, find_anchors }
 import ./phrases { Phrase, PhraseStep, Prices }
@@ -74,6 +74,39 @@ spec fn loose_ornaments(rows: [Row]) -> Int {
   }
 }
 
+// The number of missing steps since the last pair of notes.
+spec fn loose_steps(rows: [Row]) -> Int {
+  claim result >= 0
+
+  last = rows.last() else return 0
+  match last {
+    :same(_, _, _) | :altered(_, _, _) => 0
+    :ornament(_) => loose_steps(rows[..rows.size - 1])
+    :missing(_) => loose_steps(rows[..rows.size - 1]) + 1
+  }
+}
+
+// A pair is called shorter or longer exactly when it is, and nothing between the pairs on either
+// side of it excuses that. This many ornaments and missing steps come between `rows` and the next
+// pair.
+spec fn is_timed_truly(rows: [Row], ornaments: Int, missing: Int) -> Bool {
+  decreases rows.size
+
+  last = rows.last() else return true
+  earlier = rows[..rows.size - 1]
+  match last {
+    :same(note, step, timing) | :altered(note, step, timing) => is_timed_truly(earlier, 0, 0)
+      and timing == timing_of(
+        note,
+        step,
+        loose_ornaments(earlier) + ornaments,
+        loose_steps(earlier) + missing,
+      )
+    :ornament(_) => is_timed_truly(earlier, ornaments + 1, missing)
+    :missing(_) => is_timed_truly(earlier, ornaments, missing + 1)
+  }
+}
+
 // Returns the cheapest alignment of a passage that's known to match.
 pub fn align(phrase: Phrase, passage: [Note]) -> Alignment {
   proved require match_cost(phrase, passage) <= phrase.tolerance
@@ -84,6 +117,7 @@ pub fn align(phrase: Phrase, passage: [Note]) -> Alignment {
   claim result.rows.filter_map(row => row.note()) == passage
   claim result.rows.filter_map(row => row.step()) == phrase.steps
   claim is_labeled_truly(result.rows)
+  claim is_timed_truly(result.rows, 0, 0)
   claim loose_ornaments(result.rows) == 0
 
   // That's the cost by which the search chose this passage.
@@ -96,12 +130,15 @@ pub fn align(phrase: Phrase, passage: [Note]) -> Alignment {
     invariant rows.filter_map(row => row.note()) == passage[..notes_done]
     invariant rows.filter_map(row => row.step()) == phrase.steps[..steps_done]
     invariant gap == drift(rows) and is_labeled_truly(rows)
+    invariant is_timed_truly(rows, next_ornaments(moves[..at]), next_missing(moves[..at]))
     invariant -99 * (notes_done + steps_done) <= gap <= 99 * (notes_done + steps_done)
     invariant notes_done < passage.size or loose_ornaments(rows) == 0
     invariant finishes(phrase, passage, moves[..at], Progress {
       notes: notes_done,
       steps: steps_done,
       offset: offset_at(phrase, passage, notes_done, steps_done) - gap,
+      ornaments: loose_ornaments(rows),
+      missing: loose_steps(rows),
       cost: rows.sum(row => row.cost(phrase.prices)),
     })
 
@@ -141,17 +178,26 @@ pub fn align(phrase: Phrase, passage: [Note]) -> Alignment {
 pub proof fn no_alignment_is_cheaper(phrase: Phrase, passage: [Note], rows: [Row]) {
   require rows.filter_map(row => row.note()) == passage
   require rows.filter_map(row => row.step()) == phrase.steps
-  require is_labeled_truly(rows), loose_ornaments(rows) == 0
+  require is_labeled_truly(rows), is_timed_truly(rows, 0, 0), loose_ornaments(rows) == 0
   claim match_cost(phrase, passage) <= rows.sum(row => row.cost(phrase.prices))
 
-  beginning_is_no_cheaper(phrase, passage, rows, passage.size, phrase.steps.size)
+  beginning_is_no_cheaper(phrase, passage, rows, passage.size, phrase.steps.size, 0, 0)
+  prove costs.cost_if_ended(phrase, passage, phrase.steps.size - loose_steps(rows))
+    <= rows.sum(row => row.cost(phrase.prices))
 }
 
 // Follows the best anchor at the passage's last note back to the start, so the last move is first.
 fn cheapest_moves(phrase: Phrase, passage: [Note]) -> List<Move> {
   proved require match_cost(phrase, passage) <= phrase.tolerance
   claim never panics
-  claim finishes(phrase, passage, result, Progress { notes: 0, steps: 0, offset: 0, cost: 0 })
+  claim finishes(phrase, passage, result, Progress {
+    notes: 0,
+    steps: 0,
+    offset: 0,
+    ornaments: 0,
+    missing: 0,
+    cost: 0,
+  })
 
   anchors = find_anchors(phrase, passage)
   endings = anchors.filter(anchor => anchor.notes == passage.size)
@@ -159,19 +205,37 @@ fn cheapest_moves(phrase: Phrase, passage: [Note]) -> List<Move> {
   var anchor =
     endings.min_by(ending => ending.final_cost(phrase)) else panic("the passage doesn't match")
 
-  prove costs.cost_if_ended(phrase, passage, anchor.steps) == match_cost(phrase, passage)
+  prove anchor.final_cost(phrase) == match_cost(phrase, passage) by {
+    prove costs.cost_if_ended(phrase, passage, anchor.steps) <= anchor.final_cost(phrase)
+    prove every steps in 0..=phrase.steps.size {
+      if costs.cost_if_ended(phrase, passage, steps) <= phrase.tolerance {
+        anchor.final_cost(phrase) <= costs.cost_if_ended(phrase, passage, steps)
+      }
+    } by {
+      owed = costs.settling(phrase, passage, passage.size, steps, 0, phrase.steps.size - steps)
+      prove any it in endings { it.steps == steps and it.owed == owed }
+    }
+  }
+
   var ornaments = 0, missing = phrase.steps.size - anchor.steps  // These come after `anchor`.
   var moves = List.filled(missing, Move.skip_step)
   proof skip_steps(phrase, passage, [], moves, Progress {
-    ..progress_at(phrase, passage, anchor),
+    ..progress_at(phrase, passage, anchor, 0, missing),
     steps: phrase.steps.size,
+    missing,
     cost: match_cost(phrase, passage),
   })
 
   while anchor.notes > 0 {
     decreases anchor.notes
     invariant anchors.has(anchor)
-      and finishes(phrase, passage, moves, progress_at(phrase, passage, anchor))
+    invariant finishes(
+      phrase,
+      passage,
+      moves,
+      progress_at(phrase, passage, anchor, ornaments, missing),
+    )
+    invariant ornaments == next_ornaments(moves) and missing == next_missing(moves)
 
     previous = anchors[anchor.previous]
     spec later = moves
@@ -183,17 +247,19 @@ fn cheapest_moves(phrase: Phrase, passage: [Note]) -> List<Move> {
     spec without_ornaments = moves
     moves.grow_by(ornaments, :skip_note)
     proof {
-      from = progress_at(phrase, passage, previous)
+      from = progress_at(phrase, passage, previous, ornaments, missing)
       ornamented = Progress {
         ..from,
         notes: anchor.notes - 1,
-        cost: from.cost + (anchor.notes - previous.notes - 1) * phrase.prices.ornament,
+        ornaments,
+        cost: from.cost + ornaments * phrase.prices.ornament,
       }
 
       ready = Progress {
         ..ornamented,
         steps: anchor.steps - 1,
-        cost: ornamented.cost + (anchor.steps - previous.steps - 1) * phrase.prices.missing,
+        missing,
+        cost: ornamented.cost + missing * phrase.prices.missing,
       }
 
       prove finishes(phrase, passage, later + [pair], ready)

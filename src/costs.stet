@@ -1,7 +1,8 @@
 // What it costs to match a passage with a phrase. These definitions are only for claims, and share
 // no code with the search. Any cost over the tolerance is given as tolerance + 1.
 import ./notes { Note }
-import ./phrases { Phrase }
+import ./phrases { Phrase, PhraseStep }
+import ./timing { Timing }
 
 part proofs/costs
 
@@ -20,8 +21,46 @@ pub spec fn phrase_rise(phrase: Phrase, steps: Int) -> Int {
   phrase.steps[..steps].sum(it => Int(it.step))
 }
 
+// What a paired note is charged for, if it has this many ornaments and missing steps beside it.
+pub spec fn timing_of(note: Note, step: PhraseStep, ornaments: Int, missing: Int) -> Timing {
+  :exactly(beats, divisor) = step.length else return :fits
+  excess = note.beats * divisor - beats * note.divisor
+  if excess < 0 and ornaments == 0 { return :shorter }
+  if excess > 0 and missing == 0 { :longer } else { :fits }
+}
+
+// What note number `notes` owes for its duration if it's paired with step number `steps`, and the
+// pair before that is (from_notes, from_steps). What comes after it may still excuse that.
+pub spec fn owed_by_link(
+  phrase: Phrase,
+  melody: [Note],
+  from_notes: Int,
+  from_steps: Int,
+  notes: Int,
+  steps: Int,
+) -> Timing {
+  require 0 <= from_notes < notes <= melody.size, 0 <= from_steps < steps <= phrase.steps.size
+
+  timing_of(
+    melody[notes - 1],
+    phrase.steps[steps - 1],
+    notes - from_notes - 1,
+    steps - from_steps - 1,
+  )
+}
+
+// What a pair pays of what it owes, if this many ornaments and missing steps come after it.
+pub spec fn charge(phrase: Phrase, owed: Timing, ornaments: Int, missing: Int) -> Int {
+  if (owed is :shorter and ornaments == 0) or (owed is :longer and missing == 0) {
+    phrase.prices.rhythm
+  } else {
+    0
+  }
+}
+
 // The cost of pairing note number `notes` with step number `steps`, if the pair before that is
-// (from_notes, from_steps). The notes in between are ornaments, and the steps are missing.
+// (from_notes, from_steps). The notes in between are ornaments, and the steps are missing. This
+// leaves out durations.
 pub spec fn link_cost(
   phrase: Phrase,
   melody: [Note],
@@ -41,16 +80,55 @@ pub spec fn link_cost(
 }
 
 // The least cost of aligning the first `notes` notes with the first `steps` steps, so that the last
-// of each are paired.
-pub spec fn paired_cost(phrase: Phrase, melody: [Note], notes: Int, steps: Int) -> Int {
+// of each are paired and that pair owes `owed`. It includes the durations of all the earlier pairs.
+pub spec fn paired_cost(
+  phrase: Phrase,
+  melody: [Note],
+  notes: Int,
+  steps: Int,
+  owed: Timing,
+) -> Int {
   opaque
 
   require 0 <= notes <= melody.size, 0 <= steps <= phrase.steps.size
   decreases (notes, 1, 0, 0)
   claim 0 <= result <= phrase.tolerance + 1
 
-  if notes == 0 and steps == 0 { return 0 }
-  least_by_pair_before(phrase, melody, notes, steps, notes, 0)
+  if notes == 0 and steps == 0 and owed is :fits { return 0 }
+  least_by_pair_before(phrase, melody, notes, steps, owed, notes, 0)
+}
+
+// The least cost up to that pair with its own duration too, once it's known what comes after it.
+pub spec fn settled_cost(
+  phrase: Phrase,
+  melody: [Note],
+  notes: Int,
+  steps: Int,
+  ornaments: Int,
+  missing: Int,
+) -> Int {
+  require 0 <= notes <= melody.size, 0 <= steps <= phrase.steps.size
+  decreases (notes, 2, 0, 0)
+  claim 0 <= result <= phrase.tolerance + 1
+  claim every owed: Timing {
+    result
+      <= paired_cost(phrase, melody, notes, steps, owed) + charge(phrase, owed, ornaments, missing)
+  }
+
+  claim any owed: Timing {
+    result
+      == paired_cost(phrase, melody, notes, steps, owed) + charge(phrase, owed, ornaments, missing)
+  }
+
+  min(
+    paired_cost(phrase, melody, notes, steps, :fits),
+    min(
+      paired_cost(phrase, melody, notes, steps, :shorter)
+        + charge(phrase, :shorter, ornaments, missing),
+      paired_cost(phrase, melody, notes, steps, :longer)
+        + charge(phrase, :longer, ornaments, missing),
+    ),
+  )
 }
 
 // Tries each choice of the pair before that one, up to but not including (n, s).
@@ -59,6 +137,7 @@ spec fn least_by_pair_before(
   melody: [Note],
   notes: Int,
   steps: Int,
+  owed: Timing,
   n: Int,
   s: Int,
 ) -> Int {
@@ -68,13 +147,29 @@ spec fn least_by_pair_before(
 
   if s == 0 {
     if n == 0 { return phrase.tolerance + 1 }
-    return least_by_pair_before(phrase, melody, notes, steps, n - 1, steps)
+    return least_by_pair_before(phrase, melody, notes, steps, owed, n - 1, steps)
   }
 
-  min(
-    least_by_pair_before(phrase, melody, notes, steps, n, s - 1),
-    paired_cost(phrase, melody, n, s - 1) + link_cost(phrase, melody, n, s - 1, notes, steps),
-  )
+  least = least_by_pair_before(phrase, melody, notes, steps, owed, n, s - 1)
+  if owed_by_link(phrase, melody, n, s - 1, notes, steps) != owed { return least }
+  min(least, cost_by_link(phrase, melody, n, s - 1, notes, steps))
+}
+
+// The least cost up to the pair (notes, steps), if the pair before it is (n, s).
+pub spec fn cost_by_link(
+  phrase: Phrase,
+  melody: [Note],
+  n: Int,
+  s: Int,
+  notes: Int,
+  steps: Int,
+) -> Int {
+  require 0 <= n < notes <= melody.size, 0 <= s < steps <= phrase.steps.size
+  decreases (n, 3, 0, 0)
+  claim result >= 0
+
+  settled_cost(phrase, melody, n, s, notes - n - 1, steps - s - 1)
+    + link_cost(phrase, melody, n, s, notes, steps)
 }
 
 // The least cost of a whole passage. Its last note is paired, and any steps after that are missing.
@@ -97,8 +192,8 @@ pub spec fn match_cost(phrase: Phrase, passage: [Note]) -> Int {
 pub spec fn cost_if_ended(phrase: Phrase, passage: [Note], steps: Int) -> Int {
   require 0 <= steps <= phrase.steps.size
 
-  paired_cost(phrase, passage, passage.size, steps)
-    + (phrase.steps.size - steps) * phrase.prices.missing
+  missing = phrase.steps.size - steps
+  settled_cost(phrase, passage, passage.size, steps, 0, missing) + missing * phrase.prices.missing
 }
 
 // What a passage has cost already if it's to go on, so that one of the phrase's steps is still to
@@ -146,8 +241,18 @@ pub spec fn cost_so_far(phrase: Phrase, passage: [Note]) -> Int {
   least
 }
 
+// The pair (notes, steps) is the last so far. The next may come directly, or else after an ornament
+// or a missing step that excuses this one's duration, if the phrase has a step to spare.
 pub spec fn cost_if_continued(phrase: Phrase, passage: [Note], notes: Int, steps: Int) -> Int {
   require 0 <= notes <= passage.size, 0 <= steps <= phrase.steps.size
 
-  paired_cost(phrase, passage, notes, steps) + (passage.size - notes) * phrase.prices.ornament
+  ornaments = passage.size - notes
+  directly = settled_cost(phrase, passage, notes, steps, ornaments, 0)
+  ornamented =
+    settled_cost(phrase, passage, notes, steps, ornaments + 1, 0) + phrase.prices.ornament
+  shortened = settled_cost(phrase, passage, notes, steps, ornaments, 1) + phrase.prices.missing
+  ornaments * phrase.prices.ornament + min(
+    min(directly, ornamented),
+    if steps + 1 < phrase.steps.size { shortened } else { directly },
+  )
 }

@@ -7,7 +7,7 @@
 // A note's duration may be excused by what comes after it, so it's only charged for at the next
 // pair or the passage's end. Until then, an alignment that owes for it is kept apart from one that
 // doesn't.
-import ./costs { link_cost, paired_cost, phrase_rise, rise }
+import ./costs { charge, link_cost, owed_by_link, paired_cost, phrase_rise, rise }
 import ./notes { Note }
 import ./phrases { max_phrase_size, Phrase }
 import ./timing { Timing }
@@ -54,7 +54,25 @@ pub fn Anchor.cost_to_go_on(self, phrase: Phrase, position: Size) -> Size {
 const slot_count = 2 * max_phrase_size
 
 fn slot_of(step: Size, owed: Timing) -> Size {
+  require step < max_phrase_size
+
   2 * step + if owed is :fits { 0 } else { 1 }
+}
+
+// The cost of the anchor's alignment, if it goes on to pair note number `notes` with step number
+// `steps`.
+pub spec fn extended_cost(
+  phrase: Phrase,
+  melody: [Note],
+  from: Anchor,
+  notes: Int,
+  steps: Int,
+) -> Int {
+  require from.notes < notes <= melody.size, from.steps < steps <= phrase.steps.size
+
+  from.cost
+    + charge(phrase, from.owed, notes - from.notes - 1, steps - from.steps - 1)
+    + link_cost(phrase, melody, from.notes, from.steps, notes, steps)
 }
 
 // Following `previous` from the anchor at this index spells out an alignment that has its cost.
@@ -64,34 +82,44 @@ pub spec fn is_linked(phrase: Phrase, melody: [Note], anchors: [Anchor], at: Int
   anchor = anchors[at]
   if anchor.notes > melody.size or anchor.steps > phrase.steps.size { return false }
   if anchor.melody_rise != rise(melody, anchor.notes) { return false }
-  if anchor.notes == 0 { return anchor.steps == 0 and anchor.cost == 0 }
+  if anchor.notes == 0 {
+    return anchor.steps == 0 and anchor.cost == 0 and anchor.owed is :fits
+  }
+
   if anchor.previous >= at { return false }
 
   from = anchors[anchor.previous]
   from.notes < anchor.notes
     and from.steps < anchor.steps
-    and anchor.cost
-      == from.cost + link_cost(phrase, melody, from.notes, from.steps, anchor.notes, anchor.steps)
+    and anchor.cost == extended_cost(phrase, melody, from, anchor.notes, anchor.steps)
+    and anchor.owed
+      == owed_by_link(phrase, melody, from.notes, from.steps, anchor.notes, anchor.steps)
 }
 
-// There's an anchor for each pair among the first `count` notes that's within the tolerance.
+// There's an anchor for each pair among the first `count` notes that's within the tolerance,
+// whatever it owes.
 pub spec fn has_every_pair(phrase: Phrase, melody: [Note], anchors: [Anchor], count: Int) -> Bool {
   require count <= melody.size
 
   every notes in 0..=count {
     every steps in 0..=phrase.steps.size {
-      if paired_cost(phrase, melody, notes, steps) <= phrase.tolerance {
-        any anchor in anchors { anchor.notes == notes and anchor.steps == steps }
+      every owed: Timing {
+        if paired_cost(phrase, melody, notes, steps, owed) <= phrase.tolerance {
+          any anchor in anchors {
+            anchor.notes == notes and anchor.steps == steps and anchor.owed == owed
+          }
+        }
       }
     }
   }
 }
 
-// The anchor has the least cost that there is for its pair, and that's within the tolerance.
+// The anchor has the least cost that there is for its pair and what it owes, and that's within the
+// tolerance.
 pub spec fn is_cheapest(phrase: Phrase, melody: [Note], anchor: Anchor) -> Bool {
   anchor.notes <= melody.size
     and anchor.steps <= phrase.steps.size
-    and anchor.cost == paired_cost(phrase, melody, anchor.notes, anchor.steps)
+    and anchor.cost == paired_cost(phrase, melody, anchor.notes, anchor.steps, anchor.owed)
     and anchor.cost <= phrase.tolerance
 }
 
@@ -120,7 +148,7 @@ pub fn find_anchors(phrase: Phrase, melody: [Note]) -> List<Anchor> {
     invariant every at in 0..anchors.size { is_linked(phrase, melody, anchors, at) }
     invariant has_every_pair(phrase, melody, anchors, position)
     invariant every at in 0..oldest { is_spent(phrase, anchors[at], position) }
-    invariant every step in 0..max_phrase_size { latest[step] < anchors.size }
+    invariant every slot in 0..slot_count { latest[slot] < anchors.size }
 
     while anchors[oldest].cost_at(phrase, position) > phrase.tolerance {
       invariant 0 <= oldest < anchors.size
@@ -174,12 +202,12 @@ pub fn find_anchors(phrase: Phrase, melody: [Note]) -> List<Anchor> {
         total = cost
           + from.owed.beside(ornaments, missing).cost(phrase.prices)
           + if sung == expected { 0 } else { phrase.prices.altered }
-        prove total
-          == from.cost + link_cost(phrase, melody, from.notes, from.steps, position + 1, step + 1)
+        prove total == extended_cost(phrase, melody, from, position + 1, step + 1)
         cost += phrase.prices.missing
         if total > phrase.tolerance { continue }
 
         owed = Timing.of(note, phrase.steps[step]).beside(ornaments, missing)
+        prove owed == owed_by_link(phrase, melody, from.notes, from.steps, position + 1, step + 1)
         anchor = Anchor {
           notes: position + 1,
           steps: step + 1,

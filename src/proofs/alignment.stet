@@ -1,8 +1,9 @@
 // Why `align` spells out a whole passage at its least cost.
 part of alignment
 
-// How much of an alignment is done. `offset` is `offset_at` its last pair.
-spec data Progress { notes: Int, steps: Int, offset: Int, cost: Int }
+// How much of an alignment is done. `offset` is `offset_at` its last pair, and `ornaments` and
+// `missing` count what has come since.
+spec data Progress { notes: Int, steps: Int, offset: Int, ornaments: Int, missing: Int, cost: Int }
 
 // How much further the first `notes` notes rise than the first `steps` steps.
 spec fn offset_at(phrase: Phrase, passage: [Note], notes: Int, steps: Int) -> Int {
@@ -11,14 +12,46 @@ spec fn offset_at(phrase: Phrase, passage: [Note], notes: Int, steps: Int) -> In
   costs.rise(passage, notes) - costs.phrase_rise(phrase, steps)
 }
 
-spec fn progress_at(phrase: Phrase, passage: [Note], anchor: Anchor) -> Progress {
+// This many ornaments and missing steps come next.
+spec fn progress_at(
+  phrase: Phrase,
+  passage: [Note],
+  anchor: Anchor,
+  ornaments: Int,
+  missing: Int,
+) -> Progress {
   require anchor.notes <= passage.size, anchor.steps <= phrase.steps.size
 
   Progress {
     notes: anchor.notes,
     steps: anchor.steps,
     offset: offset_at(phrase, passage, anchor.notes, anchor.steps),
-    cost: anchor.cost,
+    ornaments: 0,
+    missing: 0,
+    cost: anchor.cost + costs.charge(phrase, anchor.owed, ornaments, missing),
+  }
+}
+
+// The ornaments that these moves add before their next pair.
+spec fn next_ornaments(moves: [Move]) -> Int {
+  claim result >= 0
+
+  move = moves.last() else return 0
+  match move {
+    :pair(_) => 0
+    :skip_note => next_ornaments(moves[..moves.size - 1]) + 1
+    :skip_step => next_ornaments(moves[..moves.size - 1])
+  }
+}
+
+spec fn next_missing(moves: [Move]) -> Int {
+  claim result >= 0
+
+  move = moves.last() else return 0
+  match move {
+    :pair(_) => 0
+    :skip_note => next_missing(moves[..moves.size - 1])
+    :skip_step => next_missing(moves[..moves.size - 1]) + 1
   }
 }
 
@@ -35,20 +68,37 @@ spec fn finishes(phrase: Phrase, passage: [Note], moves: [Move], done: Progress)
 
   rest = moves[..moves.size - 1]
   match move {
-    :pair(_) => {
+    :pair(timing) => {
       if notes > passage.size or steps > phrase.steps.size { return false }
       offset = offset_at(phrase, passage, notes, steps)
-      cost = done.cost + if offset == done.offset { 0 } else { phrase.prices.altered }
-      finishes(phrase, passage, rest, Progress { notes, steps, offset, cost })
+      cost = done.cost
+        + costs.charge(phrase, timing, 0, 0)
+        + if offset == done.offset { 0 } else { phrase.prices.altered }
+      timing == timing_of(
+        passage[done.notes],
+        phrase.steps[done.steps],
+        done.ornaments + next_ornaments(rest),
+        done.missing + next_missing(rest),
+      )
+        and finishes(phrase, passage, rest, Progress {
+          notes,
+          steps,
+          offset,
+          ornaments: 0,
+          missing: 0,
+          cost,
+        })
     }
     :skip_note => notes < passage.size and finishes(phrase, passage, rest, Progress {
       ..done,
       notes,
+      ornaments: done.ornaments + 1,
       cost: done.cost + phrase.prices.ornament,
     })
     :skip_step => steps <= phrase.steps.size and finishes(phrase, passage, rest, Progress {
       ..done,
       steps,
+      missing: done.missing + 1,
       cost: done.cost + phrase.prices.missing,
     })
   }
@@ -65,8 +115,12 @@ proof fn skip_steps(phrase: Phrase, passage: [Note], later: [Move], moves: [Move
   claim finishes(phrase, passage, moves, Progress {
     ..done,
     steps: done.steps - count,
+    missing: done.missing - count,
     cost: done.cost - count * phrase.prices.missing,
   })
+
+  claim next_ornaments(moves) == next_ornaments(later)
+    and next_missing(moves) == next_missing(later) + count
 
   if count > 0 {
     skip_steps(phrase, passage, later, moves[..moves.size - 1], done)
@@ -84,38 +138,45 @@ proof fn skip_notes(phrase: Phrase, passage: [Note], later: [Move], moves: [Move
   claim finishes(phrase, passage, moves, Progress {
     ..done,
     notes: done.notes - count,
+    ornaments: done.ornaments - count,
     cost: done.cost - count * phrase.prices.ornament,
   })
+
+  claim next_ornaments(moves) == next_ornaments(later) + count
+    and next_missing(moves) == next_missing(later)
 
   if count > 0 {
     skip_notes(phrase, passage, later, moves[..moves.size - 1], done)
   }
 }
 
-// The number of missing steps since the last pair of notes.
-spec fn loose_steps(rows: [Row]) -> Int {
-  claim result >= 0
-
-  last = rows.last() else return 0
+// What the last pair of notes owes for its duration, unless what comes after it excuses that.
+spec fn last_owed(rows: [Row]) -> Timing {
+  last = rows.last() else return :fits
+  earlier = rows[..rows.size - 1]
   match last {
-    :same(_, _, _) | :altered(_, _, _) => 0
-    :ornament(_) => loose_steps(rows[..rows.size - 1])
-    :missing(_) => loose_steps(rows[..rows.size - 1]) + 1
+    :same(note, step, _) | :altered(note, step, _) =>
+      timing_of(note, step, loose_ornaments(earlier), loose_steps(earlier))
+    :ornament(_) | :missing(_) => last_owed(earlier)
   }
 }
 
-// `rows` aligns the first `notes` notes with the first `steps` steps.
+// `rows` aligns the first `notes` notes with the first `steps` steps, and this many ornaments and
+// missing steps come before the next pair.
 proof fn beginning_is_no_cheaper(
   phrase: Phrase,
   passage: [Note],
   rows: [Row],
   notes: Int,
   steps: Int,
+  ornaments: Int,
+  missing: Int,
 ) {
   spec paired_notes = notes - loose_ornaments(rows)
   spec paired_steps = steps - loose_steps(rows)
 
   require 0 <= notes <= passage.size, 0 <= steps <= phrase.steps.size, is_labeled_truly(rows)
+  require ornaments >= 0, missing >= 0, is_timed_truly(rows, ornaments, missing)
   require rows.filter_map(row => row.note()) == passage[..notes]
   require rows.filter_map(row => row.step()) == phrase.steps[..steps]
   decreases rows.size
@@ -124,7 +185,13 @@ proof fn beginning_is_no_cheaper(
   claim drift(rows)
     == offset_at(phrase, passage, notes, steps)
       - offset_at(phrase, passage, paired_notes, paired_steps)
-  claim costs.paired_cost(phrase, passage, paired_notes, paired_steps)
+  claim costs.paired_cost(phrase, passage, paired_notes, paired_steps, last_owed(rows))
+      + costs.charge(
+        phrase,
+        last_owed(rows),
+        loose_ornaments(rows) + ornaments,
+        loose_steps(rows) + missing,
+      )
       + loose_ornaments(rows) * phrase.prices.ornament
       + loose_steps(rows) * phrase.prices.missing
     <= rows.sum(row => row.cost(phrase.prices))
@@ -133,9 +200,13 @@ proof fn beginning_is_no_cheaper(
   (earlier, last) = (rows[..rows.size - 1], rows[rows.size - 1])
   n = if last is :missing(_) { notes } else { notes - 1 }
   s = if last is :ornament(_) { steps } else { steps - 1 }
-  beginning_is_no_cheaper(phrase, passage, earlier, n, s)
-
-  if n < notes and s < steps {
+  if last is :ornament(_) {
+    beginning_is_no_cheaper(phrase, passage, earlier, n, s, ornaments + 1, missing)
+  } else if last is :missing(_) {
+    beginning_is_no_cheaper(phrase, passage, earlier, n, s, ornaments, missing + 1)
+  } else {
+    beginning_is_no_cheaper(phrase, passage, earlier, n, s, 0, 0)
+    prove last.note() == passage[n] and last.step() == phrase.steps[s]
     costs.paired_cost_is_least(
       phrase,
       passage,

@@ -2,11 +2,21 @@
 part of search
 
 spec fn cost_with_missing(phrase: Phrase, anchor: Anchor) -> Int {
-  anchor.cost + (phrase.steps.size - anchor.steps) * phrase.prices.missing
+  missing = phrase.steps.size - anchor.steps
+  anchor.cost + missing * phrase.prices.missing + costs.charge(phrase, anchor.owed, 0, missing)
 }
 
 spec fn cost_with_ornaments(phrase: Phrase, anchor: Anchor, size: Int) -> Int {
-  anchor.cost + (size - anchor.notes) * phrase.prices.ornament
+  ornaments = size - anchor.notes
+  directly = costs.charge(phrase, anchor.owed, ornaments, 0)
+  ornamented = costs.charge(phrase, anchor.owed, ornaments + 1, 0) + phrase.prices.ornament
+  shortened = costs.charge(phrase, anchor.owed, ornaments, 1) + phrase.prices.missing
+  anchor.cost
+    + ornaments * phrase.prices.ornament
+    + min(
+      min(directly, ornamented),
+      if anchor.steps + 1 < phrase.steps.size { shortened } else { directly },
+    )
 }
 
 spec fn has_candidate(candidates: [Candidate], start: Int, end: Int, cost: Int) -> Bool {
@@ -34,6 +44,78 @@ spec fn has_all_before(reading: Reading, candidates: [Candidate], limit: Int) ->
   }
 }
 
+proof fn anchor_is_no_cheaper(phrase: Phrase, melody: [Note], anchor: Anchor) {
+  require pairing.is_cheapest(phrase, melody, anchor)
+  claim costs.cost_if_ended(phrase, melody[..anchor.notes], anchor.steps)
+    <= cost_with_missing(phrase, anchor)
+  claim costs.cost_if_continued(phrase, melody, anchor.notes, anchor.steps)
+    <= cost_with_ornaments(phrase, anchor, melody.size)
+
+  costs.later_notes_are_ignored(phrase, melody, anchor.notes, anchor.notes, anchor.steps)
+}
+
+proof fn some_anchor_ends(
+  phrase: Phrase,
+  melody: [Note],
+  anchors: [Anchor],
+  notes: Int,
+  steps: Int,
+) {
+  spec cost = costs.cost_if_ended(phrase, melody[..notes], steps)
+
+  require 0 <= notes <= melody.size, 0 <= steps <= phrase.steps.size, cost <= phrase.tolerance
+  require pairing.has_every_pair(phrase, melody, anchors, melody.size)
+  require every anchor in anchors { pairing.is_cheapest(phrase, melody, anchor) }
+
+  claim any anchor in anchors {
+    anchor.notes == notes and cost_with_missing(phrase, anchor) == cost
+  }
+
+  costs.later_notes_are_ignored(phrase, melody, notes, notes, steps)
+  owed = costs.settling(phrase, melody[..notes], notes, steps, 0, phrase.steps.size - steps)
+  prove costs.paired_cost(phrase, melody, notes, steps, owed) <= phrase.tolerance
+}
+
+proof fn some_anchor_goes_on(
+  phrase: Phrase,
+  melody: [Note],
+  anchors: [Anchor],
+  notes: Int,
+  steps: Int,
+) {
+  spec cost = costs.cost_if_continued(phrase, melody, notes, steps)
+
+  require 0 <= notes <= melody.size, 0 <= steps <= phrase.steps.size, cost <= phrase.tolerance
+  require pairing.has_every_pair(phrase, melody, anchors, melody.size)
+  require every anchor in anchors { pairing.is_cheapest(phrase, melody, anchor) }
+
+  claim any anchor in anchors {
+    anchor.steps == steps and cost_with_ornaments(phrase, anchor, melody.size) == cost
+  }
+
+  ornaments = melody.size - notes
+  spent = ornaments * phrase.prices.ornament
+  owed = if cost == spent + costs.settled_cost(phrase, melody, notes, steps, ornaments, 0) {
+    costs.settling(phrase, melody, notes, steps, ornaments, 0)
+  } else if cost
+      == spent
+        + phrase.prices.ornament
+        + costs.settled_cost(phrase, melody, notes, steps, ornaments + 1, 0) {
+    costs.settling(phrase, melody, notes, steps, ornaments + 1, 0)
+  } else {
+    costs.settling(phrase, melody, notes, steps, ornaments, 1)
+  }
+
+  prove costs.paired_cost(phrase, melody, notes, steps, owed) <= phrase.tolerance
+  prove every anchor in anchors {
+    if anchor.notes == notes and anchor.steps == steps and anchor.owed == owed {
+      cost_with_ornaments(phrase, anchor, melody.size) == cost
+    }
+  } by {
+    anchor_is_no_cheaper(phrase, melody, anchor)
+  }
+}
+
 proof fn anchors_give_the_costs(reading: Reading, start: Int, anchors: [Anchor]) {
   spec phrase = reading.phrase
   spec rest = reading.melody[start..]
@@ -48,7 +130,7 @@ proof fn anchors_give_the_costs(reading: Reading, start: Int, anchors: [Anchor])
       and (anchor.steps == phrase.steps.size
         or cost_so_far(phrase, rest) <= cost_with_ornaments(phrase, anchor, rest.size))
   } by {
-    costs.later_notes_are_ignored(phrase, rest, anchor.notes, anchor.notes, anchor.steps)
+    anchor_is_no_cheaper(phrase, rest, anchor)
   }
 
   claim every end in start + 1..=reading.melody.size {
@@ -60,10 +142,15 @@ proof fn anchors_give_the_costs(reading: Reading, start: Int, anchors: [Anchor])
     }
   } by {
     prove every steps in 0..=phrase.steps.size {
-      costs.paired_cost(phrase, rest[..end - start], end - start, steps)
-        == costs.paired_cost(phrase, rest, end - start, steps)
+      if costs.cost_if_ended(phrase, rest[..end - start], steps) <= phrase.tolerance {
+        any anchor in anchors {
+          start + anchor.notes == end
+            and cost_with_missing(phrase, anchor)
+              == costs.cost_if_ended(phrase, rest[..end - start], steps)
+        }
+      }
     } by {
-      costs.later_notes_are_ignored(phrase, rest, end - start, end - start, steps)
+      some_anchor_ends(phrase, rest, anchors, end - start, steps)
     }
   }
 
@@ -71,6 +158,20 @@ proof fn anchors_give_the_costs(reading: Reading, start: Int, anchors: [Anchor])
     any anchor in anchors {
       anchor.steps < phrase.steps.size
         and cost_with_ornaments(phrase, anchor, rest.size) == cost_so_far(phrase, rest)
+    }
+  } by {
+    prove every notes in 0..=rest.size {
+      every steps in 0..phrase.steps.size {
+        if costs.cost_if_continued(phrase, rest, notes, steps) <= phrase.tolerance {
+          any anchor in anchors {
+            anchor.steps == steps
+              and cost_with_ornaments(phrase, anchor, rest.size)
+                == costs.cost_if_continued(phrase, rest, notes, steps)
+          }
+        }
+      }
+    } by {
+      some_anchor_goes_on(phrase, rest, anchors, notes, steps)
     }
   }
 }

@@ -4,7 +4,7 @@ import ./notes { Note }
 import ./phrases { Phrase, PhraseStep }
 import ./timing { Timing }
 
-part proofs/costs
+part proofs/costs, proofs/rhythm
 
 // How far the first `notes` notes rise in all.
 pub spec fn rise(melody: [Note], notes: Int) -> Int {

@@ -164,13 +164,9 @@ proof fn same_choices(
 
   if s > 0 {
     same_choices(phrase, melody, size, notes, steps, owed, n, s - 1)
+
+    // The pair before this one costs the same in both, by induction.
     later_notes_are_ignored(phrase, melody, size, n, s - 1)
-    prove link_cost(phrase, melody[..size], n, s - 1, notes, steps)
-      == link_cost(phrase, melody, n, s - 1, notes, steps)
-    prove settled_cost(phrase, melody[..size], n, s - 1, notes - n - 1, steps - s)
-      == settled_cost(phrase, melody, n, s - 1, notes - n - 1, steps - s)
-    prove cost_by_link(phrase, melody[..size], n, s - 1, notes, steps)
-      == cost_by_link(phrase, melody, n, s - 1, notes, steps)
   } else if n > 0 {
     same_choices(phrase, melody, size, notes, steps, owed, n - 1, steps)
   }
@@ -218,6 +214,7 @@ pub proof fn matches_are_short(phrase: Phrase, passage: [Note]) {
       }
     }
   } by {
+    // The last pair may owe anything.
     extra_notes_cost(phrase, passage, notes, steps, :fits)
     extra_notes_cost(phrase, passage, notes, steps, :shorter)
     extra_notes_cost(phrase, passage, notes, steps, :longer)
@@ -227,14 +224,6 @@ pub proof fn matches_are_short(phrase: Phrase, passage: [Note]) {
     if cost_if_ended(phrase, passage, steps) <= phrase.tolerance {
       passage.size - steps <= phrase.tolerance / phrase.prices.ornament
     }
-  } by {
-    extra_notes_cost(
-      phrase,
-      passage,
-      passage.size,
-      steps,
-      settling(phrase, passage, passage.size, steps, 0, phrase.steps.size - steps),
-    )
   }
 }
 

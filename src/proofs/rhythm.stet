@@ -78,7 +78,6 @@ pub proof fn exact_rendition_is_free(phrase: Phrase, passage: [Note]) {
   claim match_cost(phrase, passage) == 0
 
   exact_beginning_is_free(phrase, passage, passage.size)
-  prove cost_if_ended(phrase, passage, passage.size) == 0
 }
 
 proof fn exact_beginning_is_free(phrase: Phrase, passage: [Note], size: Int) {
@@ -88,7 +87,8 @@ proof fn exact_beginning_is_free(phrase: Phrase, passage: [Note], size: Int) {
 
   if size == 0 { return }
   exact_beginning_is_free(phrase, passage, size - 1)
-  prove link_cost(phrase, passage, size - 1, size - 1, size, size) == 0
+
+  // Pairing the next note with the next step adds nothing.
   paired_cost_is_least(phrase, passage, size - 1, size - 1, size, size)
 }
 

@@ -72,8 +72,6 @@ proof fn some_anchor_ends(
   }
 
   costs.later_notes_are_ignored(phrase, melody, notes, notes, steps)
-  owed = costs.settling(phrase, melody[..notes], notes, steps, 0, phrase.steps.size - steps)
-  prove costs.paired_cost(phrase, melody, notes, steps, owed) <= phrase.tolerance
 }
 
 proof fn some_anchor_goes_on(
@@ -91,28 +89,6 @@ proof fn some_anchor_goes_on(
 
   claim any anchor in anchors {
     anchor.steps == steps and cost_with_ornaments(phrase, anchor, melody.size) == cost
-  }
-
-  ornaments = melody.size - notes
-  spent = ornaments * phrase.prices.ornament
-  owed = if cost == spent + costs.settled_cost(phrase, melody, notes, steps, ornaments, 0) {
-    costs.settling(phrase, melody, notes, steps, ornaments, 0)
-  } else if cost
-      == spent
-        + phrase.prices.ornament
-        + costs.settled_cost(phrase, melody, notes, steps, ornaments + 1, 0) {
-    costs.settling(phrase, melody, notes, steps, ornaments + 1, 0)
-  } else {
-    costs.settling(phrase, melody, notes, steps, ornaments, 1)
-  }
-
-  prove costs.paired_cost(phrase, melody, notes, steps, owed) <= phrase.tolerance
-  prove every anchor in anchors {
-    if anchor.notes == notes and anchor.steps == steps and anchor.owed == owed {
-      cost_with_ornaments(phrase, anchor, melody.size) == cost
-    }
-  } by {
-    anchor_is_no_cheaper(phrase, melody, anchor)
   }
 }
 

@@ -47,21 +47,21 @@ def busy_broker():
         broker.kill()
 
 
-def hoard(scholar, names):
-    """Follows the common phrase under that many names. Returns how many it had, if it's reset."""
+def hoard(scholar, names, phrase="0 +1"):
+    """Follows a common phrase under that many names. Returns how many it had, if it's reset."""
     for i in range(names):
         try:
-            assert scholar.ask(f"FOLLOW p{i} 0 +1") == "OK"
+            assert scholar.ask(f"FOLLOW p{i} {phrase}") == "OK"
             assert len(scholar.hear()) == COMMON
         except ConnectionResetError:
             return i
     return None
 
 
-def too_many_matches():
+def too_many_matches(phrase):
     """A scholar who needs more memory than there is gets reset. Returns how many names fit."""
     with busy_broker():
-        names = hoard(Client(), 64)
+        names = hoard(Client(), 64, phrase)
         assert names is not None, "the broker didn't run short of memory"
         assert names >= 10, "the scholar was reset with plenty of memory left"
         return names
@@ -138,7 +138,7 @@ def others_are_served(names, hold, need):
 
 def main():
     os.environ["STET_MEMORY"] = "128M"
-    names = too_many_matches()
+    names = too_many_matches("0 +1")
     just_short_of_the_limit(names)
     for hold, need in itertools.product(
         [on_one_connection, on_two_connections, without_reading],
@@ -148,4 +148,5 @@ def main():
         others_are_served(names, hold, need)
 
 
-main()
+if __name__ == "__main__":
+    main()

@@ -50,6 +50,20 @@ def widest_phrase():
     assert scholar.ask("UNFOLLOW p") == "OK"
 
 
+def widest_rhythm():
+    """The same with rhythm, where many pairs are reached both owing for a duration and not."""
+    scribe, scholar = Client(), following("10 rhythm=1" + " 0:2 0:*" * 32)
+    for at in range(0, 4096, 1024):
+        assert scribe.ask(f"NOTES beat {at + 1}" + " 0:2 0 0:2 0:3" * 256).startswith("OK")
+    spans = [f"{at + 1}-{at + 64}" for at in range(0, 4096, 64)]
+    assert scholar.hear() == [f"MATCH p beat {span} cost=0 rows=64" for span in spans]
+    assert scribe.ask("CORRECT beat 1" + " 0" * 2048) == "OK 4096"
+    assert scribe.ask("ERASE beat 1") == "OK 0"
+    kinds = [notice.split()[0] for notice in scholar.hear()]
+    assert kinds.count("WITHDRAW") - kinds.count("MATCH") == 64
+    assert scholar.ask("UNFOLLOW p") == "OK"
+
+
 def full_quota():
     """A phrase that's at its quota costs the scholar no other, however the notes are divided."""
     scribe = Client()
@@ -92,12 +106,19 @@ def search_full_library():
     assert scholar.hear() == ["WITHDRAW p long 5000001-5000004"]
     assert following("0 +1").hear() == ["DROPPED p"]
 
+    scholar = following("1 rhythm=1 +9 0:2 0 -9:*")
+    assert scholar.hear() == ["MATCH p long 5000001-5000004 cost=1 rows=4"]
+    assert Client().ask("CORRECT long 5000003 0:1/2").startswith("OK")
+    assert scholar.hear() == ["WITHDRAW p long 5000001-5000004"]
+    assert following("0 rhythm=1 +1").hear() == ["DROPPED p"]
+
 
 def main():
     broker = start_broker()
     try:
         many_clients()
         widest_phrase()
+        widest_rhythm()
         full_quota()
         fill_library()
         stop_broker(broker)

@@ -131,6 +131,18 @@ pub fn find_anchors(phrase: Phrase, melody: [Note]) -> List<Anchor> {
   claim every at in 0..result.size { is_linked(phrase, melody, result, at) }
   claim never panics
 
+  if phrase.is_timed { pair_notes(phrase, melody, true) } else { pair_notes(phrase, melody, false) }
+}
+
+// This is compiled once for each value of `is_timed`, so that rhythm doesn't slow other phrases
+// down.
+inline fn pair_notes(phrase: Phrase, melody: [Note], is_timed: Bool) -> List<Anchor> {
+  proved require is_timed == phrase.is_timed
+  claim has_every_pair(phrase, melody, result, melody.size)
+  claim every anchor in result { is_cheapest(phrase, melody, anchor) }
+  claim every at in 0..result.size { is_linked(phrase, melody, result, at) }
+  claim never panics
+
   var anchors = List<Anchor>()
   anchors.reserve(16)  // That's usually enough at a small tolerance.
   anchors.push(Anchor { notes: 0, steps: 0, cost: 0, owed: :fits, melody_rise: 0, previous: 0 })
@@ -174,6 +186,7 @@ pub fn find_anchors(phrase: Phrase, melody: [Note]) -> List<Anchor> {
       }
 
       from = anchors[previous]
+      prove is_timed or from.owed is :fits
       sung = melody_rise - from.melody_rise
       var cost = from.cost_at(phrase, position), expected = 0
 
@@ -200,13 +213,18 @@ pub fn find_anchors(phrase: Phrase, melody: [Note]) -> List<Anchor> {
         expected += phrase.steps[step].step
         (ornaments, missing) = (position - from.notes, step - from.steps)
         total = cost
-          + from.owed.beside(ornaments, missing).cost(phrase.prices)
+          + (if is_timed { from.owed.beside(ornaments, missing).cost(phrase.prices) } else { 0 })
           + if sung == expected { 0 } else { phrase.prices.altered }
         prove total == extended_cost(phrase, melody, from, position + 1, step + 1)
         cost += phrase.prices.missing
         if total > phrase.tolerance { continue }
 
-        owed = Timing.of(note, phrase.steps[step]).beside(ornaments, missing)
+        owed = if is_timed {
+          Timing.of(note, phrase.steps[step]).beside(ornaments, missing)
+        } else {
+          :fits
+        }
+
         prove owed == owed_by_link(phrase, melody, from.notes, from.steps, position + 1, step + 1)
         anchor = Anchor {
           notes: position + 1,

@@ -41,14 +41,16 @@ pub type Phrase {
   pub readonly steps: List<PhraseStep>,
   pub readonly tolerance: Tolerance,
   pub readonly prices: Prices,
+  pub readonly is_timed: Bool,  // Some step asks for a particular duration.
 } where 1 <= steps.size <= max_phrase_size
+  claim @is_timed or every it in @steps { it.length is not :exactly(_, _) }
 
 pub fn Phrase.new(steps: [PhraseStep], tolerance: Tolerance, prices: Prices = Prices {}) -> Phrase {
   if steps.size > max_phrase_size { fail Refusal.long }
 
   // With this much tolerance, a passage could match without having one step right.
   if tolerance >= steps.size * min(prices.missing, prices.altered) { fail Refusal.loose }
-  Phrase { steps, tolerance, prices }
+  Phrase { steps, tolerance, prices, is_timed: steps.any(it => it.length is :exactly(_, _)) }
 }
 
 // The most notes that a matching passage can have.

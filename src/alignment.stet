@@ -262,6 +262,21 @@ fn cheapest_moves(phrase: Phrase, passage: [Note]) -> List<Move> {
         cost: ornamented.cost + missing * phrase.prices.missing,
       }
 
+      // The pair's label and cost are those that the anchor was found with.
+      (note, step) = (passage[ready.notes], phrase.steps[ready.steps])
+      prove anchor.owed == timing_of(note, step, ornaments, missing)
+      prove pair == Move.pair(
+        timing_of(note, step, ornaments + next_ornaments(later), missing + next_missing(later))
+      )
+      prove anchor.cost
+        == ready.cost
+          + if offset_at(phrase, passage, anchor.notes, anchor.steps) == ready.offset {
+            0
+          } else {
+            phrase.prices.altered
+          }
+
+      prove (later + [pair])[..later.size] == later
       prove finishes(phrase, passage, later + [pair], ready)
       skip_steps(phrase, passage, later + [pair], without_ornaments, ready)
       skip_notes(phrase, passage, without_ornaments, moves, ornamented)

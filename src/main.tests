@@ -697,6 +697,21 @@ test "a note whose step and duration both differ costs both prices" {
   })
 }
 
+test "a note may be excused in one row and charged in the next, as README.md shows" {
+  with_server(() => {
+    expect send("scholar", "FOLLOW amen 2 missing=2 rhythm=1 +3 +2:2 -1 -2:*") == "OK"
+    expect transcribe("iviron", "0 +3:1/2 +1:1/2 +1 -1:2 -2:3").lines() == [
+      "MATCH amen iviron 2-6 cost=2 rows=5",
+      "  2 +3:1/2 +3 same 0",
+      "  3 +1:1/2 . ornament 1",
+      "  4 +1 +2:2 same 0",
+      "  5 -1:2 -1 longer 1",
+      "  6 -2:3 -2:* same 0",
+      "OK",
+    ]
+  })
+}
+
 test "rhythm decides which match of a cluster is best" {
   with_server(() => {
     _ = transcribe("i", "0 -1 -1 -1 -1:2 +1")

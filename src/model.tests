@@ -151,7 +151,7 @@ pub fn matches_in(phrase: Phrase, melody: [Note]) -> List<(Int, Int, Int)> {
 
 // Tries going on with or without an ornament, then any small step, and then each ending of the
 // phrase.
-fn least_cost_to_go_on(phrase: Phrase, passage: [Note]) -> Int? {
+pub fn least_cost_to_go_on(phrase: Phrase, passage: [Note]) -> Int? {
   var costs = List<Int>()
   for from in 0..phrase.steps.size {
     var ending = phrase.steps[from..].map(it => match it.length {

@@ -201,22 +201,17 @@ fn cheapest_moves(phrase: Phrase, passage: [Note]) -> List<Move> {
 
   anchors = find_anchors(phrase, passage)
   endings = anchors.filter(anchor => anchor.notes == passage.size)
+  proof endings_give_the_cost(phrase, passage, anchors)
+  prove every it in endings {
+    it.steps <= phrase.steps.size and it.cost <= phrase.tolerance
+  }
+
+  prove any it in endings { ending_cost(phrase, it) == match_cost(phrase, passage) }
 
   var anchor =
     endings.min_by(ending => ending.final_cost(phrase)) else panic("the passage doesn't match")
 
-  prove anchor.final_cost(phrase) == match_cost(phrase, passage) by {
-    prove costs.cost_if_ended(phrase, passage, anchor.steps) <= anchor.final_cost(phrase)
-    prove every steps in 0..=phrase.steps.size {
-      if costs.cost_if_ended(phrase, passage, steps) <= phrase.tolerance {
-        anchor.final_cost(phrase) <= costs.cost_if_ended(phrase, passage, steps)
-      }
-    } by {
-      owed = costs.settling(phrase, passage, passage.size, steps, 0, phrase.steps.size - steps)
-      prove any it in endings { it.steps == steps and it.owed == owed }
-    }
-  }
-
+  prove anchor.final_cost(phrase) == match_cost(phrase, passage)
   var ornaments = 0, missing = phrase.steps.size - anchor.steps  // These come after `anchor`.
   var moves = List.filled(missing, Move.skip_step)
   proof skip_steps(phrase, passage, [], moves, Progress {

@@ -32,6 +32,41 @@ spec fn progress_at(
   }
 }
 
+spec fn ending_cost(phrase: Phrase, anchor: Anchor) -> Int {
+  missing = phrase.steps.size - anchor.steps
+  anchor.cost + missing * phrase.prices.missing + costs.charge(phrase, anchor.owed, 0, missing)
+}
+
+// The cheapest anchor at a passage's last note has the passage's cost.
+proof fn endings_give_the_cost(phrase: Phrase, passage: [Note], anchors: [Anchor]) {
+  require match_cost(phrase, passage) <= phrase.tolerance
+  require pairing.has_every_pair(phrase, passage, anchors, passage.size)
+  require every it in anchors { pairing.is_cheapest(phrase, passage, it) }
+  claim every it in anchors {
+    if it.notes == passage.size { match_cost(phrase, passage) <= ending_cost(phrase, it) }
+  } by {
+    prove costs.cost_if_ended(phrase, passage, it.steps) <= ending_cost(phrase, it)
+  }
+
+  claim any it in anchors {
+    it.notes == passage.size and ending_cost(phrase, it) == match_cost(phrase, passage)
+  } by {
+    prove every steps in 0..=phrase.steps.size {
+      if costs.cost_if_ended(phrase, passage, steps) <= phrase.tolerance {
+        any it in anchors {
+          it.notes == passage.size
+            and ending_cost(phrase, it) == costs.cost_if_ended(phrase, passage, steps)
+        }
+      }
+    } by {
+      owed = costs.settling(phrase, passage, passage.size, steps, 0, phrase.steps.size - steps)
+      prove any it in anchors {
+        it.notes == passage.size and it.steps == steps and it.owed == owed
+      }
+    }
+  }
+}
+
 // The ornaments that these moves add before their next pair.
 spec fn next_ornaments(moves: [Move]) -> Int {
   claim result >= 0

@@ -257,12 +257,9 @@ fn cheapest_moves(phrase: Phrase, passage: [Note]) -> List<Move> {
         cost: ornamented.cost + missing * phrase.prices.missing,
       }
 
-      // The pair's label and cost are those that the anchor was found with.
+      // The pair's debt and cost are those that the anchor was found with.
       (note, step) = (passage[ready.notes], phrase.steps[ready.steps])
       prove anchor.owed == timing_of(note, step, ornaments, missing)
-      prove pair == Move.pair(
-        timing_of(note, step, ornaments + next_ornaments(later), missing + next_missing(later))
-      )
       prove anchor.cost
         == ready.cost
           + if offset_at(phrase, passage, anchor.notes, anchor.steps) == ready.offset {

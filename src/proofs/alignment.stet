@@ -48,6 +48,7 @@ proof fn endings_give_the_cost(phrase: Phrase, passage: [Note], anchors: [Anchor
     prove costs.cost_if_ended(phrase, passage, it.steps) <= ending_cost(phrase, it)
   }
 
+  // Some step and some debt give the least cost, and there's an anchor for each that could.
   claim any it in anchors {
     it.notes == passage.size and ending_cost(phrase, it) == match_cost(phrase, passage)
   } by {

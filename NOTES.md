@@ -8,13 +8,15 @@ None.
 2. The differences that a notice lists add up exactly to its cost, and that's within my tolerance.
 3. A notice's alignment is true: it has each note of the passage and each note of my phrase, once and in order.
 4. I get the best of each cluster and no more. My matches never overlap, and once a manuscript is finished, any passage within my tolerance overlaps one that costs no more than it does.
-5. After a correction, I hold just the matches that I'd hold if the scribe had typed it right the first time. Only correcting or erasing notes withdraws a match.
+5. After a correction, I hold just the matches that I'd hold if the scribe had typed it right the first time. Only correcting or erasing notes, or renaming their manuscript, withdraws a match.
 6. A note that the broker has confirmed is never lost, and sending it again never adds it twice. A write with no version isn't protected against arriving late, and may undo what was confirmed since.
 7. A write that gives a version takes effect only on that version of the manuscript. However late or often it arrives, it never undoes a write confirmed since.
-8. A manuscript never has the same version twice, whatever is erased, and across restarts.
+8. A manuscript never has the same version twice, whatever is erased or renamed, and across restarts. Nor does a name, whichever manuscripts have had it.
 9. A scholar who runs the broker short of memory costs no other client a connection, a write or a notice.
 10. A notice calls a note shorter or longer, and charges for it, exactly when its duration differs that way from its step's and nothing beside it excuses that. An ornament excuses a shorter note, and a missing step a longer one. No alignment of the passage costs less.
 11. Durations make no difference to the passages or costs of a phrase that has no `rhythm=`, or whose durations are all `*`.
+12. A rename never loses or changes a note. After a crash, the manuscript is whole under just one of its two names.
+13. After a rename, I hold just the matches that I'd hold if the manuscript had had its new name from the start.
 
 They all hold for a phrase with rhythm, as for one without.
 
@@ -24,7 +26,12 @@ They all hold for a phrase with rhythm, as for one without.
 - A cluster is the best match and those that overlap it, and not a whole chain of overlaps. So a phrase that's sung twice in a row is reported twice.
 - A near match at the end waits for more notes or `FINISH`, however long that takes.
 - There's no sign-in, so anyone who can connect may write to any manuscript.
-- A manuscript can't be removed. So a client that begins 160,000 of them fills the library for good.
+- A manuscript can't be removed, and a name that a rename frees is remembered. So a client that uses 160,000 names fills the library for good.
+- A rename adds 1 to the old name's version, and the free name keeps that. `VERSION` shows it, and a manuscript that's begun there goes on from it, so `version=0` is stale for good.
+- A renamed manuscript's version is 1 more than the higher of its own and its new name's.
+- A rename gets `ERR full` only if the library is full and the new name has never been used. That comes after `ERR exists`.
+- A word that starts with `version=` directly after the manuscript's name is always its version. So `RENAME a version=1` gets `ERR arguments`, and a rename to such a name has to give a version first.
+- A manuscript's first `NOTES` with no version, if it's sent again after a rename, begins another manuscript under the old name.
 - A phrase's first step counts like any other, and is measured from the note before the passage.
 - A passage ends on a paired note. If calling the phrase's last note missing costs no more than calling it altered, shorter or longer, it's reported as missing, since ties go to the match that ends first.
 - A phrase is refused if its tolerance would pay for every step to be missing, or every step to be altered. The rhythm price plays no part in that.

@@ -5,6 +5,7 @@ import ./names { Name }
 import ./notes { Note }
 import ./phrases { Phrase }
 import ./refusal { Refusal }
+import ./shelves { Shelves }
 import ./tracking { Change, Versions }
 import ./verdicts { Reading }
 
@@ -29,12 +30,14 @@ PageIndexes is store.Indexes<(Name, Int), Page> {
   fn add_keys(edit self, _key: (Name, Int), page: Page) { @revision.add(page.revision) }
 }
 
-// Each page that's written takes the library's next revision, which is how scholars find it.
+// Each page that's written takes the library's next revision, which is how scholars find it. A
+// page's key is its shelf and its number.
 pub type Library {
   pub readonly revision: Int = 1,
   manuscripts: store.Table<Name, Manuscript> = store.Table(max_rows: max_pages),
   pages: store.Table<(Name, Int), Page, store.InMemory, PageIndexes> =
     store.Table(max_rows: max_pages),
+  shelves: Shelves = Shelves(),
 }
 
 pub Library is store.Tables
@@ -69,8 +72,12 @@ pub spec fn Library.state_of(self, name: Name) -> Manuscript {
   @manuscripts.row(name) else not_begun
 }
 
+spec fn Library.page_of(self, name: Name, number: Int) -> Page? {
+  @pages.row((@shelves.shelf_of(name), number))
+}
+
 spec fn Library.page_notes(self, name: Name, number: Int) -> [Note] {
-  if @pages.row((name, number)) is some(page) { page.notes } else { [] }
+  if @page_of(name, number) is some(page) { page.notes } else { [] }
 }
 
 spec fn Library.note_at(self, name: Name, position: Int) -> Note {
@@ -96,7 +103,7 @@ pub spec fn Library.is_valid(self) -> Bool {
     every number: Int {
       size = @state_of(name).size
       is_needed = @manuscripts.row(name) is not none and 0 <= number <= size / page_size
-      match @pages.row((name, number)) {
+      match @page_of(name, number) {
         some(page) => is_needed
           and page.notes.size == min(page_size, size - number * page_size)
           and 0 < page.revision <= @revision
@@ -123,17 +130,17 @@ spec fn Library.has_same_end(self, earlier: Library, name: Name) -> Bool {
 }
 
 spec fn Library.has_renewed_pages(self, earlier: Library) -> Bool {
-  earlier.revision <= @revision and every name: Name {
+  earlier.revision <= @revision and every shelf: Name {
     every number: Int {
-      if @pages.row((name, number)) is some(page) and page.revision <= earlier.revision {
-        earlier.pages.row((name, number)) == some(page)
+      if @pages.row((shelf, number)) is some(page) and page.revision <= earlier.revision {
+        earlier.pages.row((shelf, number)) == some(page)
       }
     }
   }
 }
 
 spec fn Library.is_newer(self, name: Name, number: Int, revision: Int) -> Bool {
-  @pages.row((name, number)) is some(page) and page.revision > revision
+  @page_of(name, number) is some(page) and page.revision > revision
 }
 
 // So a scholar may skip any number of revisions.
@@ -170,11 +177,14 @@ pub spec fn Library.has_changed_by(self, earlier: Library, name: Name, change: C
 
 // No other manuscript has changed.
 pub spec fn Library.differs_only_in(self, earlier: Library, name: Name) -> Bool {
-  @manuscripts.differs_only_at(earlier.manuscripts, name) and every other: Name {
-    every number: Int {
-      other == name or @pages.row((other, number)) == earlier.pages.row((other, number))
+  @manuscripts.differs_only_at(earlier.manuscripts, name)
+    and identical(@shelves, earlier.shelves)
+    and every other: Name {
+      every number: Int {
+        other == @shelves.shelf_of(name)
+          or @pages.row((other, number)) == earlier.pages.row((other, number))
+      }
     }
-  }
 }
 
 // ## Versions
@@ -192,9 +202,8 @@ pub spec fn Library.repeats_no_version_of(self, earlier: Library) -> Bool {
 }
 
 spec fn Library.is_untouched(self, earlier: Library, name: Name) -> Bool {
-  @manuscripts.row(name) == earlier.manuscripts.row(name) and every number: Int {
-    @pages.row((name, number)) == earlier.pages.row((name, number))
-  }
+  @manuscripts.row(name) == earlier.manuscripts.row(name)
+    and every number: Int { @page_of(name, number) == earlier.page_of(name, number) }
 }
 
 // So that holds however many changes ago a scribe saw a version.
@@ -251,14 +260,19 @@ pub fn Library.changes_since(self, revision: Int) -> Map<Name, Change> {
   keys = @pages.all_by(it => it.revision).after(revision).keys()
   prove every name: Name {
     every number: Int {
-      if @is_newer(name, number, revision) { keys.has((name, number)) }
+      if @is_newer(name, number, revision) { keys.has((@shelves.shelf_of(name), number)) }
     }
   }
 
-  for at, (name, number) in keys {
-    invariant every key in keys[..at] { @covers_page(changes.get(key.0), key.0, key.1) }
+  for at, (shelf, number) in keys {
+    invariant every key in keys[..at] {
+      owner = @shelves.name_on(key.0)
+      @covers_page(changes.get(owner), owner, key.1)
+    }
+
     invariant every other, change in changes { @fits(change, other) }
 
+    name = @shelves.name_on(shelf)
     manuscript = @manuscripts.get(name) else panic("a page belongs to a manuscript")
     start = number * page_size
     end = min(start + page_size, manuscript.size)
@@ -341,7 +355,7 @@ pub fn Library.append(edit self, name: Name, position: Size, added: [Note]) -> S
   if position != manuscript.size { fail Refusal.next(manuscript.size + 1) }
 
   size = position + added.size
-  new_pages = size / page_size + 1 - @pages.count_under(name)
+  new_pages = size / page_size + 1 - @pages.count_under(@shelves.shelf_of(name))
   if @pages.size() + new_pages > max_pages { fail Refusal.full }
 
   tail = @page(name, position / page_size) + added
@@ -351,11 +365,11 @@ pub fn Library.append(edit self, name: Name, position: Size, added: [Note]) -> S
     invariant every number: Int {
       at = number - position / page_size
       if 0 <= at < i {
-        @pages.row((name, number)) is some(page)
+        @page_of(name, number) is some(page)
           and old @revision < page.revision <= @revision
           and page.notes == tail[at * page_size..min((at + 1) * page_size, tail.size)]
       } else {
-        @pages.row((name, number)) == (old @pages).row((name, number))
+        @page_of(name, number) == (old self).page_of(name, number)
       }
     }
 
@@ -428,11 +442,11 @@ pub fn Library.erase(edit self, name: Name, position: Size) -> Size {
 
   if position > @manuscript(name).size { fail Refusal.number }
 
-  last = position / page_size
-  keys = @pages.all().under(name).after((name, last)).keys()
-  prove every key in keys { key.0 == name and key.1 > last }
+  (shelf, last) = (@shelves.shelf_of(name), position / page_size)
+  keys = @pages.all().under(shelf).after((copy shelf, last)).keys()
+  prove every key in keys { key.0 == shelf and key.1 > last }
   prove every number: Int {
-    if number > last and @pages.row((name, number)) is not none { keys.has((name, number)) }
+    if number > last and @pages.row((shelf, number)) is not none { keys.has((shelf, number)) }
   }
 
   for at, key in keys {
@@ -450,7 +464,7 @@ pub fn Library.erase(edit self, name: Name, position: Size) -> Size {
   prove every other: Name {
     every number: Int {
       @pages.row((other, number))
-        == if other == name and number > last { none } else { (old @pages).row((other, number)) }
+        == if other == shelf and number > last { none } else { (old @pages).row((other, number)) }
     }
   }
 
@@ -485,7 +499,7 @@ pub fn Library.finish(edit self, name: Name) -> Size {
 
 // A page that hasn't been written yet has no notes.
 fn Library.page(self, name: Name, number: Int) -> List<Note> {
-  @pages.get((name, number))?.notes else []
+  @pages.get((@shelves.shelf_of(name), number))?.notes else []
 }
 
 fn Library.put_next_version(edit self, name: Name, size: Size, is_finished: Bool) {
@@ -494,5 +508,5 @@ fn Library.put_next_version(edit self, name: Name, size: Size, is_finished: Bool
 
 fn Library.put_page(edit self, name: Name, number: Int, notes: [Note]) {
   @revision += 1
-  @pages.put((name, number), Page { notes, revision: @revision })
+  @pages.put((@shelves.shelf_of(name), number), Page { notes, revision: @revision })
 }

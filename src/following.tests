@@ -45,6 +45,21 @@ test "a match that's withdrawn no longer counts toward the quota" {
   expect following.look("up", library) fails TooManyMatches {}
 }
 
+test "a renamed manuscript's matches count toward the quota only once" {
+  var library = Library(), following = Following(max_matches: 2)
+  following.follow("up", phrase_of([1], 0))
+  _ = library.append("a", 0, melody_of([1, 1]))
+  _ = catch_up(edit following, "up", library)
+
+  _ = library.rename("a", "b")
+  news = catch_up(edit following, "up", library)
+  expect news.map(((name, it)) => (name, it.withdrawn.size, it.found.size)).sorted()
+    == [("a", 2, 0), ("b", 0, 2)]
+
+  _ = library.append("a", 0, melody_of([1]))
+  expect following.look("up", library) fails TooManyMatches {}
+}
+
 type Edit = append | correct | erase | finish
 
 // A manuscript as a plain list, and the matches in it that the scholar has been told of.
@@ -111,6 +126,54 @@ test "a scholar who sees several edits at once still ends with the model's match
     expect library.notes(it.name, 0, library.manuscript(it.name).size) == it.melody
     expect it.heard.map(heard => (Int(heard.start), Int(heard.end())))
       == matches_in(phrase, it.melody).map(((start, end, _)) => (start, end))
+  }
+}
+
+// The matches that were heard stay with their names, until the scholar is told otherwise.
+fn rename_mirror(edit mirrors: [Mirror], edit library: Library, from: Int, to: Int) {
+  _ = library.rename(mirrors[from].name, mirrors[to].name)
+  mirrors[to].melody = replace(edit mirrors[from].melody, [])
+}
+
+test "a scholar who sees renames and edits at once holds what a new scholar would" (
+  sample: RhythmSample,
+  seed: u32,
+) {
+  var rng = random.new(seed), library = Library(), following = Following()
+  var mirrors = [Mirror { name: "a" }, Mirror { name: "ab" }, Mirror { name: "b" }], free = 2
+  phrase = sample.each_phrase()
+  following.follow("p", phrase)
+  for edit it in mirrors[..free] {
+    it.melody = random_melody(edit rng, 150)
+    _ = library.append(it.name, 0, it.melody)
+  }
+
+  for _ in 0..8 {
+    for _ in 0..rng.below(5) {
+      taken = (free + 1 + rng.below(2)) % 3
+      if rng.below(3) == 0 {
+        mirrors[taken].make_random_edit(edit library, edit rng)
+      } else {
+        rename_mirror(edit mirrors, edit library, taken, free)
+        free = taken
+      }
+    }
+
+    for (name, news) in catch_up(edit following, "p", library) {
+      mirrors[mirrors.find_where(it => it.name == name) else panic("no such name")].hear(news)
+    }
+
+    // In this library, each manuscript has had its name from the start.
+    var unrenamed = Library(), newcomer = Following()
+    for i, it in mirrors {
+      if i == free { continue }
+      _ = unrenamed.append(it.name, 0, it.melody)
+      if library.manuscript(it.name).is_finished { _ = unrenamed.finish(it.name) }
+    }
+
+    newcomer.follow("p", phrase)
+    sent = Map.of_pairs(catch_up(edit newcomer, "p", unrenamed))
+    for it in mirrors { expect it.heard == (sent.get(it.name)?.found else []) }
   }
 }
 

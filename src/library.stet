@@ -16,10 +16,16 @@ const page_size = 64
 const max_pages = 160_000  // That's about ten million notes.
 
 // `version` counts the writes to a manuscript. One that was saved without a version starts at 1.
-pub data Manuscript { size: Size = 0, is_finished: Bool = false, version: Int = 1 }
+pub data Manuscript {
+  size: Size = 0,
+  is_finished: Bool = false,
+  version: Int = 1,
+  is_free: Bool = false,  // No manuscript has this name now.
+}
 
-// A manuscript that hasn't been begun is like an empty one.
-const not_begun: Manuscript = Manuscript { version: 0 }
+// A manuscript that hasn't been begun is like an empty one. A name that a rename frees is the same,
+// but keeps a version, so that a late write can't act on the next manuscript to have that name.
+const not_begun: Manuscript = Manuscript { version: 0, is_free: true }
 
 // A manuscript's last page is never full, so it may be empty.
 data Page { notes: List<Note> = [], revision: Int = 1 }
@@ -49,8 +55,11 @@ pub Library is saved_state.Stored {
       before.revision < page.revision <= after.revision
     })
 
-    are_counted = after.manuscripts.all_changes(before.manuscripts, (_, was, now) => {
-      now?.version == (was?.version else 0) + 1
+    are_counted = after.manuscripts.all_changes(before.manuscripts, (name, was, now) => {
+      counted = now else return false
+      next = (was?.version else 0) + 1
+      is_new_name = not counted.is_free and after.shelves.moved_at(name) > before.revision
+      counted.version == next or (is_new_name and counted.version > next)
     })
 
     tx.guard_rule("a page that changes gets a new revision", are_announced)
@@ -71,6 +80,8 @@ pub fn Library.new() -> Library { Library {} }
 pub spec fn Library.state_of(self, name: Name) -> Manuscript {
   @manuscripts.row(name) else not_begun
 }
+
+spec fn Library.has(self, name: Name) -> Bool { not @state_of(name).is_free }
 
 spec fn Library.page_of(self, name: Name, number: Int) -> Page? {
   @pages.row((@shelves.shelf_of(name), number))
@@ -219,7 +230,9 @@ pub proof fn no_version_repeats_over_several_changes(
 // ## Reading
 
 pub fn Library.manuscript(self, name: Name) -> Manuscript {
-  @manuscripts.get(name) else fail Refusal.missing
+  found = @manuscripts.get(name) else not_begun
+  if found.is_free { fail Refusal.missing }
+  found
 }
 
 pub fn Library.version(self, name: Name) -> Int { (@manuscripts.get(name) else not_begun).version }
@@ -274,8 +287,10 @@ pub fn Library.changes_since(self, revision: Int) -> Map<Name, Change> {
 
     name = @shelves.name_on(shelf)
     manuscript = @manuscripts.get(name) else panic("a page belongs to a manuscript")
-    start = number * page_size
-    end = min(start + page_size, manuscript.size)
+    end = min((number + 1) * page_size, manuscript.size)
+
+    // A rename only renews the last page, but to a scholar every note under that name has changed.
+    start = if @shelves.moved_at(name) > revision { 0 } else { number * page_size }
     changes[name] = Change {
       start: min(start, changes.get(name)?.start else start),
       end: max(end, changes.get(name)?.end else end),
@@ -395,8 +410,7 @@ pub fn Library.correct(edit self, name: Name, position: Size, corrected: [Note])
       and @state_of(name).size == result
   }
 
-  claim succeeds
-    == ((old @manuscripts).row(name) is not none and position + corrected.size <= was.size)
+  claim succeeds == ((old self).has(name) and position + corrected.size <= was.size)
   claim if fails { identical(self, old self) and not (fails Refusal.stale(_)) }
 
   Manuscript { size, is_finished, .. } = @manuscript(name)
@@ -436,8 +450,7 @@ pub fn Library.erase(edit self, name: Name, position: Size) -> Size {
       and not @state_of(name).is_finished
   }
 
-  claim succeeds
-    == ((old @manuscripts).row(name) is not none and position <= (old self).state_of(name).size)
+  claim succeeds == ((old self).has(name) and position <= (old self).state_of(name).size)
   claim if fails { identical(self, old self) and not (fails Refusal.stale(_)) }
 
   if position > @manuscript(name).size { fail Refusal.number }
@@ -485,16 +498,33 @@ pub fn Library.finish(edit self, name: Name) -> Size {
       and @state_of(name).is_finished
   }
 
-  claim succeeds == ((old @manuscripts).row(name) is not none)
+  claim succeeds == (old self).has(name)
   claim if fails { identical(self, old self) and not (fails Refusal.stale(_)) }
 
   size = @manuscript(name).size
   @put_next_version(name, size, is_finished: true)
-
-  // Scholars only look at pages that have a new revision.
-  last = size / page_size
-  @put_page(name, last, @page(name, last))
+  @renew_last_page(name, size)
   size
+}
+
+// Gives a manuscript a name that's free, and returns its size. This takes the same time and room
+// however long it is. The old name is left with the new one's shelf, which has one empty page.
+pub fn Library.rename(edit self, name: Name, new_name: Name) -> Size {
+  manuscript = @manuscript(name)
+  target = @manuscripts.get(new_name) else not_begun
+  if not target.is_free { fail Refusal.exists }
+  if not @manuscripts.has(new_name) and @pages.size() >= max_pages { fail Refusal.full }
+
+  // Neither the manuscript nor its new name has had this version before.
+  version = max(manuscript.version, target.version) + 1
+  @manuscripts.put(new_name, Manuscript { ..manuscript, version })
+  @manuscripts.put(name, Manuscript { ..not_begun, version: manuscript.version + 1 })
+
+  @revision += 1
+  @shelves.swap(name, new_name, @revision)
+  @renew_last_page(name, 0)
+  @renew_last_page(new_name, manuscript.size)
+  manuscript.size
 }
 
 // A page that hasn't been written yet has no notes.
@@ -509,4 +539,10 @@ fn Library.put_next_version(edit self, name: Name, size: Size, is_finished: Bool
 fn Library.put_page(edit self, name: Name, number: Int, notes: [Note]) {
   @revision += 1
   @pages.put((@shelves.shelf_of(name), number), Page { notes, revision: @revision })
+}
+
+// Scholars only look at pages that have a new revision.
+fn Library.renew_last_page(edit self, name: Name, size: Size) {
+  last = size / page_size
+  @put_page(name, last, @page(name, last))
 }

@@ -23,6 +23,48 @@ test "notes have to carry on from the end" {
   expect library.append("a", each(0, 2, 4), scale(0, 3)) fails :next(4)
 }
 
+test "a renamed manuscript keeps its notes, and shares none with the next to have its old name" {
+  var library = Library.new()
+  size = each(0, 1, 63, 64, 65, 200)
+  _ = library.append("a", 0, scale(0, size))
+  expect library.rename("a", "b") == size
+  expect library.manuscript("a") fails :missing
+
+  expect library.append("a", 0, scale(7, 137)) == 130
+  expect library.append("b", size, scale(size, 300)) == 300
+  expect library.erase("a", 70) == 70
+  expect library.notes("a", 0, 70) == scale(7, 77) and library.notes("b", 0, 300) == scale(0, 300)
+}
+
+test "a rename repeats no version of the manuscript, or of either name" {
+  var library = Library.new()
+  for i in 0..5 { _ = library.append("a", i, scale(0, 1)) }
+  _ = library.append("c", 0, scale(0, 1))
+
+  _ = library.rename("a", "b")
+  expect (library.version("a"), library.version("b")) == (6, 6)
+  _ = library.rename("c", "a")
+  expect (library.version("c"), library.version("a")) == (2, 7)
+  _ = library.rename("a", "c")
+  expect (library.version("a"), library.version("c")) == (8, 8)
+}
+
+test "a rename changes every note under both names, but only for a scholar who hasn't seen it" {
+  var library = Library.new()
+  _ = library.append("a", 0, scale(0, 200))
+  before = library.revision
+  _ = library.rename("a", "b")
+  expect library.changes_since(before) == Map.of_pairs([
+    (Name("a"), Change { start: 0, end: 0, size: 0, is_finished: false }),
+    (Name("b"), Change { start: 0, end: 200, size: 200, is_finished: false }),
+  ])
+
+  after = library.revision
+  _ = library.correct("b", 70, scale(0, 1))
+  expect library.changes_since(after)
+    == Map.of_pairs([(Name("b"), Change { start: 64, end: 128, size: 200, is_finished: false })])
+}
+
 test "notes are refused just when they need a page past the limit, and erasing makes room" {
   set_time_limit(120s)
   var library = Library.new()
@@ -42,4 +84,24 @@ test "notes are refused just when they need a page past the limit, and erasing m
   expect library.finish("a") == 191
   expect library.erase("a", 127) == 127
   expect library.append("b", 0, scale(0, 63)) == 63
+}
+
+test "a rename is refused as full just when its new name needs a page past the limit" {
+  set_time_limit(120s)
+  var library = Library.new()
+  _ = library.append("a", 0, scale(0, 640))
+  for i in 0..159_988 { _ = library.append("m{i}", 0, scale(0, 1)) }
+
+  // One page is left, and the name that's freed keeps it.
+  expect library.rename("a", "b") == 640
+  expect library.append("c", 0, scale(0, 1)) fails :full
+  expect library.rename("b", "c") fails :full
+  expect library.rename("b", "m0") fails :exists
+  expect library.rename("a", "c") fails :missing
+
+  expect library.rename("b", "a") == 640
+  expect library.append("b", 0, scale(0, 64)) fails :full
+  expect library.append("b", 0, scale(0, 63)) == 63
+  expect library.append("a", 640, scale(640, 704)) fails :full
+  expect library.append("a", 640, scale(640, 703)) == 703
 }

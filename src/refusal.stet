@@ -10,7 +10,7 @@ pub type Refusal =
   | loose       // The tolerance is so wide that anything would match.
   | stale(Int)  // The write is for another version of the manuscript. This is its version.
   | missing     // Nothing has that name.
-  | exists      // This connection already follows a phrase of that name.
+  | exists      // A manuscript has that name, or this connection follows a phrase that does.
   | next(Size)  // The notes don't carry on from the manuscript's end. This is the next number.
   | finished    // The manuscript is finished, so notes can't be added.
   | full        // A quota has been reached.

@@ -310,6 +310,7 @@ pub type Write =
   | correct(position: Size, notes: List<Note>)
   | erase(position: Size)
   | finish
+  | rename(new_name: Name)
 
 // Makes a scribe's write, and returns the manuscript's size. If there's a `version`, the write is
 // only for that version of the manuscript.
@@ -340,6 +341,7 @@ pub fn Library.write(edit self, name: Name, version: Int?, write: Write) -> Size
     :correct(position, corrected) => @correct(name, position, corrected)
     :erase(position) => @erase(name, position)
     :finish => @finish(name)
+    :rename(new_name) => @rename(name, new_name)
   }
 }
 

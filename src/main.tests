@@ -348,6 +348,7 @@ fn Draft.answer(edit self, letter: Letter) -> Text {
       @is_finished = false
     }
     :finish => @is_finished = true
+    :rename(_) => panic("a draft has only one name")
   }
 
   @version += 1
@@ -760,6 +761,108 @@ test "a request with a bad rhythm is told why, and follows nothing" {
     ("FOLLOW x 1 rhythm=1", "ERR arguments"),
     ("UNFOLLOW x", "ERR missing"),
   ]))
+}
+
+// ## Renaming
+
+// Returns what the scholar hears of a request, apart from the rows. It's sorted, since there's no
+// order between phrases or names.
+fn news_of(request: Str, reply: Str) -> List<Text> {
+  expect send("scribe", request) == reply
+  headings(receive("scholar")).sorted()
+}
+
+fn rename_a_mistyped_manuscript() {
+  expect send("scribe", "NOTES ivrion 1 0 +3 +2:2 -1 -2:2") == "OK 5"
+  typed = receive("scholar")
+  expect headings(typed)
+    == ["MATCH amen ivrion 2-5 cost=0 rows=4", "MATCH beat ivrion 2-5 cost=0 rows=4"]
+
+  expect send("scribe", "RENAME ivrion iviron") == "OK 5"
+  renamed = receive("scholar")
+  for phrase in ["amen", "beat"] {
+    expect notices_of(phrase, renamed).sorted()
+      == notices_of(phrase, typed.replace("ivrion", "iviron")) + ["WITHDRAW {phrase} ivrion 2-5"]
+  }
+
+  expect send("scribe", "READ iviron 1") == "OK 5 0 +3 +2:2 -1 -2:2"
+}
+
+fn carry_on_under_the_new_name() {
+  for request in [
+    "READ ivrion 1",
+    "CORRECT ivrion 3 +2",
+    "ERASE ivrion 1",
+    "FINISH ivrion",
+    "RENAME ivrion x",
+  ] {
+    expect send("scribe", request) == "ERR missing"
+  }
+
+  expect news_of("NOTES iviron 6 0", "OK 6") == []
+  expect news_of("CORRECT iviron 3 +2", "OK 6") == [
+    "MATCH amen iviron 2-5 cost=0 rows=4",
+    "WITHDRAW amen iviron 2-5",
+    "WITHDRAW beat iviron 2-5",
+  ]
+}
+
+fn rename_before_and_after_finishing() {
+  expect news_of("NOTES draft 1 0 +3 +2 -1", "OK 4") == []
+  expect news_of("RENAME draft lavra", "OK 4") == []
+  expect news_of("FINISH lavra", "OK 4") == ["MATCH amen lavra 2-4 cost=1 rows=4"]
+  expect news_of("RENAME lavra Λαύρα", "OK 4")
+    == ["MATCH amen Λαύρα 2-4 cost=1 rows=4", "WITHDRAW amen lavra 2-4"]
+  expect send("scribe", "NOTES Λαύρα 5 0") == "ERR finished"
+}
+
+fn try_renames_that_are_refused() {
+  check_replies("scribe", [
+    ("RENAME iviron Λαύρα", "ERR exists"),
+    ("RENAME iviron iviron", "ERR exists"),
+    ("RENAME nowhere iviron", "ERR missing"),
+    ("RENAME iviron", "ERR arguments"),
+    ("RENAME iviron a b", "ERR arguments"),
+    ("RENAME iviron {"a".repeat(129)}", "ERR name"),
+    ("NOTES t 1 +1 +1", "OK 2"),
+    ("ERASE t 1", "OK 0"),
+    ("RENAME iviron t", "ERR exists"),
+    ("RENAME t version=x u", "ERR number"),
+    ("RENAME t version=1 u", "ERR stale 2"),
+    ("RENAME t version=1 iviron", "ERR stale 2"),
+    ("RENAME t version=2 u", "OK 0"),
+  ])
+
+  expect send("scholar", "PING") == "OK"
+}
+
+fn use_the_freed_names() {
+  check_replies("scribe", [("NOTES ivrion 1 -1 -1", "OK 2"), ("READ ivrion 1", "OK 2 -1 -1")])
+  expect news_of("RENAME Λαύρα lavra", "OK 4")
+    == ["MATCH amen lavra 2-4 cost=1 rows=4", "WITHDRAW amen Λαύρα 2-4"]
+}
+
+test "a renamed manuscript takes its notes and matches with it, and frees its old name" {
+  with_server(() => {
+    expect send("scholar", "FOLLOW amen 1 +3 +2 -1 -2\nFOLLOW beat 0 rhythm=1 +3 +2:2 -1 -2:2")
+      == "OK\nOK"
+    rename_a_mistyped_manuscript()
+    carry_on_under_the_new_name()
+    rename_before_and_after_finishing()
+    try_renames_that_are_refused()
+    use_the_freed_names()
+
+    kill()
+    start([])
+    check_replies("after", [
+      ("READ iviron 1", "OK 6 0 +3 +2 -1 -2:2 0"),
+      ("READ draft 1", "ERR missing"),
+      ("READ Λαύρα 1", "ERR missing"),
+    ])
+
+    expect headings(send("newcomer", "FOLLOW amen 1 +3 +2 -1 -2")).sorted()
+      == ["MATCH amen iviron 2-5 cost=0 rows=4", "MATCH amen lavra 2-4 cost=1 rows=4", "OK"]
+  })
 }
 
 // ## A whole session

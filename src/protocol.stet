@@ -17,7 +17,7 @@ pub fn parse(line: [u8]) -> Request {
   text = line.utf8() else fail Refusal.unknown
   words = text.words().list()
   match words[..] {
-    ["NOTES" | "CORRECT" | "ERASE" | "FINISH", ..] => parse_write(words)
+    ["NOTES" | "CORRECT" | "ERASE" | "FINISH" | "RENAME", ..] => parse_write(words)
     ["READ", name, number] => :read(parse_name(name), parse_position(number))
     ["VERSION", name] => :version(parse_name(name))
     ["FOLLOW", name, tolerance, _, ..] =>
@@ -48,6 +48,8 @@ fn parse_write(take words: List<Str>) -> Request {
     ["ERASE", name, number] =>
       :write(parse_name(name), parse_version(version), :erase(parse_position(number)))
     ["FINISH", name] => :write(parse_name(name), parse_version(version), :finish)
+    ["RENAME", name, new_name] =>
+      :write(parse_name(name), parse_version(version), :rename(parse_name(new_name)))
     else => fail Refusal.arguments
   }
 }

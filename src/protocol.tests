@@ -15,6 +15,7 @@ test "a write is read as the scribe meant it" (
       == :write("ἦχος", version, :correct(position, sung))
     expect parse("ERASE {start} {number}") == :write("ἦχος", version, :erase(position))
     expect parse("FINISH {start}") == :write("ἦχος", version, :finish)
+    expect parse("RENAME {start} Λαύρα") == :write("ἦχος", version, :rename("Λαύρα"))
   }
 
   expect parse(" READ\tἦχος  {number} ") == :read("ἦχος", position)
@@ -23,6 +24,8 @@ test "a write is read as the scribe meant it" (
 // A manuscript's name may look like a version.
 expect parse("FINISH version=1") == :write("version=1", none, :finish)
 expect parse("FINISH version=1 version=0") == :write("version=1", 0, :finish)
+expect parse("RENAME a version=1 version=2") == :write("a", 1, :rename("version=2"))
+expect parse("RENAME a version=1") fails :arguments
 
 test "a phrase is read as the scholar meant it" (
   steps: [Step; 11],
@@ -59,7 +62,7 @@ test "a phrase with rhythm is read as the scholar meant it" (
 }
 
 test "whatever follows a command, the line is read or refused without a panic" (rest: Text) {
-  for command in "NOTES CORRECT ERASE FINISH READ VERSION FOLLOW UNFOLLOW PING".words() {
+  for command in "NOTES CORRECT ERASE FINISH RENAME READ VERSION FOLLOW UNFOLLOW PING".words() {
     for start in [
       "", "a ", "a version=", "a version=1 ", "a 1 ", "a 1 +1:", "a 1 missing=", "a 1 rhythm=",
       "a 1 rhythm=1 +1:",

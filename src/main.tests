@@ -6,6 +6,7 @@ import server/scenarios {
 }
 import ./library { Write }
 import ./model { matches_in, random_melody, RhythmSample }
+import ./names { Name }
 import ./notes { format_note, Note }
 import ./phrases { Phrase }
 
@@ -326,17 +327,25 @@ test "nobody is told of a version until it's on disk" {
 }
 
 // A manuscript as a plain list, which answers a write as README.md says.
-type Draft { melody: List<Note> = [], is_finished: Bool = false, version: Int = 0 }
-type Letter { line: Text, version: Int?, write: Write }
+type Draft {
+  melody: List<Note> = [],
+  is_finished: Bool = false,
+  version: Int = 0,
+  is_begun: Bool = false,
+}
 
-fn Draft.answer(edit self, letter: Letter) -> Text {
+type Letter { name: Name, line: Text, version: Int?, write: Write }
+
+// `others` has the drafts under every other name.
+fn Draft.answer(edit self, letter: Letter, edit others: Map<Name, Draft>) -> Text {
   if letter.version is some(version) and version != @version { return "ERR stale {@version}" }
-  if @version == 0 and letter.write is not :append(_, _) { return "ERR missing" }
+  if not @is_begun and letter.write is not :append(_, _) { return "ERR missing" }
   match letter.write {
     :append(at, added) => {
       if @is_finished { return "ERR finished" }
       if at != @melody.size { return "ERR next {@melody.size + 1}" }
       @melody.extend(added)
+      @is_begun = true
     }
     :correct(at, corrected) => {
       if at + corrected.size > @melody.size { return "ERR number" }
@@ -348,7 +357,14 @@ fn Draft.answer(edit self, letter: Letter) -> Text {
       @is_finished = false
     }
     :finish => @is_finished = true
-    :rename(_) => panic("a draft has only one name")
+    :rename(new_name) => {
+      if new_name == letter.name { return "ERR exists" }
+      edit renamed = others.get_or_insert(new_name, Draft {})
+      if renamed.is_begun { return "ERR exists" }
+      renamed = Draft { ..self, version: max(@version, renamed.version) + 1 }
+      self = Draft { version: @version + 1 }
+      return "OK {renamed.melody.size}"
+    }
   }
 
   @version += 1
@@ -356,39 +372,45 @@ fn Draft.answer(edit self, letter: Letter) -> Text {
 }
 
 // Most letters are for the draft's version, but some are for the next one, or have none.
-fn Draft.random_letter(self, edit rng: random.Rng) -> Letter {
+fn Draft.random_letter(self, name: Name, new_names: [Name], edit rng: random.Rng) -> Letter {
   version = [some(@version), @version, @version, @version + 1, none][rng.below(5)]
-  start = if version is some(it) { "a version={it}" } else { "a" }
+  start = if version is some(it) { "{name} version={it}" } else { "{name}" }
   (size, at, sung) = (@melody.size, rng.below(@melody.size + 1), random_melody(edit rng, 2))
-  (line, write) = match rng.below(5) {
+  (line, write) = match rng.below(5 + new_names.size) {
     0 | 1 => ("NOTES {start} {size + 1} {written(sung)}", Write.append(size, sung))
     2 => ("CORRECT {start} {at + 1} {written(sung)}", Write.correct(at, sung))
     3 => ("ERASE {start} {at + 1}", Write.erase(at))
-    else => ("FINISH {start}", Write.finish)
+    4 => ("FINISH {start}", Write.finish)
+    choice => ("RENAME {start} {new_names[choice - 5]}", Write.rename(new_names[choice - 5]))
   }
 
-  Letter { line, version, write }
+  Letter { name, line, version, write }
 }
 
-test "however late or often writes arrive, each takes effect only on the version that it's for" (
-  seed: u32,
-) {
-  set_time_limit(120s)
+// The writes are to `names`, and rename manuscripts only to `new_names`.
+fn check_late_writes(seed: u32, names: [Name], new_names: [Name]) {
   with_server(() => {
-    var rng = random.new(seed), draft = Draft {}, letters = List<Letter>()
+    var rng = random.new(seed), letters = List<Letter>()
+    var drafts = Map.of(names, name => (name, Draft {}))
     for run in 0..2 {
       (scribe, scholar) = ("scribe-{run}", "scholar-{run}")
       expect send(scholar, "FOLLOW p 0 +1").starts_with("OK")
-      for _ in 0..12 {
+      for _ in 0..12 * names.size {
         // Either the newest letter arrives, or any of them does, perhaps not for the first time.
-        letters.push(draft.random_letter(edit rng))
+        name = names[rng.below(names.size)]
+        letters.push(drafts[name].random_letter(name, new_names, edit rng))
         letter = letters[if rng.below(2) == 0 { letters.size - 1 } else { rng.below(letters.size) }]
-        reply = draft.answer(letter)
+        var addressed = drafts.swap_remove(letter.name) else panic("each name has a draft")
+        reply = addressed.answer(letter, edit drafts)
+        drafts[letter.name] = addressed
         expect send(scribe, letter.line) == reply
 
-        notes = "OK {draft.melody.size} {written(draft.melody)}".trim_end()
-        expect send(scribe, "VERSION a\nREAD a 1").lines()
-          == ["OK {draft.version}", if draft.version == 0 { "ERR missing" } else { notes }]
+        for shown, draft in drafts {
+          notes = "OK {draft.melody.size} {written(draft.melody)}".trim_end()
+          expect send(scribe, "VERSION {shown}\nREAD {shown} 1").lines()
+            == ["OK {draft.version}", if draft.is_begun { notes } else { "ERR missing" }]
+        }
+
         heard = send(scholar, "PING")
         expect heard == "OK" or reply.starts_with("OK")
       }
@@ -397,6 +419,20 @@ test "however late or often writes arrive, each takes effect only on the version
       start([])
     }
   })
+}
+
+test "however late or often writes arrive, each takes effect only on the version that it's for" (
+  seed: u32,
+) {
+  set_time_limit(120s)
+  check_late_writes(seed, ["a"], [])
+}
+
+test "late writes keep to their versions as manuscripts are renamed and names are reused" (
+  seed: u32,
+) {
+  set_time_limit(120s)
+  check_late_writes(seed, ["a", "b", "c"], ["a", "b", "c"])
 }
 
 // ## Scholars
@@ -862,6 +898,96 @@ test "a renamed manuscript takes its notes and matches with it, and frees its ol
 
     expect headings(send("newcomer", "FOLLOW amen 1 +3 +2 -1 -2")).sorted()
       == ["MATCH amen iviron 2-5 cost=0 rows=4", "MATCH amen lavra 2-4 cost=1 rows=4", "OK"]
+  })
+}
+
+test "a write that arrives after a rename touches no other manuscript that has had the name" {
+  with_server(() => {
+    check_replies("scribe", [
+      ("NOTES a version=0 1 +1 +2", "OK 2"),
+      ("RENAME a version=1 b", "OK 2"),
+    ])
+    power_loss()
+    start([])
+    check_replies("after", [
+      ("VERSION a", "OK 2"),
+      ("VERSION b", "OK 2"),
+      ("NOTES a version=0 1 +1 +2", "ERR stale 2"),
+      ("RENAME a version=1 b", "ERR stale 2"),
+      ("FINISH a version=2", "ERR missing"),
+
+      // Another manuscript begins under the old name.
+      ("NOTES a version=2 1 -1", "OK 1"),
+      ("ERASE a version=1 1", "ERR stale 3"),
+      ("RENAME a version=1 c", "ERR stale 3"),
+      ("RENAME a version=3 c", "OK 1"),
+
+      // The first one comes back, with fewer writes than the name has had.
+      ("RENAME b version=2 a", "OK 2"),
+      ("ERASE a version=3 1", "ERR stale 5"),
+      ("READ a 1", "OK 2 +1 +2"),
+      ("READ c 1", "OK 1 -1"),
+    ])
+  })
+}
+
+test "when two scribes claim one name at once, only one succeeds, and no note is lost" {
+  with_server(() => {
+    expect send("scribe", "NOTES a 1 +1\nNOTES b 1 -1 -1") == "OK 1\nOK 2"
+    (rival, if_it_wins, refusal) = each(
+      ("RENAME b c", "ERR exists, OK 2, OK 1 +1, ERR missing, OK 2 -1 -1", "ERR exists"),
+      ("NOTES c 1 0", "ERR exists, OK 1, OK 1 +1, OK 2 -1 -1, OK 1 0", "ERR next 2"),
+    )
+
+    // An outcome is the two replies, and then what each name has.
+    replies = simulate(only: [], () => tasks.map(["RENAME a c", rival], line => send(line, line)))
+    outcome = (replies + ["a", "b", "c"].map(name => send("scribe", "READ {name} 1"))).join(", ")
+    expect outcome == if_it_wins or outcome == "OK 1, {refusal}, ERR missing, OK 2 -1 -1, OK 1 +1"
+  })
+}
+
+test "notes that are sent during a rename go with the manuscript, or are refused" {
+  with_server(() => {
+    expect send("scribe", "NOTES a 1 +1") == "OK 1"
+    replies =
+      simulate(only: [], () => tasks.map(["RENAME a b", "NOTES a 2 -1"], line => send(line, line)))
+    expect (replies.join(", "), send("scribe", "READ a 1\nREAD b 1")) is (
+      "OK 2, OK 2",
+      "ERR missing\nOK 2 +1 -1",
+    ) | ("OK 1, ERR next 1", "ERR missing\nOK 1 +1")
+  })
+}
+
+test "whatever fails, a manuscript is whole under just one name, and scholars agree with it" {
+  with_server(() => {
+    notes = "{"0 ".repeat(127)}+1 -1"
+    expect send("scribe", "NOTES a 1 {notes}") == "OK 129"
+    reply = simulate(() => send("scribe", "RENAME a b"))
+
+    // A change that wasn't confirmed may still be on its way to the disk.
+    wait(1m)
+    saved = send("reader", "READ a 1\nREAD b 1")
+    is_renamed = saved == "ERR missing\nOK 129 {notes}"
+    expect is_renamed or (saved == "OK 129 {notes}\nERR missing" and reply != "OK 129")
+    expect send("reader", "VERSION a\nVERSION b")
+      == if is_renamed { "OK 2\nOK 2" } else { "OK 1\nOK 0" }
+    expect headings(send("scholar", "FOLLOW p 0 +1 -1"))
+      == ["OK", "MATCH p {if is_renamed { "b" } else { "a" }} 128-129 cost=0 rows=2"]
+  })
+}
+
+test "nobody is told of a rename until it's on disk" {
+  with_server(() => {
+    expect send("scribe", "NOTES a 1 +1") == "OK 1"
+    expect headings(send("scholar", "FOLLOW p 0 +1")).size == 2
+    set_disk_fault(:slow(1m))
+    expect send("scribe", "RENAME a b") == ""
+    expect send("scholar", "READ a 1\nREAD b 1") == "OK 1 +1\nERR missing"
+
+    wait(5m)
+    expect receive("scribe") == "OK 1"
+    expect headings(receive("scholar")).sorted()
+      == ["MATCH p b 1-1 cost=0 rows=1", "WITHDRAW p a 1-1"]
   })
 }
 

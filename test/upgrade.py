@@ -31,7 +31,17 @@ def main():
         ("CORRECT old version=1 1 +2", "OK 3"),
         ("VERSION old", "OK 2"),
     ])
-    check_session([("VERSION old", "OK 2"), ("READ old 1", "OK 3 +2 +1 -1")])
+    check_session([
+        ("VERSION old", "OK 2"),
+        ("READ old 1", "OK 3 +2 +1 -1"),
+        ("RENAME old version=2 new", "OK 3"),
+        ("NOTES old 1 -2", "OK 1"),
+    ])
+    check_session([
+        ("READ new 1", "OK 3 +2 +1 -1"),
+        ("NOTES new version=3 4 0", "ERR finished"),
+        ("READ old 1", "OK 1 -2"),
+    ])
 
 
 main()

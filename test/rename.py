@@ -1,0 +1,55 @@
+#!/usr/bin/env python3
+"""Renames the longest manuscript there can be, in a broker with no memory for a second copy."""
+import os
+
+from harness import Client, following, start_broker
+
+FIRST, SECOND = "α" * 64, "β" * 64  # Each has 128 bytes.
+SIZE = 159_999 * 64 - 1  # This leaves one page, for the name that's freed.
+COMMON = 100_000  # Following "0 +1" gives this many matches, which is the quota.
+
+
+def type_in(scribe):
+    for at in range(0, SIZE, 2000):
+        count, step = min(2000, SIZE - at), " +1" if at < COMMON else " 0"
+        assert scribe.ask(f"NOTES {FIRST} {at + 1}" + step * count) == f"OK {at + count}"
+    assert scribe.ask(f"CORRECT {FIRST} {SIZE} -9") == f"OK {SIZE}"
+
+
+def matches_in(name):
+    return [f"MATCH p {name} {at}-{at} cost=0 rows=1" for at in range(1, COMMON + 1)]
+
+
+def rename_with_a_full_quota(scribe):
+    scholar = following("0 +1")
+    assert scholar.hear() == matches_in(FIRST)
+    assert scribe.ask(f"RENAME {FIRST} {SECOND}") == f"OK {SIZE}"
+    withdrawals = [f"WITHDRAW p {FIRST} {at}-{at}" for at in range(1, COMMON + 1)]
+    assert sorted(scholar.hear()) == sorted(withdrawals + matches_in(SECOND))
+
+
+def rename_in_a_full_library(scribe):
+    assert scribe.ask(f"READ {FIRST} 1") == "ERR missing"
+    assert scribe.ask("NOTES third 1 0") == "ERR full"
+    assert scribe.ask(f"RENAME {SECOND} third") == "ERR full"
+    assert scribe.ask(f"RENAME {SECOND} {FIRST}") == f"OK {SIZE}"
+    assert scribe.ask(f"READ {FIRST} {SIZE - 1}") == f"OK {SIZE} 0 -9"
+    assert following("0 -9").hear() == [f"MATCH p {FIRST} {SIZE}-{SIZE} cost=0 rows=1"]
+
+
+def main():
+    os.environ["STET_MEMORY"] = "256M"
+    broker = start_broker()
+    try:
+        scribe = Client()
+        type_in(scribe)
+        rename_with_a_full_quota(scribe)
+        broker.kill()
+        broker.wait()
+        broker = start_broker()
+        rename_in_a_full_library(Client())
+    finally:
+        broker.kill()
+
+
+main()

@@ -3,6 +3,7 @@ import ./library { Library, nothing_yet }
 import ./names { Name }
 import ./phrases { Phrase }
 import ./refusal { Refusal }
+import ./shelves { Shelves }
 import ./tracking {
   are_in_order, are_right_matches, are_within_tolerance, Match, News, TooManyMatches, Update,
 }
@@ -12,14 +13,22 @@ const max_phrases = 64
 type Subscription {
   phrase: Phrase,
   revision: Int = 0,  // the revision of the library that `matches` is right for
+  // as they were at that revision, to tell what has been renamed
+  shelves: Frozen<Shelves> = Frozen.of(Shelves()),
   matches: Map<Name, List<Match>> = Map(),
   match_count: Size = 0,
 }
 
 pub type Following { subscriptions: Map<Name, Subscription> = Map(), max_matches: Size }
 
-// What brings one phrase's matches up to a revision of the library.
-pub type Findings { revision: Int, updates: List<(Name, Update)>, match_count: Size }
+// What brings one phrase's matches up to a revision of the library. A renamed manuscript's update
+// is to the matches that are held under its former name.
+pub type Findings {
+  revision: Int,
+  shelves: Frozen<Shelves>,
+  updates: List<(Name, Update)>,
+  match_count: Size,
+}
 
 pub spec fn Findings.are_for(self, phrase: Phrase) -> Bool {
   every (_, update) in @updates { are_within_tolerance(phrase, update.matches) }
@@ -124,6 +133,10 @@ fn Following.subscription(self, name: Name) -> read Subscription {
   @subscriptions.get(name) else panic("the phrase is followed")
 }
 
+fn Subscription.matches_in(self, manuscript: Name) -> [Match] {
+  if @matches.get(manuscript) is some(held) { held[..] } else { [] }
+}
+
 pub fn Following.phrase(self, name: Name) -> read Phrase { @subscription(name).phrase }
 
 // The phrase hasn't been sought yet.
@@ -159,9 +172,11 @@ pub fn Following.look(self, name: Name, library: Library) -> Findings {
       }
     }
 
+    // A renamed manuscript isn't searched afresh. It starts from its former name's matches.
+    former = library.shelves.former_name(subscription.shelves, manuscript)
     update = tracking.rescan(
       subscription.phrase,
-      if subscription.matches.get(manuscript) is some(held) { held[..] } else { [] },
+      subscription.matches_in(former),
       change,
       (start, end) => library.notes(manuscript, start, end),
       @max_matches - found,
@@ -194,23 +209,50 @@ pub fn Following.look(self, name: Name, library: Library) -> Findings {
 
     found += update.matches.size
     match_count = match_count - (update.last - update.first) + update.matches.size
-    if update.first < update.last or not update.matches.is_empty() {
+    has_moves = former != manuscript
+      and (subscription.matches.has(former) or subscription.matches.has(manuscript))
+    if has_moves or update.first < update.last or not update.matches.is_empty() {
       updates.push((manuscript, update))
     }
   }
 
   if match_count > @max_matches { fail TooManyMatches {} }
-  Findings { revision: library.revision, updates, match_count }
+  Findings {
+    revision: library.revision,
+    shelves: Frozen.of(copy library.shelves),
+    updates,
+    match_count,
+  }
 }
 
 // About how much memory `accept` needs. It makes two copies of each match that comes or goes.
 pub fn Following.bytes_to_accept(self, name: Name, findings: Findings) -> Int {
-  count = findings.updates.sum(((_, it)) => it.last - it.first + it.matches.size)
+  subscription = @subscription(name)
+  count = findings.updates.sum(((manuscript, it)) => {
+    former = findings.shelves.former_name(subscription.shelves, manuscript)
+    if former == manuscript { return it.last - it.first + it.matches.size }
+    subscription.matches_in(manuscript).size
+      + subscription.matches_in(former).size
+      + it.matches.size
+  })
+
   2 * count * (48 + 4 * @phrase(name).longest_match())
 }
 
+// Makes each update apply to the matches that are held under its own name. `look` leaves this to
+// `accept`, since a rename has every scholar copy matches at once, and room has to be made first.
+fn Subscription.move_matches(self, shelves: Shelves, edit updates: List<(Name, Update)>) {
+  for i in 0..updates.size {
+    manuscript = updates[i].0
+    former = shelves.former_name(@shelves, manuscript)
+    if former != manuscript {
+      updates[i].1 = updates[i].1.moved(@matches_in(former), @matches_in(manuscript))
+    }
+  }
+}
+
 // Records what `look` just found, and returns the news from each manuscript.
-pub fn Following.accept(edit self, name: Name, findings: Findings) -> List<(Name, News)> {
+pub fn Following.accept(edit self, name: Name, take findings: Findings) -> List<(Name, News)> {
   claim every library: Library {
     if findings.are_right(old self, name, library) { @is_up_to_date(name, library) }
   }
@@ -234,7 +276,9 @@ pub fn Following.accept(edit self, name: Name, findings: Findings) -> List<(Name
   }
 
   edit subscription = @subscriptions.get(name) else panic("the phrase is followed")
+  subscription.move_matches(findings.shelves, edit findings.updates)
   subscription.revision = findings.revision
+  subscription.shelves = copy findings.shelves
   subscription.match_count = findings.match_count
 
   var news = List<(Name, News)>()

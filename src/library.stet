@@ -43,7 +43,7 @@ pub type Library {
   manuscripts: store.Table<Name, Manuscript> = store.Table(max_rows: max_pages),
   pages: store.Table<(Name, Int), Page, store.InMemory, PageIndexes> =
     store.Table(max_rows: max_pages),
-  shelves: Shelves = Shelves(),
+  pub readonly shelves: Shelves = Shelves(),
 }
 
 pub Library is store.Tables
@@ -58,7 +58,8 @@ pub Library is saved_state.Stored {
     are_counted = after.manuscripts.all_changes(before.manuscripts, (name, was, now) => {
       counted = now else return false
       next = (was?.version else 0) + 1
-      is_new_name = not counted.is_free and after.shelves.moved_at(name) > before.revision
+      is_new_name =
+        not counted.is_free and after.shelves.shelf_of(name) != before.shelves.shelf_of(name)
       counted.version == next or (is_new_name and counted.version > next)
     })
 
@@ -257,7 +258,8 @@ pub fn Library.notes(self, name: Name, start: Size, end: Size) -> List<Note> {
   copy found[start - skipped..end - skipped]
 }
 
-// Returns what has changed in each manuscript since a revision. Since 0, that's everything.
+// Returns what has changed in each manuscript since a revision, by the name that it has now. Since
+// 0, that's everything. Both names of a rename are listed, even if no note has changed.
 pub fn Library.changes_since(self, revision: Int) -> Map<Name, Change> {
   claim every earlier: Library {
     if @is_valid() and earlier.is_valid() and @follows(earlier) and earlier.revision == revision {
@@ -287,10 +289,8 @@ pub fn Library.changes_since(self, revision: Int) -> Map<Name, Change> {
 
     name = @shelves.name_on(shelf)
     manuscript = @manuscripts.get(name) else panic("a page belongs to a manuscript")
-    end = min((number + 1) * page_size, manuscript.size)
-
-    // A rename only renews the last page, but to a scholar every note under that name has changed.
-    start = if @shelves.moved_at(name) > revision { 0 } else { number * page_size }
+    start = number * page_size
+    end = min(start + page_size, manuscript.size)
     changes[name] = Change {
       start: min(start, changes.get(name)?.start else start),
       end: max(end, changes.get(name)?.end else end),
@@ -522,8 +522,7 @@ pub fn Library.rename(edit self, name: Name, new_name: Name) -> Size {
   @manuscripts.put(new_name, Manuscript { ..manuscript, version })
   @manuscripts.put(name, Manuscript { ..not_begun, version: manuscript.version + 1 })
 
-  @revision += 1
-  @shelves.swap(name, new_name, @revision)
+  @shelves.swap(name, new_name)
   @renew_last_page(name, 0)
   @renew_last_page(new_name, manuscript.size)
   manuscript.size

@@ -49,14 +49,14 @@ test "a rename repeats no version of the manuscript, or of either name" {
   expect (library.version("a"), library.version("c")) == (8, 8)
 }
 
-test "a rename changes every note under both names, but only for a scholar who hasn't seen it" {
+test "a rename is listed under both names, and leaves only the last page to be searched again" {
   var library = Library.new()
   _ = library.append("a", 0, scale(0, 200))
   before = library.revision
   _ = library.rename("a", "b")
   expect library.changes_since(before) == Map.of_pairs([
     (Name("a"), Change { start: 0, end: 0, size: 0, is_finished: false }),
-    (Name("b"), Change { start: 0, end: 200, size: 200, is_finished: false }),
+    (Name("b"), Change { start: 192, end: 200, size: 200, is_finished: false }),
   ])
 
   after = library.revision

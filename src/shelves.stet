@@ -4,12 +4,9 @@
 import server/store
 import ./names { Name }
 
-// `revision` is the library's revision when the name moved to this shelf.
-data Move { shelf: Name, revision: Int }
-
 // Only the names and shelves that have been swapped have rows.
 pub type Shelves {
-  moves: store.Table<Name, Move> = store.Table(),
+  by_name: store.Table<Name, Name> = store.Table(),
   names: store.Table<Name, Name> = store.Table(),
 }
 
@@ -17,20 +14,22 @@ pub Shelves is store.Tables
 
 pub fn Shelves.new() -> Shelves { Shelves {} }
 
-pub fn Shelves.shelf_of(self, name: Name) -> Name { @moves.get(name)?.shelf else name }
+pub fn Shelves.shelf_of(self, name: Name) -> Name { @by_name.get(name) else name }
 
 pub fn Shelves.name_on(self, shelf: Name) -> Name { @names.get(shelf) else shelf }
 
-// Returns the revision of the name's last move, or 0 if it has never moved.
-pub fn Shelves.moved_at(self, name: Name) -> Int { @moves.get(name)?.revision else 0 }
-
-pub fn Shelves.swap(edit self, first: Name, second: Name, revision: Int) {
-  (first_shelf, second_shelf) = (@shelf_of(first), @shelf_of(second))
-  @move(first, second_shelf, revision)
-  @move(second, first_shelf, revision)
+// Returns the name that this one's pages had earlier.
+pub fn Shelves.former_name(self, earlier: Shelves, name: Name) -> Name {
+  earlier.name_on(@shelf_of(name))
 }
 
-fn Shelves.move(edit self, name: Name, shelf: Name, revision: Int) {
-  @moves.put(name, Move { shelf, revision })
+pub fn Shelves.swap(edit self, first: Name, second: Name) {
+  (first_shelf, second_shelf) = (@shelf_of(first), @shelf_of(second))
+  @assign(first, second_shelf)
+  @assign(second, first_shelf)
+}
+
+fn Shelves.assign(edit self, name: Name, shelf: Name) {
+  @by_name.put(name, shelf)
   @names.put(shelf, name)
 }

@@ -1,11 +1,17 @@
 test "a shelf is passed on from name to name, and can be found from either end" {
   var shelves = Shelves()
-  shelves.swap("a", "b", 5)
-  shelves.swap("b", "c", 7)
+  shelves.swap("a", "b")
+  earlier = copy shelves
+  shelves.swap("b", "c")
 
-  rows: List<(Name, Name, Int)> = [("a", "b", 5), ("b", "c", 7), ("c", "a", 7), ("d", "d", 0)]
-  for (name, shelf, revision) in rows {
+  rows: List<(Name, Name, Name)> = [
+    ("a", "b", "a"),
+    ("b", "c", "c"),
+    ("c", "a", "b"),
+    ("d", "d", "d"),
+  ]
+  for (name, shelf, former) in rows {
     expect shelves.shelf_of(name) == shelf and shelves.name_on(shelf) == name
-    expect shelves.moved_at(name) == revision
+    expect shelves.former_name(earlier, name) == former
   }
 }

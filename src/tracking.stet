@@ -255,6 +255,11 @@ pub fn rescan(
   }
 }
 
+// Turns an update of `held` into one that gives the same matches in place of all of `replaced`.
+pub fn Update.moved(self, held: [Match], replaced: [Match]) -> Update {
+  Update { first: 0, last: replaced.size, matches: held[..@first] + @matches + held[@last..] }
+}
+
 pub fn apply(edit held: List<Match>, update: Update) -> News {
   require update.first <= update.last <= held.size
   claim held == update.applied_to(old held)

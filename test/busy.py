@@ -99,6 +99,21 @@ def piped_sessions():
         assert heard == ["OK", "OK", "OK 1", *match, "OK"], heard
 
 
+def renamed_run():
+    """A rename doesn't make a scholar search the manuscript again, so 20 take less than a search."""
+    retype_run(50_000)
+    scribe, scholar, start = Client(), following(SLOW_PHRASE), time.monotonic()
+    assert scholar.hear() == []
+    one_search, waited = time.monotonic() - start, 0
+    for request in ["RENAME run walk", "RENAME walk run"] * 10:
+        assert scribe.ask(request) == "OK 50000"
+        start = time.monotonic()
+        assert scholar.hear() == []
+        waited += time.monotonic() - start
+    assert waited < one_search, (waited, one_search)
+    assert scholar.ask("UNFOLLOW p") == "OK"
+
+
 def abandoned_searches(broker):
     """However a client leaves, its search stops, whether its phrase is new or is catching up."""
     retype_run(0)
@@ -161,6 +176,7 @@ def main():
         abandoned_erasure(broker)
         abandoned_writes(broker)
         piped_sessions()
+        renamed_run()
         abandoned_searches(broker)
         searching = crowd()
         stop_broker(broker)

@@ -13,11 +13,11 @@ const max_phrases = 64
 type Subscription {
   phrase: Phrase,
   revision: Int = 0,  // the revision of the library that `matches` is right for
-  // as they were at that revision, to tell what has been renamed
-  shelves: Frozen<Shelves> = Frozen.of(Shelves()),
+  shelves: Frozen<Shelves> = Frozen.of(Shelves()),  // the library's, at that revision
   matches: Map<Name, List<Match>> = Map(),
   match_count: Size = 0,
 }
+  claim every _, held in @matches { are_within_tolerance(@phrase, held) }
 
 pub type Following { subscriptions: Map<Name, Subscription> = Map(), max_matches: Size }
 
@@ -46,6 +46,7 @@ spec fn Subscription.held(self, manuscript: Name) -> [Match] { @matches.get(manu
 pub spec fn Following.is_up_to_date(self, name: Name, library: Library) -> Bool {
   @subscriptions.get(name) is some(it)
     and it.revision == library.revision
+    and identical(it.shelves.value, library.shelves)
     and every manuscript: Name {
       are_right_matches(library.reading(it.phrase, manuscript), @held(name, manuscript))
     }
@@ -55,7 +56,8 @@ pub spec fn Following.is_up_to_date(self, name: Name, library: Library) -> Bool 
 pub spec fn Findings.are_right(self, following: Following, name: Name, library: Library) -> Bool {
   subscription = following.subscriptions.get(name) else return false
   @revision == library.revision
-    and are_right_updates(following, name, subscription.phrase, library, @updates)
+    and identical(@shelves.value, library.shelves)
+    and are_right_updates(subscription, library, @updates)
     and every manuscript: Name {
       has_update(@updates, manuscript)
         or are_right_matches(
@@ -79,15 +81,37 @@ spec fn has_update(updates: [(Name, Update)], manuscript: Name) -> Bool {
   updates.any(it => it.0 == manuscript)
 }
 
+spec fn Subscription.held_before_rename(self, shelves: Shelves, manuscript: Name) -> [Match] {
+  @held(shelves.former_name(@shelves, manuscript))
+}
+
+// `moved` does to its own name's matches what `found` does to its former name's.
+spec fn Subscription.is_moved(
+  self,
+  shelves: Shelves,
+  found: (Name, Update),
+  moved: (Name, Update),
+) -> Bool {
+  (held, former) = (@held(found.0), @held_before_rename(shelves, found.0))
+  moved.0 == found.0
+    and (if found.1.fits(former) {
+      moved.1.fits(held) and moved.1.applied_to(held) == found.1.applied_to(former)
+    })
+    and if are_within_tolerance(@phrase, found.1.matches) {
+      are_within_tolerance(@phrase, moved.1.matches)
+    }
+}
+
 spec fn are_right_updates(
-  following: Following,
-  name: Name,
-  phrase: Phrase,
+  subscription: Subscription,
   library: Library,
   updates: [(Name, Update)],
 ) -> Bool {
   are_distinct(updates) and every (manuscript, update) in updates {
-    update.makes_right(library.reading(phrase, manuscript), following.held(name, manuscript))
+    update.makes_right(
+      library.reading(subscription.phrase, manuscript),
+      subscription.held_before_rename(library.shelves, manuscript),
+    )
   }
 }
 
@@ -164,7 +188,7 @@ pub fn Following.look(self, name: Name, library: Library) -> Findings {
     invariant every (done, _) in updates { not _rest.has(done) }
     invariant every earlier: Library {
       if @can_catch_up(name, earlier, library) {
-        are_right_updates(self, name, subscription.phrase, library, updates) and every other: Name {
+        are_right_updates(subscription, library, updates) and every other: Name {
           _rest.has(other)
             or has_update(updates, other)
             or are_right_matches(library.reading(subscription.phrase, other), @held(name, other))
@@ -184,10 +208,7 @@ pub fn Following.look(self, name: Name, library: Library) -> Findings {
 
     prove every earlier: Library {
       if @can_catch_up(name, earlier, library) {
-        update.makes_right(
-          library.reading(subscription.phrase, manuscript),
-          @held(name, manuscript),
-        )
+        update.makes_right(library.reading(subscription.phrase, manuscript), @held(name, former))
       }
     } by {
       versions = library.versions_since(earlier, manuscript)
@@ -201,10 +222,7 @@ pub fn Following.look(self, name: Name, library: Library) -> Findings {
         }
       }
 
-      prove are_right_matches(
-        earlier.reading(subscription.phrase, manuscript),
-        @held(name, manuscript),
-      )
+      prove are_right_matches(earlier.reading(subscription.phrase, former), @held(name, former))
     }
 
     found += update.matches.size
@@ -242,7 +260,13 @@ pub fn Following.bytes_to_accept(self, name: Name, findings: Findings) -> Int {
 // Makes each update apply to the matches that are held under its own name. `look` leaves this to
 // `accept`, since a rename has every scholar copy matches at once, and room has to be made first.
 fn Subscription.move_matches(self, shelves: Shelves, edit updates: List<(Name, Update)>) {
+  claim updates.size == (old updates).size
+    and every i in 0..updates.size { @is_moved(shelves, (old updates)[i], updates[i]) }
+
   for i in 0..updates.size {
+    invariant updates.size == (old updates).size and updates[i..] == (old updates)[i..]
+    invariant every done in 0..i { @is_moved(shelves, (old updates)[done], updates[done]) }
+
     manuscript = updates[i].0
     former = shelves.former_name(@shelves, manuscript)
     if former != manuscript {
@@ -253,6 +277,7 @@ fn Subscription.move_matches(self, shelves: Shelves, edit updates: List<(Name, U
 
 // Records what `look` just found, and returns the news from each manuscript.
 pub fn Following.accept(edit self, name: Name, take findings: Findings) -> List<(Name, News)> {
+  proved require findings.are_for(@phrase(name))
   claim every library: Library {
     if findings.are_right(old self, name, library) { @is_up_to_date(name, library) }
   }
@@ -271,9 +296,7 @@ pub fn Following.accept(edit self, name: Name, take findings: Findings) -> List<
   }
 
   claim @phrase(name) == (old self).phrase(name) and @differs_only_in(old self, name)
-  claim if findings.are_for(@phrase(name)) {
-    every (_, news) in result { are_within_tolerance(@phrase(name), news.found) }
-  }
+  claim every (_, news) in result { are_within_tolerance(@phrase(name), news.found) }
 
   edit subscription = @subscriptions.get(name) else panic("the phrase is followed")
   subscription.move_matches(findings.shelves, edit findings.updates)
@@ -285,6 +308,7 @@ pub fn Following.accept(edit self, name: Name, take findings: Findings) -> List<
   for at, (manuscript, update) in findings.updates {
     invariant subscription.revision == findings.revision
       and subscription.phrase == (old self).phrase(name)
+    invariant identical(subscription.shelves, findings.shelves)
     invariant news.size == at and every i in 0..at { news[i].0 == findings.updates[i].0 }
     invariant if are_distinct(findings.updates) {
       every (done, told) in news {

@@ -67,7 +67,9 @@ pub Library is saved_state.Stored {
     tx.guard_rule("a manuscript that changes gets its next version", are_counted)
     if not tx.skips_proof {
       proved require if before.is_valid() { after.is_valid() and after.follows(before) }
-      proved require after.repeats_no_version_of(before)
+      proved require if before.shelves.is_valid() {
+        after.shelves.is_valid() and after.repeats_no_version_of(before)
+      }
     }
   }
 }
@@ -111,7 +113,7 @@ pub spec fn Library.reading(self, phrase: Phrase, name: Name) -> Reading {
 
 // Each manuscript has just the pages that its size calls for, and all but the last are full.
 pub spec fn Library.is_valid(self) -> Bool {
-  @revision >= 0 and every name: Name {
+  @revision >= 0 and @has_valid_names() and every name: Name {
     every number: Int {
       size = @state_of(name).size
       is_needed = @manuscripts.row(name) is not none and 0 <= number <= size / page_size
@@ -125,10 +127,18 @@ pub spec fn Library.is_valid(self) -> Bool {
   }
 }
 
+// A free name has no notes, and one that has never been used is on its own shelf.
+spec fn Library.has_valid_names(self) -> Bool {
+  @shelves.is_valid() and every name: Name {
+    (@has(name) or (@state_of(name).size == 0 and not @state_of(name).is_finished))
+      and (@manuscripts.row(name) is not none or @shelves.shelf_of(name) == name)
+  }
+}
+
 pub proof fn new_library_is_valid() { claim Library {}.is_valid() }
 
 // Each page that differs from an earlier library's has a newer revision than that library. So does
-// the last page of each manuscript that has been resized, finished or reopened.
+// the last page of each manuscript that has been resized, finished, reopened or renamed.
 pub spec fn Library.follows(self, earlier: Library) -> Bool {
   @has_renewed_pages(earlier) and every name: Name {
     @has_same_end(earlier, name)
@@ -138,7 +148,9 @@ pub spec fn Library.follows(self, earlier: Library) -> Bool {
 
 spec fn Library.has_same_end(self, earlier: Library, name: Name) -> Bool {
   (was, now) = (earlier.manuscripts.row(name), @manuscripts.row(name))
-  now?.size == was?.size and now?.is_finished == was?.is_finished
+  now?.size == was?.size
+    and now?.is_finished == was?.is_finished
+    and @shelves.shelf_of(name) == earlier.shelves.shelf_of(name)
 }
 
 spec fn Library.has_renewed_pages(self, earlier: Library) -> Bool {
@@ -170,20 +182,23 @@ pub proof fn every_library_follows_nothing(library: Library) {
 }
 
 pub spec fn Library.versions_since(self, earlier: Library, name: Name) -> Versions {
+  former = @shelves.former_name(earlier.shelves, name)
   Versions {
-    was: earlier.melody(name),
-    was_finished: earlier.state_of(name).is_finished,
+    was: earlier.melody(former),
+    was_finished: earlier.state_of(former).is_finished,
     now: @melody(name),
   }
 }
 
-// The manuscript has the same notes as it had, except for what `change` covers.
+// The manuscript has the same notes as it had under its former name, except for what `change`
+// covers. If there's no change, it has the same name too.
 pub spec fn Library.has_changed_by(self, earlier: Library, name: Name, change: Change?) -> Bool {
   is_finished = @state_of(name).is_finished
   match change {
     some(it) => it.describes(@versions_since(earlier, name)) and it.is_finished == is_finished
-    none =>
-      @melody(name) == earlier.melody(name) and is_finished == earlier.state_of(name).is_finished
+    none => @shelves.former_name(earlier.shelves, name) == name
+      and @melody(name) == earlier.melody(name)
+      and is_finished == earlier.state_of(name).is_finished
   }
 }
 
@@ -203,10 +218,25 @@ pub spec fn Library.differs_only_in(self, earlier: Library, name: Name) -> Bool 
 
 // This manuscript has its next version, and no other has changed.
 pub spec fn Library.has_counted_write(self, earlier: Library, name: Name) -> Bool {
-  @state_of(name).version == earlier.state_of(name).version + 1 and @differs_only_in(earlier, name)
+  @has(name)
+    and @state_of(name).version == earlier.state_of(name).version + 1
+    and @differs_only_in(earlier, name)
 }
 
-// No manuscript's version has gone down, and one that has the same version hasn't changed at all.
+// The old name has its next version, and the new one is past both names' versions. No other name's
+// manuscript has changed.
+pub spec fn Library.has_counted_rename(self, earlier: Library, name: Name, new_name: Name) -> Bool {
+  (was, target) = (earlier.state_of(name), earlier.state_of(new_name))
+  @state_of(name).version == was.version + 1
+    and @state_of(new_name).version == max(was.version, target.version) + 1
+    and if earlier.shelves.is_valid() {
+      @shelves.is_valid() and every other: Name {
+        other == name or other == new_name or @is_untouched(earlier, other)
+      }
+    }
+}
+
+// No name's version has gone down, and nothing has changed under one that has the same version.
 pub spec fn Library.repeats_no_version_of(self, earlier: Library) -> Bool {
   every name: Name {
     @state_of(name).version > earlier.state_of(name).version or @is_untouched(earlier, name)
@@ -299,7 +329,10 @@ pub fn Library.changes_since(self, revision: Int) -> Map<Name, Change> {
     }
   }
 
-  prove every name: Name { @covers_newer_pages(changes.get(name), name, revision) }
+  prove every name: Name {
+    if @shelves.is_valid() { @covers_newer_pages(changes.get(name), name, revision) }
+  }
+
   changes
 }
 
@@ -320,7 +353,10 @@ pub fn Library.write(edit self, name: Name, version: Int?, write: Write) -> Size
   claim if fails Refusal.stale(reported) { reported == current }
   claim if fails { identical(self, old self) }
   claim if succeeds {
-    @state_of(name).version == current + 1 and @differs_only_in(old self, name)
+    match write {
+      :rename(new_name) => @has_counted_rename(old self, name, new_name)
+      else => @has_counted_write(old self, name)
+    }
   }
 
   claim if (old self).is_valid() { @is_valid() and @follows(old self) }
@@ -512,6 +548,34 @@ pub fn Library.finish(edit self, name: Name) -> Size {
 // Gives a manuscript a name that's free, and returns its size. This takes the same time and room
 // however long it is. The old name is left with the new one's shelf, which has one empty page.
 pub fn Library.rename(edit self, name: Name, new_name: Name) -> Size {
+  spec was = (old self).state_of(name)
+  claim if (old self).is_valid() and succeeds {
+    @is_valid()
+      and @follows(old self)
+      and @melody(new_name) == (old self).melody(name)
+      and @melody(name).size == 0
+  }
+
+  claim if succeeds {
+    @has_counted_rename(old self, name, new_name)
+      and @has(new_name)
+      and not @has(name)
+      and @state_of(new_name).is_finished == was.is_finished
+      and result == was.size
+  }
+
+  // No manuscript is lost, either by having another put in its place or as a side effect.
+  claim every kept: Name {
+    if (old self).is_valid() and kept != name and (old self).has(kept) {
+      @state_of(kept) == (old self).state_of(kept) and @melody(kept) == (old self).melody(kept)
+    }
+  }
+
+  claim (fails Refusal.missing) == not (old self).has(name)
+  claim (fails Refusal.exists) == ((old self).has(name) and (old self).has(new_name))
+  claim if (old self).has(name) and not (old self).has(new_name) { succeeds or fails Refusal.full }
+  claim if fails { identical(self, old self) and not (fails Refusal.stale(_)) }
+
   manuscript = @manuscript(name)
   target = @manuscripts.get(new_name) else not_begun
   if not target.is_free { fail Refusal.exists }

@@ -18,11 +18,14 @@ spec fn Library.covers_newer_pages(self, change: Change?, name: Name, revision: 
 }
 
 proof fn old_page_is_unchanged(library: Library, earlier: Library, name: Name, position: Int) {
+  spec former = library.shelves.former_name(earlier.shelves, name)
+
   require library.is_valid(), earlier.is_valid(), library.follows(earlier)
   require 0 <= position < library.state_of(name).size
   require not library.is_newer(name, position / page_size, earlier.revision)
-  claim position < earlier.state_of(name).size
-    and library.note_at(name, position) == earlier.note_at(name, position)
+
+  claim position < earlier.state_of(former).size
+    and library.note_at(name, position) == earlier.note_at(former, position)
 }
 
 proof fn changes_are_covered(library: Library, earlier: Library, name: Name, change: Change?) {
@@ -31,11 +34,12 @@ proof fn changes_are_covered(library: Library, earlier: Library, name: Name, cha
   claim library.has_changed_by(earlier, name, change)
 
   size = library.state_of(name).size
+  former = library.shelves.former_name(earlier.shelves, name)
   (start, end) = (change?.start else 0, change?.end else 0)
   prove every position in 0..size {
     if position < start or position >= end {
-      position < earlier.state_of(name).size
-        and library.melody(name)[position] == earlier.melody(name)[position]
+      position < earlier.state_of(former).size
+        and library.melody(name)[position] == earlier.melody(former)[position]
     }
   }
 

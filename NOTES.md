@@ -29,7 +29,7 @@ They all hold for a phrase with rhythm, as for one without.
 - A manuscript can't be removed, and a name that a rename frees is remembered. So a client that uses 160,000 names fills the library for good.
 - A rename adds 1 to the old name's version, and the free name keeps that. `VERSION` shows it, and a manuscript that's begun there goes on from it, so `version=0` is stale for good.
 - A renamed manuscript's version is 1 more than the higher of its own and its new name's.
-- A rename gets `ERR full` only if the library is full and the new name has never been used. That comes after `ERR exists`.
+- A rename gets `ERR full` just if the library is full and the new name has never been used. That comes after `ERR exists`.
 - A word that starts with `version=` directly after the manuscript's name is always its version. So `RENAME a version=1` gets `ERR arguments`, and a rename to such a name has to give a version first.
 - A manuscript's first `NOTES` with no version, if it's sent again after a rename, begins another manuscript under the old name.
 - A phrase's first step counts like any other, and is measured from the note before the passage.

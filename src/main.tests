@@ -901,6 +901,21 @@ test "a renamed manuscript takes its notes and matches with it, and frees its ol
   })
 }
 
+test "a rename withdraws a match and sends it again, as README.md shows" {
+  with_server(() => {
+    rows = "2-3 cost=0 rows=2\n  2 -1 -1 same 0\n  3 -2:2 -2 same 0"
+    check_replies("client", [
+      ("FOLLOW fall 0 -1 -2", "OK"),
+      ("NOTES ivrion 1 0 -1 -2:2", "OK 3\nMATCH fall ivrion {rows}"),
+      (
+        "RENAME ivrion version=1 iviron",
+        "OK 3\nWITHDRAW fall ivrion 2-3\nMATCH fall iviron {rows}",
+      ),
+      ("VERSION iviron", "OK 2"),
+    ])
+  })
+}
+
 test "a write that arrives after a rename touches no other manuscript that has had the name" {
   with_server(() => {
     check_replies("scribe", [

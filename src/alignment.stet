@@ -211,6 +211,7 @@ fn cheapest_moves(phrase: Phrase, passage: [Note]) -> List<Move> {
   var anchor =
     endings.min_by(ending => ending.final_cost(phrase)) else panic("the passage doesn't match")
 
+  // The cheapest ending has the cost by which the match was chosen.
   prove anchor.final_cost(phrase) == match_cost(phrase, passage)
   var ornaments = 0, missing = phrase.steps.size - anchor.steps  // These come after `anchor`.
   var moves = List.filled(missing, Move.skip_step)

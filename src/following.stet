@@ -264,7 +264,6 @@ fn Subscription.move_matches(self, shelves: Shelves, edit updates: List<(Name, U
     and every i in 0..updates.size { @is_moved(shelves, (old updates)[i], updates[i]) }
 
   for i in 0..updates.size {
-    invariant updates.size == (old updates).size and updates[i..] == (old updates)[i..]
     invariant every done in 0..i { @is_moved(shelves, (old updates)[done], updates[done]) }
 
     manuscript = updates[i].0

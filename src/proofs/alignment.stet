@@ -52,6 +52,7 @@ proof fn endings_give_the_cost(phrase: Phrase, passage: [Note], anchors: [Anchor
   claim any it in anchors {
     it.notes == passage.size and ending_cost(phrase, it) == match_cost(phrase, passage)
   } by {
+    // Each way to end within the tolerance has an anchor of that cost.
     prove every steps in 0..=phrase.steps.size {
       if costs.cost_if_ended(phrase, passage, steps) <= phrase.tolerance {
         any it in anchors {

@@ -217,7 +217,7 @@ pub proof fn matches_are_short(phrase: Phrase, passage: [Note]) {
     // The last pair may owe anything.
     extra_notes_cost(phrase, passage, notes, steps, :fits)
     extra_notes_cost(phrase, passage, notes, steps, :shorter)
-    extra_notes_cost(phrase, passage, notes, steps, :longer)
+    extra_notes_cost(phrase, passage, notes, steps, :longer)  // This completes the cases.
   }
 
   prove every steps in 0..=phrase.steps.size {

@@ -7,7 +7,7 @@ import socket
 import struct
 import time
 
-from harness import Client, following, start_broker, stop_broker
+from harness import Client, following, start_broker, stop_broker, wait_until_idle
 
 CORES = 2
 
@@ -21,17 +21,6 @@ def retype_run(size):
     assert scribe.ask("ERASE run 1") in ("OK 0", "ERR missing")
     for at in range(0, size, 2500):
         assert scribe.ask(f"NOTES run {at + 1}" + " +5" * 2500).startswith("OK")
-
-
-def wait_until_idle(broker, timeout):
-    def cpu_ticks():
-        with open(f"/proc/{broker.pid}/stat") as stat:
-            return sum(map(int, stat.read().rsplit(")")[-1].split()[11:13]))
-
-    deadline, ticks = time.monotonic() + timeout, None
-    while ticks != (ticks := cpu_ticks()):
-        assert time.monotonic() < deadline, "the broker is still busy"
-        time.sleep(0.25)
 
 
 def abandoned_erasure(broker):

@@ -1,9 +1,15 @@
 """Starts the built broker for a script, and talks to it."""
+import contextlib
 import os
+import random
+import shutil
 import socket
 import subprocess
+import time
 
 PORT = int(os.environ["PORT"])
+
+rng = random.Random(1)
 
 
 def start_broker():
@@ -16,6 +22,28 @@ def start_broker():
 def stop_broker(broker):
     broker.terminate()
     assert broker.wait(20) == 0, "the broker didn't stop cleanly"
+
+
+@contextlib.contextmanager
+def fresh_broker():
+    shutil.rmtree("data", ignore_errors=True)
+    broker = start_broker()
+    try:
+        yield broker
+    finally:
+        broker.kill()
+        broker.wait()
+
+
+def wait_until_idle(broker, timeout):
+    def cpu_ticks():
+        with open(f"/proc/{broker.pid}/stat") as stat:
+            return sum(map(int, stat.read().rsplit(")")[-1].split()[11:13]))
+
+    deadline, ticks = time.monotonic() + timeout, None
+    while ticks != (ticks := cpu_ticks()):
+        assert time.monotonic() < deadline, "the broker is still busy"
+        time.sleep(0.25)
 
 
 class Client:
@@ -52,3 +80,25 @@ def following(phrase):
     scholar = Client()
     assert scholar.ask(f"FOLLOW p {phrase}") == "OK"
     return scholar
+
+
+def melody(size):
+    return rng.choices(["0", "+1", "+1", "-1", "-1", "+2", "-2"], k=size)
+
+
+def wide_phrase():
+    """Seeking this in a random melody takes about a second for each 80,000 notes."""
+    return "10 " + " ".join(melody(64))
+
+
+def messages(name, notes, command="NOTES"):
+    return [
+        f"{command} {name} {at + 1} {' '.join(notes[at:at + 2000])}"
+        for at in range(0, len(notes), 2000)
+    ]
+
+
+def upload(name, notes, command="NOTES"):
+    scribe = Client()
+    for message in messages(name, notes, command):
+        assert scribe.ask(message).startswith("OK")

@@ -1,15 +1,8 @@
 #!/usr/bin/env python3
 """Runs the built broker at its largest sizes. Tests of behavior are in src/main.tests."""
-import random
 from concurrent.futures import ThreadPoolExecutor
 
-from harness import Client, following, start_broker, stop_broker
-
-rng = random.Random(1)
-
-
-def melody(size):
-    return rng.choices(["0", "+1", "+1", "-1", "-1", "+2", "-2"], k=size)
+from harness import Client, following, melody, start_broker, stop_broker
 
 
 def many_clients():

@@ -2,7 +2,7 @@
 import random
 import tasks
 import server/scenarios {
-  checkpoint, kill, power_loss, send_sigterm, set_disk_fault, start, wait, write_bytes,
+  checkpoint, close, kill, power_loss, send_sigterm, set_disk_fault, start, wait, write_bytes,
 }
 import ./library { Write }
 import ./model { matches_in, random_melody, RhythmSample }
@@ -189,6 +189,20 @@ test "a repeated message isn't refused as saved until the first is on disk" {
 
     wait(5m)
     expect (receive("first"), receive("again")) == ("OK 2", "ERR next 3")
+  })
+}
+
+test "writes that wait behind a slow disk are dropped if their connection is closed" {
+  with_server(() => {
+    expect send("scribe", "NOTES a 1 0") == "OK 1"
+    set_disk_fault(:slow(20s))
+    waiting = each("ERASE a 1", "ERASE a version=2 1", "PING\nERASE a 1")
+    expect send("scribe", "NOTES a 2 +1\n{waiting}") == ""
+    close("scribe")
+
+    // The first write was already on its way to the disk.
+    wait(5m)
+    expect send("reader", "READ a 1") == "OK 2 0 +1"
   })
 }
 

@@ -4,15 +4,13 @@ import itertools
 import os
 import select
 import socket
-import struct
 import time
 
-from harness import Client, following, start_broker, stop_broker, wait_until_idle
+from harness import (
+    SLOW_PHRASE, WAYS_TO_LEAVE, Client, following, start_broker, stop_broker, wait_until_idle,
+)
 
 CORES = 2
-
-# In a run of +5 this never matches, but it takes 50 notes to find that out from each start.
-SLOW_PHRASE = "10" + " +5" * 50 + " +9" * 14
 
 
 def retype_run(size):
@@ -35,20 +33,6 @@ def abandoned_erasure(broker):
     assert after.ask("NOTES page 2 +1 +2") == "OK 3"
     wait_until_idle(broker, 60)
     assert after.ask("READ page 1") == "OK 3 0 +1 +2"
-
-
-def reset(client):
-    client.socket.setsockopt(socket.SOL_SOCKET, socket.SO_LINGER, struct.pack("ii", 1, 0))
-    client.close()
-
-
-def stop_sending_first(client):
-    client.socket.shutdown(socket.SHUT_WR)
-    time.sleep(0.1)
-    client.close()
-
-
-WAYS_TO_LEAVE = [Client.close, reset, stop_sending_first]
 
 
 def abandoned_writes(broker):

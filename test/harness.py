@@ -4,10 +4,14 @@ import os
 import random
 import shutil
 import socket
+import struct
 import subprocess
 import time
 
 PORT = int(os.environ["PORT"])
+
+# In a run of +5 this never matches, but it takes 50 notes to find that out from each start.
+SLOW_PHRASE = "10" + " +5" * 50 + " +9" * 14
 
 rng = random.Random(1)
 
@@ -74,6 +78,20 @@ class Client:
         assert self.ask("PING") == "OK"
         notices, self.notices = self.notices, []
         return notices
+
+
+def reset(client):
+    client.socket.setsockopt(socket.SOL_SOCKET, socket.SO_LINGER, struct.pack("ii", 1, 0))
+    client.close()
+
+
+def stop_sending_first(client):
+    client.socket.shutdown(socket.SHUT_WR)
+    time.sleep(0.1)
+    client.close()
+
+
+WAYS_TO_LEAVE = [Client.close, reset, stop_sending_first]
 
 
 def following(phrase):

@@ -17,6 +17,7 @@ None.
 11. Durations make no difference to the passages or costs of a phrase that has no `rhythm=`, or whose durations are all `*`.
 12. A rename never loses or changes a note. After a crash, the manuscript is whole under just one of its two names.
 13. After a rename, I hold just the matches that I'd hold if the manuscript had had its new name from the start.
+14. Once I've closed my connection and the broker has had two seconds to notice, none of my waiting requests is carried out.
 
 They all hold for a phrase with rhythm, as for one without.
 

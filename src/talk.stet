@@ -12,6 +12,7 @@ import ./memory { Holder }
 import ./names { Name }
 import ./notes { format_note }
 import ./notices
+import ./presence { Presence }
 import ./protocol { Request }
 import ./refusal { Refusal }
 import ./tracking { TooManyMatches }
@@ -30,16 +31,17 @@ pub const options: listener.Options = listener.Options {
 }
 
 pub fn handle_connection(edit connection: listener.Connection, holder: Holder) {
-  var following = Following()
+  var following = Following(), client = Presence()
   loop {
     memory.make_room(holder)
-    received = read_line_or_news(edit connection, following)
+    received = client.reading(edit connection, (edit it) => read_line_or_news(edit it, following))
 
     // A reply comes after the notices for all that was saved before its request.
-    send_notices(edit connection, holder, edit following)
+    send_notices(edit connection, edit client, holder, edit following)
     line = received else continue
     if line.trim().is_empty() { continue }
 
+    client.check(edit connection)
     reply = respond(edit following, protocol.parse(line)) catch e {
       match e {
         // The client may be speaking another protocol, so its later lines mustn't run as commands.
@@ -52,7 +54,7 @@ pub fn handle_connection(edit connection: listener.Connection, holder: Holder) {
       }
     }
 
-    connection.send("{reply}\n")
+    client.reply(edit connection, "{reply}\n")
   }
 }
 
@@ -72,10 +74,22 @@ fn read_line_or_news(edit connection: listener.Connection, following: Following)
   connection.read_line_or(max_line_size, news.key, () => news.is_due())
 }
 
-fn send_notices(edit connection: listener.Connection, holder: Holder, edit following: Following) {
+fn send_notices(
+  edit connection: listener.Connection,
+  edit client: Presence,
+  holder: Holder,
+  edit following: Following,
+) {
   for name in following.names_behind(database.state().revision) {
     connection.flush()
-    findings = looking.look(connection.socket, holder, following, name) catch TooManyMatches(_) {
+    client.check(edit connection)
+    findings = looking.look(
+      edit connection,
+      client,
+      holder,
+      following,
+      name,
+    ) catch TooManyMatches(_) {
       _ = following.unfollow(name)
       connection.send(notices.dropped(name))
       continue

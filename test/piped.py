@@ -35,9 +35,66 @@ def following_last():
         assert heard == amen, heard
 
 
+# Each is for a finished manuscript "m" of +1 -1 +1, or an unfinished "n" of +1, with +1 followed.
+LAST_REQUESTS = [
+    "FOLLOW q 0 -1",
+    "FOLLOW q 1 +1 -1 +2",
+    "UNFOLLOW p",
+    "NOTES n 2 +1",
+    "NOTES n 9 +1",
+    "CORRECT m 1 -1 +1",
+    "ERASE m 2",
+    "FOLLOW q 1 +1 +2\nFINISH n",
+    "RENAME m o",
+    "READ m 1",
+    "VERSION m",
+    "PING",
+]
+
+# What may follow the last request, and what the broker says to it after the notices.
+ENDINGS = [
+    ("", []),
+    ("\n", []),
+    ("ERASE m 1", []),
+    ("HELLO\n", ["ERR unknown"]),
+    ("0" * 9000, ["BYE too_long"]),
+]
+
+
+def session(text):
+    with fresh_broker():
+        assert pipe_in("NOTES m 1 +1 -1 +1\nFINISH m\nNOTES n 1 +1\n") == ["OK 3", "OK 3", "OK 1"]
+        return pipe_in(f"FOLLOW p 0 +1\n{text}")
+
+
+def any_last_request():
+    """However a session ends, it hears all that would have come before the reply to a PING."""
+    for request in LAST_REQUESTS:
+        *expected, _ = session(f"{request}\nPING\n")
+        for ending, goodbye in ENDINGS:
+            heard = session(f"{request}\n{ending}")
+            assert heard == expected + goodbye, (request, ending[:10], heard)
+
+
+def others_notes():
+    """A scholar who stops sending just after a scribe's write is confirmed still hears of it."""
+    scribe = Client()
+    for i in range(200):
+        scholar = Client()
+        assert scholar.ask("FOLLOW p 0 +9") == "OK"
+        assert len(scholar.hear()) == i
+        assert scribe.ask(f"NOTES live {i + 1} +9") == f"OK {i + 1}"
+        scholar.socket.shutdown(socket.SHUT_WR)
+        heard = scholar.lines.read().split()
+        assert heard == f"MATCH p live {i + 1}-{i + 1} cost=0 rows=1 {i + 1} +9 +9 same 0".split()
+        scholar.close()
+
+
 def main():
     with fresh_broker():
         following_last()
+        others_notes()
+    any_last_request()
 
 
 main()

@@ -18,6 +18,7 @@ None.
 12. A rename never loses or changes a note. After a crash, the manuscript is whole under just one of its two names.
 13. After a rename, I hold just the matches that I'd hold if the manuscript had had its new name from the start.
 14. Once I've closed my connection and the broker has had two seconds to notice, none of my waiting requests is carried out.
+15. If I only stop sending, I still get every reply, and every notice for what was saved by then.
 
 They all hold for a phrase with rhythm, as for one without.
 
@@ -48,4 +49,5 @@ They all hold for a phrase with rhythm, as for one without.
 - A malformed `version=n` gets `ERR number`. If a request has several faults, the wrong number of words is reported first, and then the first malformed word.
 - Names are compared byte by byte, so case and the encoding of accents matter.
 - Durations are shown in lowest terms. Blank lines are ignored.
+- A last line with no newline isn't a request, and gets no reply.
 - A connection that follows nothing is closed after an hour of silence.

@@ -34,7 +34,19 @@ pub fn handle_connection(edit connection: listener.Connection, holder: Holder) {
   var following = Following(), client = Presence()
   loop {
     memory.make_room(holder)
-    received = client.reading(edit connection, (edit it) => read_line_or_news(edit it, following))
+    received = client.reading(
+      edit connection,
+      (edit it) => read_line_or_news(edit it, following),
+    ) catch reason {
+      // No more requests will be read, but the client may still be listening.
+      if reason is :closed | :too_long {
+        send_notices(edit connection, edit client, holder, edit following)
+        connection.flush()
+        connection.mark_idle()
+      }
+
+      fail reason
+    }
 
     // A reply comes after the notices for all that was saved before its request.
     send_notices(edit connection, edit client, holder, edit following)

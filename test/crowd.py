@@ -2,7 +2,7 @@
 """Runs the built broker with quick searches in a crowd of long ones."""
 import time
 
-from harness import Client, following, fresh_broker, melody, upload, wide_phrase
+from harness import SLOW_PHRASE, Client, following, fresh_broker, melody, upload, wide_phrase
 
 PROMPTLY = 5  # README.md gives this.
 
@@ -31,8 +31,88 @@ def quick_phrase_beside_wide_ones():
         expect_notice(following("0 -8"), "MATCH p k 1-1 cost=0 rows=1", arrival)
 
 
+# ## Ways for a crowd to have a long search each. Each returns the scholars, to keep them connected.
+
+
+def catching_up():
+    crowd = [caught_up(SLOW_PHRASE) for _ in range(100)]
+    upload("run", ["+5"] * 100_000)
+    return crowd
+
+
+def arriving():
+    upload("run", ["+5"] * 100_000)
+    return [following(SLOW_PHRASE) for _ in range(100)]
+
+
+def of_every_width():
+    crowd = [caught_up(f"{i % 11}" + " +5" * 50 + " +9" * 14) for i in range(100)]
+    upload("run", ["+5"] * 100_000)
+    return crowd + [following(f"{i % 11}" + " +5" * 50 + " +9" * 14) for i in range(22)]
+
+
+def with_many_phrases():
+    crowd = [caught_up(SLOW_PHRASE) for _ in range(20)]
+    for scholar in crowd:
+        for i in range(63):
+            assert scholar.ask(f"FOLLOW p{i} {SLOW_PHRASE}") == "OK"
+    upload("run", ["+5"] * 20_000)
+    return crowd
+
+
+# Each has the steps of an exact match, after its tolerance and prices.
+QUICK_PHRASES = [
+    ("0", "-8"),
+    ("1", "-7 -6 -7 -6"),
+    ("0 rhythm=1", "-4:2 -3"),
+    ("10 ornament=11 missing=11 altered=11", "-9"),
+]
+
+
+def quick_searches_are_prompt(gather):
+    """Whatever keeps a crowd busy, each quick search is prompt, for a follower or a newcomer."""
+    with fresh_broker():
+        phrases = [f"{terms} {steps}" for terms, steps in QUICK_PHRASES]
+        scribe, followers = Client(), [caught_up(phrase) for phrase in phrases]
+        _crowd = gather()
+        for i, (_, steps) in enumerate(QUICK_PHRASES):
+            size, start = len(steps.split()), time.monotonic()
+            notice = f"MATCH p k{i} 1-{size} cost=0 rows={size}"
+            assert scribe.ask(f"NOTES k{i} 1 {steps}") == f"OK {size}"
+            expect_notice(followers[i], notice, start)
+            expect_notice(following(phrases[i]), notice, start)
+
+
+def wide_phrase_with_little_to_search():
+    """A phrase that's as wide as the crowd's is quick too, when it has only a few notes to search."""
+    with fresh_broker():
+        _crowd = [caught_up(SLOW_PHRASE) for _ in range(20)]
+        upload("run", ["+5"] * 100_000)
+        scholar = caught_up("10" + " -4" * 64)
+        upload("k", ["-4"] * 64)
+        expect_notice(scholar, "MATCH p k 1-64 cost=0 rows=64", time.monotonic())
+
+
+def long_searches_finish():
+    """Searches that have had to wait their turn find just what they would alone."""
+    with fresh_broker():
+        phrases, notes = [wide_phrase() for _ in range(24)], melody(20_000)
+        for i, phrase in enumerate(phrases):
+            notes[800 * i:800 * i + 64] = phrase.split()[1:]
+        crowd = [caught_up(phrase) for phrase in phrases[:12]]
+        upload("run", notes)
+        crowd += [following(phrase) for phrase in phrases[12:]]
+        for i, scholar in enumerate(crowd):
+            assert scholar.hear() == [f"MATCH p run {800 * i + 1}-{800 * i + 64} cost=0 rows=64"]
+
+
 def main():
     quick_phrase_beside_wide_ones()
+    for gather in [catching_up, arriving, of_every_width, with_many_phrases]:
+        print(gather.__name__, flush=True)
+        quick_searches_are_prompt(gather)
+    wide_phrase_with_little_to_search()
+    long_searches_finish()
 
 
 main()

@@ -1,5 +1,6 @@
 // Runs a connection's searches, which can take minutes, while other connections are served.
 import cores
+import runtime
 import tasks
 import server/listener { Connection, EndReason }
 import server/slots
@@ -7,10 +8,12 @@ import ./following { Findings, Following }
 import ./library { database }
 import ./memory { Holder }
 import ./names { Name }
+import ./phrases { Phrase }
 import ./presence { Presence }
+import ./tracking { TooManyMatches }
 
-// Most searches are over well before this.
-const long_search = 500ms
+// A search that takes no more CPU time than this never waits for a long one to end.
+const quick_search = 30ms
 
 // The search stops, and the connection ends, if the client leaves meanwhile.
 pub fn look(
@@ -30,30 +33,63 @@ pub fn look(
   findings else fail if tasks.is_canceled() { EndReason.draining } else { EndReason.closed }
 }
 
-// A new phrase is sought in the whole library. If that takes long, it starts again when a core is
-// free for it, since a crowd of such searches would hold up everyone's notices.
+// Only about one long search for each core runs at a time in each queue. If its queue is full, a
+// search is tried briefly, and starts again in its turn if that wasn't enough.
 fn look_in_turn(holder: Holder, following: Following, name: Name) -> Findings? {
-  if not following.is_new(name) { return compute(holder, following, name) }
+  (width, helpers) = (width_of(following.phrase(name)), max(runtime.read(:helpers) else 0, 1))
+  (queue, count) = if following.is_new(name) {
+    ("new {width}", cores.count())
+  } else {
+    ("behind {width}", helpers)
+  }
 
-  quick = tasks.limit_waits(long_search, () => compute(holder, following, name))
-  if quick is not none { return quick }
+  in_queue(queue, count, 0s, () => compute(holder, following, name, forever))
+    else in_queue(
+      "quick {width}",
+      helpers,
+      forever,
+      () => compute(holder, following, name, quick_search),
+    )
+    else in_queue(queue, count, forever, () => compute(holder, following, name, forever))
+}
 
+// Roughly how much work a note can take, as a power of ten. Each width has its own queues, so that
+// a narrow phrase doesn't wait even while a crowd of wide ones are each tried briefly.
+fn width_of(phrase: Phrase) -> Size {
+  prices = phrase.prices
+  differences = phrase.tolerance / min(prices.ornament, min(prices.missing, prices.altered))
+  match phrase.steps.size * (differences + 1).pow(2) {
+    0..=9 => 0
+    10..=99 => 1
+    100..=999 => 2
+    else => 3
+  }
+}
+
+// Runs `count` searches at a time. Returns none if `search` does, or if its turn doesn't come
+// within `timeout`.
+fn in_queue(
+  queue: Str,
+  count: Int,
+  timeout: Duration,
+  search: fn() -> Findings? fails TooManyMatches,
+) -> Findings? {
   // A tenant is a client's address. The spare slot is so that one address can't hold them all.
-  count = cores.count()
-  try slots.run_when_free(
-    "search",
-    () => count + 1,
-    forever,
-    count,
-    () => compute(holder, following, name),
+  try slots.run_when_free(queue, () => count + 1, timeout, count, search)
+}
+
+// Returns none if it's canceled, or needs more than `cpu_time`.
+fn compute(holder: Holder, following: Following, name: Name, cpu_time: Duration) -> Findings? {
+  (library, start) = (database.state(), cpu_micros())
+  tasks.cancel_when(
+    // The runtime takes turns between sources, and runs any one source's work in order.
+    () => runtime.with_source(
+      holder.to_int(),
+      () => cores.compute(() => following.look(name, library)),
+    ),
+    () => memory.make_room_while(holder, () => cpu_micros() - start < cpu_time.micros()),
   )
 }
 
-// Returns none if it's canceled or runs out of time.
-fn compute(holder: Holder, following: Following, name: Name) -> Findings? {
-  library = database.state()
-  tasks.cancel_when(
-    () => cores.compute(() => following.look(name, library)),
-    () => memory.keep_making_room(holder),
-  )
-}
+// This is the connection's own, so it doesn't grow while a search waits for a core.
+fn cpu_micros() -> Int { runtime.read(:cpu_micros) else 0 }

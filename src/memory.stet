@@ -75,11 +75,12 @@ pub fn make_room(holder: Holder, bytes: Int = 0) {
   }
 }
 
-// Keeps making room until it's canceled, for a search that runs beside it and for the copy of its
-// result.
-pub fn keep_making_room(holder: Holder) {
+// Keeps making room for a search that runs beside it, and for the copy of its result.
+pub fn make_room_while(holder: Holder, may_go_on: fn() -> Bool) {
   before = bytes_held()
-  while tasks.sleep(check_interval) is :woke { make_room(holder, max(bytes_held() - before, 0)) }
+  while tasks.sleep(check_interval) is :woke and may_go_on() {
+    make_room(holder, max(bytes_held() - before, 0))
+  }
 }
 
 // This includes a search that's under way.

@@ -381,6 +381,18 @@ pub fn Library.write(edit self, name: Name, version: Int?, write: Write) -> Size
   }
 }
 
+// About how much memory the store needs for a write that removes pages, by measurement. It keeps
+// several copies of each one's key until the change is saved. Other writes are too short to matter.
+pub fn Library.bytes_to_write(self, name: Name, version: Int?, write: Write) -> Int {
+  :erase(position) = write else return 0
+  manuscript = @manuscripts.get(name) else not_begun
+  if position > manuscript.size or (version is some(given) and given != manuscript.version) {
+    return 0
+  }
+
+  (manuscript.size - position) / page_size * (280 + 5 * @shelves.shelf_of(name).size)
+}
+
 // Adds notes at the end of a manuscript, or begins a new one, and returns its new size. The scribe
 // says where that end is, so that a message that's sent twice can't be added twice.
 pub fn Library.append(edit self, name: Name, position: Size, added: [Note]) -> Size {
@@ -491,32 +503,24 @@ pub fn Library.erase(edit self, name: Name, position: Size) -> Size {
   claim succeeds == ((old self).has(name) and position <= (old self).state_of(name).size)
   claim if fails { identical(self, old self) and not (fails Refusal.stale(_)) }
 
-  if position > @manuscript(name).size { fail Refusal.number }
+  size = @manuscript(name).size
+  if position > size { fail Refusal.number }
 
   (shelf, last) = (@shelves.shelf_of(name), position / page_size)
-  keys = @pages.all().under(shelf).after((copy shelf, last)).keys()
-  prove every key in keys { key.0 == shelf and key.1 > last }
-  prove every number: Int {
-    if number > last and @pages.row((shelf, number)) is not none { keys.has((shelf, number)) }
-  }
-
-  for at, key in keys {
+  for removed in last + 1..size / page_size + 1 {
     invariant identical(@manuscripts, old @manuscripts) and @revision == old @revision
     invariant every other: Name {
       every number: Int {
         @pages.row((other, number))
-          == if keys[..at].has((other, number)) { none } else { (old @pages).row((other, number)) }
+          == if other == shelf and last < number < removed {
+            none
+          } else {
+            (old @pages).row((other, number))
+          }
       }
     }
 
-    @pages.remove(key)
-  }
-
-  prove every other: Name {
-    every number: Int {
-      @pages.row((other, number))
-        == if other == shelf and number > last { none } else { (old @pages).row((other, number)) }
-    }
+    @pages.remove((shelf, removed))
   }
 
   @put_page(name, last, @page(name, last)[..position % page_size])

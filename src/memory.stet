@@ -70,9 +70,29 @@ pub fn as_holder<E>(serve: fn(Holder) fails E) {
 pub fn make_room(holder: Holder, bytes: Int = 0) {
   loop {
     Holders.record(holder, bytes_held() + bytes)
-    if not is_short(bytes) or not Holders.choose_largest() { return }
-    if tasks.sleep(check_interval) is not :woke { return }
+    if not wait_if_short(bytes) { return }
   }
+}
+
+// Runs a write that needs `bytes` for a moment. Those don't count against its connection, so the
+// room comes from whoever holds the most, and is kept clear until the write has taken it.
+pub fn with_room<R: Any, E>(bytes: Int, write: fn() -> R fails E) -> R {
+  needed = bytes - margin() / 2
+  if needed <= 0 { return write() }
+
+  while wait_if_short(needed) {}
+  before = bytes_held()
+  tasks.cancel_when(write, () => {
+    var taken = 0
+    while wait_if_short(needed - min(taken, bytes)) or tasks.sleep(check_interval) is :woke {
+      taken = max(taken, bytes_held() - before)
+    }
+  })
+}
+
+// Returns true if there was no room for `bytes` more, and it has waited a little for some.
+fn wait_if_short(bytes: Int) -> Bool {
+  is_short(bytes) and Holders.choose_largest() and tasks.sleep(check_interval) is :woke
 }
 
 // Keeps making room for a search that runs beside it, and for the copy of its result.
@@ -89,10 +109,11 @@ fn bytes_held() -> Int {
 }
 
 // The runtime begins to stop connections at `Split.large`, and counts freed pages that it has kept.
-// The margin is for what searches take between two checks.
 fn is_short(bytes: Int) -> Bool {
   limit = runtime.read(:memory_limit) else return false
   used = runtime.read(:memory) else return false
-  margin = min(16 << 20, limit / 8)
-  used + bytes + margin > Split.large.of(limit) - Split.idle.of(limit)
+  used + bytes + margin() > Split.large.of(limit) - Split.idle.of(limit)
 }
+
+// This is for what searches take between two checks. A write may have half of it.
+fn margin() -> Int { min(16 << 20, (runtime.read(:memory_limit) else 0) / 8) }

@@ -53,9 +53,10 @@ pub fn handle_connection(edit connection: listener.Connection, holder: Holder) {
     line = received else continue
     if line.trim().is_empty() { continue }
 
-    client.check(edit connection)
-    reply = respond(edit following, protocol.parse(line)) catch e {
+    reply = carry_out(edit connection, edit client, edit following, protocol.parse(line)) catch e {
       match e {
+        listener.EndReason(reason) => fail reason
+
         // The client may be speaking another protocol, so its later lines mustn't run as commands.
         Refusal(:unknown) => return connection.send("{Refusal.unknown.reply()}\n")
         Refusal(refusal) => refusal.reply()
@@ -125,6 +126,23 @@ pub fn send_goodbye(socket: net.Conn, reason: listener.EndReason) {
     :draining => _ = Net.write(socket, "BYE shutdown\n")
     :stopped(_) | :closed | :aborted => {}
   }
+}
+
+fn carry_out(
+  edit connection: listener.Connection,
+  edit client: Presence,
+  edit following: Following,
+  request: Request,
+) -> Text {
+  bytes = match request {
+    :write(name, version, write) => database.state().bytes_to_write(name, version, write)
+    else => 0
+  }
+
+  memory.with_room(bytes, () => {
+    client.check(edit connection)  // This comes after every wait.
+    respond(edit following, request)
+  })
 }
 
 fn respond(edit following: Following, request: Request) -> Text {

@@ -12,6 +12,7 @@ DRONE_PHRASE = "10 missing=11 altered=11" + " 0" * 63 + " +9"
 
 
 def idle_scholar_beside_a_long_search():
+    os.environ["STET_MEMORY"] = "128M"
     with fresh_broker():
         upload("big", ["+1"] * 8_000_000)
         upload("common", ["+7"] * COMMON)
@@ -27,9 +28,5 @@ def idle_scholar_beside_a_long_search():
         assert idle.hear() == ["MATCH p common 99001-99001 cost=0 rows=1"]
 
 
-def main():
-    os.environ["STET_MEMORY"] = "128M"
+if __name__ == "__main__":
     idle_scholar_beside_a_long_search()
-
-
-main()

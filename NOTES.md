@@ -12,7 +12,7 @@ None.
 6. A note that the broker has confirmed is never lost, and sending it again never adds it twice. A write with no version isn't protected against arriving late, and may undo what was confirmed since.
 7. A write that gives a version takes effect only on that version of the manuscript. However late or often it arrives, it never undoes a write confirmed since.
 8. A manuscript never has the same version twice, whatever is erased or renamed, and across restarts. Nor does a name, whichever manuscripts have had it.
-9. A scholar who runs the broker short of memory costs no other client a connection, a write or a notice.
+9. A scholar who runs the broker short of memory, by their matches or by a long search, costs no other client a connection, a write or a notice.
 10. A notice calls a note shorter or longer, and charges for it, exactly when its duration differs that way from its step's and nothing beside it excuses that. An ornament excuses a shorter note, and a missing step a longer one. No alignment of the passage costs less.
 11. Durations make no difference to the passages or costs of a phrase that has no `rhythm=`, or whose durations are all `*`.
 12. A rename never loses or changes a note. After a crash, the manuscript is whole under just one of its two names.
@@ -43,6 +43,7 @@ They all hold for a phrase with rhythm, as for one without.
 - A scholar who falls behind gets the net result of the changes since, and may never hear of a match that came and went. If they read nothing for a minute while notices are backed up, their connection is reset.
 - Changes that a scholar catches up on together are searched as one stretch, from the first to the last. So two corrections at opposite ends of a manuscript can take as long as searching all of it.
 - When memory runs short, the connection that holds the most is reset, even if it's idle and within its quotas. That's at 11/16 of `STET_MEMORY`, less a margin of up to 16 MB. One that holds 1 MB or less is never chosen.
+- Before that, each search starts again if over 256 pages of 64 notes have been rewritten or erased since it began. So while memory stays short and scribes keep rewriting that much, a long search may not finish. Its scholar stays connected.
 - The memory that an `ERASE` needs counts toward that in advance, apart from half the margin, and never counts as the scribe's. It's estimated on the high side, so a scholar may be reset for an erasure that would just have fitted.
 - A scholar who reconnects has to follow their phrases again, and is then sent all the current matches. They should discard the ones that they had, as they should after `UNFOLLOW` or `DROPPED`, since those will no longer be withdrawn.
 - A finished manuscript can be corrected. `ERASE` reopens it, and removes nothing if it's given the number after the last note. Either way, a near match at the new end is withdrawn if more notes could displace it.

@@ -336,6 +336,12 @@ pub fn Library.changes_since(self, revision: Int) -> Map<Name, Change> {
   changes
 }
 
+// How many of an earlier library's pages have been rewritten or removed since. Whoever holds on to
+// that library keeps those in memory.
+pub fn Library.pages_lost_since(self, earlier: Library) -> Int {
+  earlier.pages.size() - @pages.all_by(it => it.revision).through(earlier.revision).count()
+}
+
 // ## Writing
 
 pub type Write =

@@ -105,3 +105,18 @@ test "a rename is refused as full just when its new name needs a page past the l
   expect library.append("a", 640, scale(640, 704)) fails :full
   expect library.append("a", 640, scale(640, 703)) == 703
 }
+
+test "a page counts as lost once it's rewritten or removed, however often, and a new one doesn't" {
+  var library = Library.new()
+  _ = library.append("a", 0, scale(0, 640))
+  earlier = copy library
+  _ = library.append("b", 0, scale(0, 640))
+  expect library.pages_lost_since(earlier) == 0
+
+  _ = library.correct("a", 60, scale(0, 10))
+  expect library.pages_lost_since(earlier) == 2
+  _ = library.erase("a", 320)
+  expect library.pages_lost_since(earlier) == 8
+  _ = library.append("a", 320, scale(0, 640))
+  expect library.pages_lost_since(earlier) == 8
+}

@@ -6,7 +6,7 @@ import server/listener { Connection, EndReason }
 import server/slots
 import ./following { Findings, Following }
 import ./library { database }
-import ./memory { Holder }
+import ./memory { Holder, Holders }
 import ./names { Name }
 import ./phrases { Phrase }
 import ./presence { Presence }
@@ -14,6 +14,9 @@ import ./tracking { TooManyMatches }
 
 // A search that takes no more CPU time than this never waits for a long one to end.
 const quick_search = 30ms
+
+// A search that keeps no more old pages than this isn't the cause of a shortage of memory.
+const max_old_pages = 256
 
 // The search stops, and the connection ends, if the client leaves meanwhile.
 pub fn look(
@@ -78,17 +81,37 @@ fn in_queue(
   try slots.run_when_free(queue, () => count + 1, timeout, count, search)
 }
 
-// Returns none if it's canceled, or needs more than `cpu_time`.
+// Returns none if it's canceled, or needs more than `cpu_time`. Otherwise a search only stops to
+// let go of old pages, and then it starts again with the library as it now stands.
 fn compute(holder: Holder, following: Following, name: Name, cpu_time: Duration) -> Findings? {
-  (library, start) = (database.state(), cpu_micros())
-  tasks.cancel_when(
-    // The runtime takes turns between sources, and runs any one source's work in order.
-    () => runtime.with_source(
-      holder.to_int(),
-      () => cores.compute(() => following.look(name, library)),
-    ),
-    () => memory.make_room_while(holder, () => cpu_micros() - start < cpu_time.micros()),
-  )
+  start = cpu_micros()
+  while has_time_left(start, cpu_time) and not tasks.is_canceled() {
+    findings = memory.as_search(search => {
+      library = database.state()
+      tasks.cancel_when(
+        // The runtime takes turns between sources, and runs any one source's work in order.
+        () => runtime.with_source(
+          holder.to_int(),
+          () => cores.compute(() => following.look(name, library)),
+        ),
+        () => memory.make_room_while(holder, () => {
+          if database.state().pages_lost_since(library) > max_old_pages {
+            Holders.mark_outdated(search)
+          }
+
+          has_time_left(start, cpu_time)
+        }),
+      )
+    })
+
+    if findings is not none { return findings }
+  }
+
+  none
+}
+
+fn has_time_left(start: Int, cpu_time: Duration) -> Bool {
+  cpu_micros() - start < cpu_time.micros()
 }
 
 // This is the connection's own, so it doesn't grow while a search waits for a core.

@@ -1,6 +1,7 @@
 // Decides who is reset when memory runs short. Near the process's limit, the runtime stops the next
 // connection that asks for much, even if another holds nearly all of it. So each connection makes
-// room as it grows, by ending the one that holds the most.
+// room as it grows, by ending the one that holds the most. But first, any search that's keeping old
+// pages in memory starts again without them.
 import runtime
 import serving { Split }
 import tasks
@@ -20,11 +21,25 @@ const sample_delay = 30ms
 // Identifies a connection, and wakes it when it's chosen.
 pub type Holder = tasks.Notify
 
-pub shared port Holders = Ledger { record, choose_largest, is_chosen }
+pub shared port Holders = Ledger {
+  record,
+  choose_largest,
+  is_chosen,
+  mark_outdated,
+  restart_outdated,
+  forget_search,
+}
 
-// The bytes that each connection holds or is about to, if that's more than `per_connection`.
+// Identifies one run of a search, and stops it when it's woken.
+pub type Search = tasks.Notify
+
 pub type Ledger {
+  // The bytes that each connection holds or is about to, if that's more than `per_connection`.
   held: Map<Holder, Int> = Map(),
+
+  // The searches that keep many old pages, and whether each has been told to stop.
+  outdated: Map<Search, Bool> = Map(),
+
   chosen: Holder? = none,
   last_freed: MonotonicTime = MonotonicTime.distant_past(),
 }
@@ -42,7 +57,8 @@ fn Ledger.record(edit self, holder: Holder, bytes: Int) {
 
 // Chooses one at a time, since that may free enough. Returns false if there's nobody to choose.
 fn Ledger.choose_largest(edit self) -> Bool {
-  if @chosen is not none or Clock.monotonic() - @last_freed < sample_delay { return true }
+  is_freeing = @chosen is not none or @outdated.any((_, is_stopping) => is_stopping)
+  if is_freeing or Clock.monotonic() - @last_freed < sample_delay { return true }
 
   largest = @held.entry_list().max_by(it => it.value)?.key else return false
   @chosen = largest
@@ -51,6 +67,21 @@ fn Ledger.choose_largest(edit self) -> Bool {
 }
 
 fn Ledger.is_chosen(self, holder: Holder) -> Bool { @chosen == holder }
+
+fn Ledger.mark_outdated(edit self, search: Search) { _ = @outdated.get_or_insert(search, false) }
+
+fn Ledger.restart_outdated(edit self) {
+  for search in @outdated.keys() {
+    @outdated[search] = true
+    search.wake_all()
+  }
+}
+
+fn Ledger.forget_search(edit self, search: Search) {
+  if @outdated.swap_remove(search) is not none { @last_freed = Clock.monotonic() }
+}
+
+unique type SearchEntry { search: Search } cleanup Holders.forget_search(search)
 
 unique type Entry { holder: Holder } cleanup Holders.record(holder, 0)
 
@@ -66,8 +97,15 @@ pub fn as_holder<E>(serve: fn(Holder) fails E) {
   )
 }
 
+// Runs a search. Once it has called `Holders.mark_outdated`, it's canceled if memory runs short.
+pub fn as_search<R: Any, E>(run: fn(Search) -> R fails E) -> R {
+  entry = SearchEntry { search: tasks.Notify.new() }
+  tasks.cancel_on_wake(entry.search, () => run(entry.search))
+}
+
 // Waits until there's room for `bytes` more, or no connection is left that could free much.
 pub fn make_room(holder: Holder, bytes: Int = 0) {
+  if is_short(bytes) { Holders.restart_outdated() }
   loop {
     Holders.record(holder, bytes_held() + bytes)
     if not wait_if_short(bytes) { return }
@@ -80,6 +118,7 @@ pub fn with_room<R: Any, E>(bytes: Int, write: fn() -> R fails E) -> R {
   needed = bytes - margin() / 2
   if needed <= 0 { return write() }
 
+  if is_short(needed) { Holders.restart_outdated() }
   while wait_if_short(needed) {}
   before = bytes_held()
   tasks.cancel_when(write, () => {

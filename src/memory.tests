@@ -25,3 +25,23 @@ test "nobody else is chosen until the last one's memory is seen to be free" {
   _ = tasks.sleep(sample_delay)
   expect ledger.choose_largest() and ledger.is_chosen(second)
 }
+
+test "nobody is chosen until the searches that were told to stop are seen to have freed their pages" {
+  var ledger = Ledger()
+  (holder, first, second) = (tasks.Notify.new(), tasks.Notify.new(), tasks.Notify.new())
+  ledger.record(holder, 50 << 20)
+  for search in [first, second] { ledger.mark_outdated(search) }
+  ledger.restart_outdated()
+  for search in [first, second] {
+    ledger.mark_outdated(search)
+    _ = tasks.sleep(sample_delay)
+    expect ledger.choose_largest() and not ledger.is_chosen(holder)
+    ledger.forget_search(search)
+    expect ledger.choose_largest() and not ledger.is_chosen(holder)
+  }
+
+  // A search that has fallen behind since then doesn't put the choice off again.
+  ledger.mark_outdated(tasks.Notify.new())
+  _ = tasks.sleep(sample_delay)
+  expect ledger.choose_largest() and ledger.is_chosen(holder)
+}

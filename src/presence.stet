@@ -60,7 +60,8 @@ pub fn Presence.reply(edit self, edit connection: Connection, text: Str) {
 pub fn Presence.watch(self, edit connection: Connection) {
   var wait = @last_known + check_interval - Clock.monotonic()
   while tasks.sleep(wait) is :woke {
-    probe(edit connection, "\n") catch _ { return }
+    // A read that was canceled partway would look like a close.
+    tasks.uncanceled(forever, () => probe(edit connection, "\n")) catch _ { return }
     wait = check_interval
   }
 }

@@ -206,6 +206,20 @@ test "writes that wait behind a slow disk are dropped if their connection is clo
   })
 }
 
+test "a closed connection's write that the store already has can't undo one that's sent later" {
+  with_server(() => {
+    expect send("first", "NOTES a 1 0 0 0") == "OK 3"
+    set_disk_fault(:slow(1m))
+    expect send("first", "NOTES b 1 0") == ""
+    expect send("leaving", "ERASE a 1") == ""
+    close("leaving")
+    expect send("second", "NOTES a 4 -1 -2") == ""
+
+    wait(10m)
+    expect (receive("second"), send("reader", "READ a 1")) == ("ERR next 1", "OK 0")
+  })
+}
+
 // ## Versions
 
 test "each write adds 1 to its own manuscript's version, even if it changes no note" {

@@ -43,8 +43,8 @@ They all hold for a phrase with rhythm, as for one without.
 - A scholar who falls behind gets the net result of the changes since, and may never hear of a match that came and went. If they read nothing for a minute while notices are backed up, their connection is reset.
 - Changes that a scholar catches up on together are searched as one stretch, from the first to the last. So two corrections at opposite ends of a manuscript can take as long as searching all of it.
 - When memory runs short, the connection that holds the most is reset, even if it's idle and within its quotas. That's at 11/16 of `STET_MEMORY`, less a margin of up to 16 MB. One that holds 1 MB or less is never chosen.
-- Before that, each search starts again if over 256 pages of 64 notes have been rewritten or erased since it began. So while memory stays short and scribes keep rewriting that much, a long search may not finish. Its scholar stays connected.
-- The memory that an `ERASE` needs counts toward that in advance, apart from half the margin, and never counts as the scribe's. It's estimated on the high side, so a scholar may be reset for an erasure that would just have fitted.
+- Before anyone is reset, each search starts again if over 256 pages of 64 notes have been rewritten or erased since it began. So while memory stays short and scribes keep rewriting that much, a long search may not finish. Its scholar stays connected.
+- The memory that an `ERASE` needs counts toward a shortage in advance, apart from half the margin, and never counts as the scribe's. It's estimated on the high side, so a scholar may be reset for an erasure that would just have fitted.
 - A scholar who reconnects has to follow their phrases again, and is then sent all the current matches. They should discard the ones that they had, as they should after `UNFOLLOW` or `DROPPED`, since those will no longer be withdrawn.
 - A finished manuscript can be corrected. `ERASE` reopens it, and removes nothing if it's given the number after the last note. Either way, a near match at the new end is withdrawn if more notes could displace it.
 - A manuscript that was saved before there were versions starts at version 1.

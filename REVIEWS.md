@@ -1,4 +1,5 @@
 # Reviews
+Bugs 1 to 5 have since been fixed. The gaps that are listed for the owner remain.
 
 ## 2027-01-09, at 1fae47e
 Two bugs, both seen in the built broker.

@@ -105,6 +105,7 @@ pub fn as_search<R: Any, E>(run: fn(Search) -> R fails E) -> R {
 
 // Waits until there's room for `bytes` more, or no connection is left that could free much.
 pub fn make_room(holder: Holder, bytes: Int = 0) {
+  // This is done just once, or a scribe who keeps rewriting could put off a reset for ever.
   if is_short(bytes) { Holders.restart_outdated() }
   loop {
     Holders.record(holder, bytes_held() + bytes)

@@ -100,7 +100,7 @@ def send_and_leave(client, lines, leave):
 
 
 def nothing_is_done_after_a_close(hold_up):
-    """However many requests wait, and however a client leaves, its work stops in the stated time."""
+    """However many requests wait, and however a client leaves, its work stops in time."""
     cases = list(itertools.product([1, 2000, 6000, 20_000, 200_000], WAYS_TO_LEAVE))
     with fresh_broker() as broker, ThreadPoolExecutor(len(cases)) as pool:
         upload("page", ["0"] * 3)

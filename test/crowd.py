@@ -84,7 +84,7 @@ def quick_searches_are_prompt(gather):
 
 
 def wide_phrase_with_little_to_search():
-    """A phrase that's as wide as the crowd's is quick too, when it has only a few notes to search."""
+    """A phrase as wide as the crowd's is quick too, when it has only a few notes to search."""
     with fresh_broker():
         _crowd = [caught_up(SLOW_PHRASE) for _ in range(20)]
         upload("run", ["+5"] * 100_000)

@@ -64,7 +64,7 @@ def beside_growing_scholars():
 
 
 def nobody_pays_needlessly():
-    """A write that's refused or is small, or an erasure that there's room for, resets no scholar."""
+    """A write that's refused, or that there's room for, resets no scholar."""
     with library("128M", "big", 8_000_000):
         scribe, scholar = Client(), hoarding(4)
         for request, reply in [

@@ -6,7 +6,7 @@ from harness import Client, fresh_broker
 
 
 def pipe_in(text):
-    """Returns the lines that come back before the broker closes the connection, except blank ones."""
+    """Returns the lines that come back before the broker closes, except blank ones."""
     client = Client()
     client.socket.sendall(text.encode())
     client.socket.shutdown(socket.SHUT_WR)

@@ -62,6 +62,8 @@ proof fn endings_give_the_cost(phrase: Phrase, passage: [Note], anchors: [Anchor
       }
     } by {
       owed = costs.settling(phrase, passage, passage.size, steps, 0, phrase.steps.size - steps)
+
+      // It's the anchor that owes what the cheapest ending does.
       prove any it in anchors {
         it.notes == passage.size and it.steps == steps and it.owed == owed
       }

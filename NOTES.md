@@ -4,23 +4,14 @@
 None.
 
 ## What must always hold
-1. The same melody gives me the same matches, however the scribe divides it into messages, and whatever other phrases I follow.
-2. The differences that a notice lists add up exactly to its cost, and that's within my tolerance.
-3. A notice's alignment is true: it has each note of the passage and each note of my phrase, once and in order.
-4. I get the best of each cluster and no more. My matches never overlap, and once a manuscript is finished, any passage within my tolerance overlaps one that costs no more than it does.
-5. After a correction, I hold just the matches that I'd hold if the scribe had typed it right the first time. Only correcting or erasing notes, or renaming their manuscript, withdraws a match.
-6. A note that the broker has confirmed is never lost, and sending it again never adds it twice. A write with no version isn't protected against arriving late, and may undo what was confirmed since.
-7. A write that gives a version takes effect only on that version of the manuscript. However late or often it arrives, it never undoes a write confirmed since.
-8. A manuscript never has the same version twice, whatever is erased or renamed, and across restarts. Nor does a name, whichever manuscripts have had it.
-9. A scholar who runs the broker short of memory, by their matches or by a long search, costs no other client a connection, a write or a notice.
-10. A notice calls a note shorter or longer, and charges for it, exactly when its duration differs that way from its step's and nothing beside it excuses that. An ornament excuses a shorter note, and a missing step a longer one. No alignment of the passage costs less.
-11. Durations make no difference to the passages or costs of a phrase that has no `rhythm=`, or whose durations are all `*`.
-12. A rename never loses or changes a note. After a crash, the manuscript is whole under just one of its two names.
-13. After a rename, I hold just the matches that I'd hold if the manuscript had had its new name from the start.
-14. Once I've closed my connection and the broker has had two seconds to notice, none of my waiting requests is carried out.
-15. If I only stop sending, I still get every reply, and every notice for what was saved by then.
-
-They all hold for a phrase with rhythm, as for one without.
+1. The same melody gives me the same matches, whatever other phrases I follow, and however the scribe has divided it into messages, corrected it or renamed it. Only correcting or erasing notes, or renaming their manuscript, withdraws a match.
+2. A notice's alignment is true, and no alignment of its passage costs less. It has each note of the passage and each step of my phrase, once and in order. Its differences add up exactly to its cost, and that's within my tolerance.
+3. I get the best of each cluster and no more. My matches never overlap, and once a manuscript is finished, any passage within my tolerance overlaps one that costs no more than it does.
+4. A notice calls a note shorter or longer, and charges for it, exactly when its duration differs that way from its step's and nothing beside it excuses that. An ornament excuses a shorter note, and a missing step a longer one. Durations make no difference to the passages or costs of a phrase that has no `rhythm=`, or whose durations are all `*`.
+5. A note that the broker has confirmed is never lost, and sending it again never adds it twice. A rename never loses or changes a note, and after a crash the manuscript is whole under just one of its two names.
+6. A write that gives a version takes effect only on that version of the manuscript, so however late or often it arrives, it never undoes a write confirmed since. Neither a manuscript nor a name ever has the same version twice, whatever is erased or renamed, and across restarts. A write with no version isn't protected against arriving late, and may undo what was confirmed since.
+7. A scholar who runs the broker short of memory, by their matches or by a long search, costs no other client a connection, a write or a notice.
+8. Once I've closed my connection and the broker has had two seconds to notice, none of my waiting requests is carried out. If I only stop sending, I still get every reply, and every notice for what was saved by then.
 
 ## Other rules
 - A scholar is one connection. So someone who spreads their matches over many small connections counts as many scholars, and a scholar who holds more than any of those is reset first.

@@ -1,13 +1,12 @@
 #!/usr/bin/env python3
 """Runs the built broker during long searches, which take no time in src/main.tests."""
 import itertools
-import os
 import select
 import socket
 import time
 
 from harness import (
-    SLOW_PHRASE, WAYS_TO_LEAVE, Client, following, start_broker, stop_broker, wait_until_idle,
+    SLOW_PHRASE, WAYS_TO_LEAVE, Client, following, fresh_broker, stop_broker, wait_until_idle,
 )
 
 CORES = 2
@@ -142,9 +141,7 @@ def crowd():
 
 
 def main():
-    os.environ["STET_CORES"] = str(CORES)
-    broker = start_broker()
-    try:
+    with fresh_broker(cores=CORES) as broker:
         retype_run(100_000)
         abandoned_erasure(broker)
         abandoned_writes(broker)
@@ -154,8 +151,6 @@ def main():
         searching = crowd()
         stop_broker(broker)
         assert all(scholar.lines.read() == "OK\nBYE shutdown\n" for scholar in searching)
-    finally:
-        broker.kill()
 
 
 main()

@@ -16,27 +16,31 @@ SLOW_PHRASE = "10" + " +5" * 50 + " +9" * 14
 rng = random.Random(1)
 
 
-def start_broker():
-    command = [os.environ["PROGRAM"], "--listen", f"127.0.0.1:{PORT}"]
-    broker = subprocess.Popen(command, stdout=subprocess.PIPE)
-    assert broker.stdout.readline().startswith(b"listening"), "the broker didn't start"
-    return broker
+@contextlib.contextmanager
+def running_broker(memory=None, cores=None):
+    """Runs the broker on whatever is saved, and kills it at the end if it's still running."""
+    settings = {"STET_MEMORY": memory, "STET_CORES": cores}
+    broker = subprocess.Popen(
+        [os.environ["PROGRAM"], "--listen", f"127.0.0.1:{PORT}"],
+        env=os.environ | {name: str(value) for name, value in settings.items() if value},
+        stdout=subprocess.PIPE,
+    )
+    try:
+        assert broker.stdout.readline().startswith(b"listening"), "the broker didn't start"
+        yield broker
+    finally:
+        broker.kill()
+        broker.wait()
+
+
+def fresh_broker(memory=None, cores=None):
+    shutil.rmtree("data", ignore_errors=True)
+    return running_broker(memory, cores)
 
 
 def stop_broker(broker):
     broker.terminate()
     assert broker.wait(20) == 0, "the broker didn't stop cleanly"
-
-
-@contextlib.contextmanager
-def fresh_broker():
-    shutil.rmtree("data", ignore_errors=True)
-    broker = start_broker()
-    try:
-        yield broker
-    finally:
-        broker.kill()
-        broker.wait()
 
 
 def wait_until_idle(broker, timeout):

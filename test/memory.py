@@ -2,12 +2,10 @@
 """Runs the built broker near its memory limit, since it has none in src/main.tests."""
 import contextlib
 import itertools
-import os
-import shutil
 import threading
 from concurrent.futures import ThreadPoolExecutor
 
-from harness import Client, following, start_broker, stop_broker
+from harness import Client, following, fresh_broker, stop_broker
 
 COMMON = 99_000  # Following "0 +1" gives this many matches, which take about 5 MB.
 
@@ -30,10 +28,8 @@ def keep_typing(scribe, scholar, is_done):
 @contextlib.contextmanager
 def busy_broker():
     """A fresh broker, where a scribe and a scholar have to be served the whole time."""
-    shutil.rmtree("data", ignore_errors=True)
-    broker, is_done = start_broker(), threading.Event()
-    try:
-        scribe = Client()
+    with fresh_broker(memory="128M") as broker:
+        scribe, is_done = Client(), threading.Event()
         type_in(scribe, "common", "+1", COMMON)
         with ThreadPoolExecutor(1) as pool:
             typing = pool.submit(keep_typing, scribe, following("0 +7 -7"), is_done)
@@ -43,8 +39,6 @@ def busy_broker():
                 is_done.set()
             typing.result()
         stop_broker(broker)
-    finally:
-        broker.kill()
 
 
 def hoard(scholar, names, phrase="0 +1"):
@@ -137,7 +131,6 @@ def others_are_served(names, hold, need):
 
 
 def main():
-    os.environ["STET_MEMORY"] = "128M"
     names = too_many_matches("0 +1")
     just_short_of_the_limit(names)
     for hold, need in itertools.product(

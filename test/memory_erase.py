@@ -1,7 +1,6 @@
 #!/usr/bin/env python3
 """Erases long manuscripts near the memory limit, since that takes more room than they hold."""
 import contextlib
-import os
 import time
 from concurrent.futures import ThreadPoolExecutor
 
@@ -12,8 +11,7 @@ RUN = 50_000  # Following "0 +7" gives this many matches, which take about 2.5 M
 
 @contextlib.contextmanager
 def library(limit, name, size):
-    os.environ["STET_MEMORY"] = limit
-    with fresh_broker():
+    with fresh_broker(memory=limit):
         upload(name, ["0"] * size)
         upload("run", ["+7"] * RUN)
         yield

@@ -1,7 +1,5 @@
 #!/usr/bin/env python3
 """Runs test/memory.py's checks with renames, which move many scholars' matches at one moment."""
-import os
-
 from harness import Client
 from memory import (
     COMMON, on_one_connection, on_two_connections, others_are_served, too_many_matches,
@@ -16,7 +14,6 @@ def renaming(regular):
 
 
 def main():
-    os.environ["STET_MEMORY"] = "128M"
     names = too_many_matches("0 +1")
     for hold in [on_one_connection, on_two_connections]:
         others_are_served(names, hold, renaming)

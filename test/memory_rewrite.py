@@ -1,6 +1,5 @@
 #!/usr/bin/env python3
 """Runs test/memory_search.py's check with each way to rewrite, and each kind of long search."""
-import os
 import time
 
 from harness import Client, following, fresh_broker, upload
@@ -48,14 +47,13 @@ def nobody_pays_for_searches(rewrite, new, behind, run):
 
 
 def main():
-    os.environ["STET_MEMORY"] = "64M"
-    with fresh_broker():
+    with fresh_broker(memory="64M"):
         nobody_pays_for_searches(correcting, new=0, behind=2, run=500_000)
-    with fresh_broker():
+    with fresh_broker(memory="64M"):
         nobody_pays_for_searches(correcting_here_and_there, new=1, behind=0, run=500_000)
 
     # Nor does the scholar who is searching lose anything.
-    with fresh_broker():
+    with fresh_broker(memory="64M"):
         [scholar] = nobody_pays_for_searches(retyping, new=1, behind=0, run=100_000)
         assert scholar.hear() == ["MATCH p run 99938-100001 cost=0 rows=64"]
 

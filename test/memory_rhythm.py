@@ -1,6 +1,5 @@
 #!/usr/bin/env python3
 """Runs test/memory.py's checks with phrases that have rhythm."""
-import os
 from concurrent.futures import ThreadPoolExecutor
 
 from harness import Client, following
@@ -25,7 +24,6 @@ def widest_rhythms(_regular):
 
 
 def main():
-    os.environ["STET_MEMORY"] = "128M"
     names = too_many_matches(COMMON_RHYTHM)
     for need in [new_scholars, widest_rhythms]:
         others_are_served(names, with_rhythm, need)

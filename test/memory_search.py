@@ -1,6 +1,5 @@
 #!/usr/bin/env python3
 """Rewrites the library during long searches, which keep the notes that they began with."""
-import os
 import time
 
 from harness import Client, following, fresh_broker, upload
@@ -12,8 +11,7 @@ DRONE_PHRASE = "10 missing=11 altered=11" + " 0" * 63 + " +9"
 
 
 def idle_scholar_beside_a_long_search():
-    os.environ["STET_MEMORY"] = "128M"
-    with fresh_broker():
+    with fresh_broker(memory="128M"):
         upload("big", ["+1"] * 8_000_000)
         upload("common", ["+7"] * COMMON)
         idle, searching = following("0 +7"), following(DRONE_PHRASE)

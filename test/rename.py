@@ -1,8 +1,6 @@
 #!/usr/bin/env python3
 """Renames the longest manuscript there can be, in a broker with no memory for a second copy."""
-import os
-
-from harness import Client, following, start_broker
+from harness import Client, following, fresh_broker, running_broker
 
 FIRST, SECOND = "α" * 64, "β" * 64  # Each has 128 bytes.
 SIZE = 159_999 * 64 - 1  # This leaves one page, for the name that's freed.
@@ -38,18 +36,12 @@ def rename_in_a_full_library(scribe):
 
 
 def main():
-    os.environ["STET_MEMORY"] = "256M"
-    broker = start_broker()
-    try:
+    with fresh_broker(memory="256M"):
         scribe = Client()
         type_in(scribe)
         rename_with_a_full_quota(scribe)
-        broker.kill()
-        broker.wait()
-        broker = start_broker()
+    with running_broker(memory="256M"):
         rename_in_a_full_library(Client())
-    finally:
-        broker.kill()
 
 
 main()

@@ -2,7 +2,7 @@
 """Runs the built broker at its largest sizes. Tests of behavior are in src/main.tests."""
 from concurrent.futures import ThreadPoolExecutor
 
-from harness import Client, following, melody, start_broker, stop_broker
+from harness import Client, following, fresh_broker, melody, running_broker, stop_broker
 
 
 def many_clients():
@@ -107,19 +107,16 @@ def search_full_library():
 
 
 def main():
-    broker = start_broker()
-    try:
+    with fresh_broker() as broker:
         many_clients()
         widest_phrase()
         widest_rhythm()
         full_quota()
         fill_library()
         stop_broker(broker)
-        broker = start_broker()
+    with running_broker() as broker:
         search_full_library()
         stop_broker(broker)
-    finally:
-        broker.kill()
 
 
 main()

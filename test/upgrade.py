@@ -3,21 +3,18 @@
 import pathlib
 import tarfile
 
-from harness import Client, start_broker, stop_broker
+from harness import Client, running_broker, stop_broker
 
 # It was saved after `NOTES old 1 0 +1`, `NOTES old 3 -1` and `FINISH old`.
 BEFORE_VERSIONS = pathlib.Path(__file__).parent / "folders" / "before_versions.tar.xz"
 
 
 def check_session(exchanges):
-    broker = start_broker()
-    try:
+    with running_broker() as broker:
         scribe = Client()
         for request, reply in exchanges:
             assert scribe.ask(request) == reply, request
         stop_broker(broker)
-    finally:
-        broker.kill()
 
 
 def main():

@@ -6,18 +6,11 @@ import socket
 import time
 
 from harness import (
-    SLOW_PHRASE, WAYS_TO_LEAVE, Client, following, fresh_broker, stop_broker, wait_until_idle,
+    SLOW_PHRASE, WAYS_TO_LEAVE, Client, caught_up, following, fresh_broker, stop_broker, upload,
+    wait_until_idle,
 )
 
 CORES = 2
-
-
-def retype_run(size):
-    """Sets the length of the run of +5. SLOW_PHRASE takes about a second for each 20,000 notes."""
-    scribe = Client()
-    assert scribe.ask("ERASE run 1") in ("OK 0", "ERR missing")
-    for at in range(0, size, 2500):
-        assert scribe.ask(f"NOTES run {at + 1}" + " +5" * 2500).startswith("OK")
 
 
 def abandoned_erasure(broker):
@@ -60,7 +53,7 @@ def piped_sessions():
 
     There are more of them than cores, so one has to wait for its turn.
     """
-    retype_run(25_000)
+    upload("run", ["+5"] * 25_000)
     clients = [Client() for _ in range(CORES + 1)]
     for i, client in enumerate(clients):
         client.send(f"FOLLOW slow {SLOW_PHRASE}\nFOLLOW p 0 -{i + 2}\nNOTES p{i} 1 -{i + 2}\nPING")
@@ -73,7 +66,7 @@ def piped_sessions():
 
 def renamed_run():
     """A rename doesn't make a scholar search the manuscript again, so 20 take less than a search."""
-    retype_run(50_000)
+    upload("run", ["+5"] * 50_000)
     scribe, scholar, start = Client(), following(SLOW_PHRASE), time.monotonic()
     assert scholar.hear() == []
     one_search, waited = time.monotonic() - start, 0
@@ -88,10 +81,8 @@ def renamed_run():
 
 def abandoned_searches(broker):
     """However a client leaves, its search stops, whether its phrase is new or is catching up."""
-    retype_run(0)
-    behind = [following(SLOW_PHRASE) for _ in WAYS_TO_LEAVE]
-    assert all(scholar.hear() == [] for scholar in behind)
-    retype_run(1_000_000)
+    behind = [caught_up(SLOW_PHRASE) for _ in WAYS_TO_LEAVE]
+    upload("run", ["+5"] * 1_000_000)
     new = [following(SLOW_PHRASE) for _ in WAYS_TO_LEAVE]
 
     # This one stops sending, and only leaves after it has listened for a while.
@@ -116,8 +107,7 @@ def promptly(client):
 
 def crowd():
     """However many long searches there are, everyone else is served. Returns their clients."""
-    listener = following("10" + " +4" * 64)
-    assert listener.hear() == []
+    listener = caught_up("10" + " +4" * 64)
 
     searching = []
     for size in (8, 16, 64, 128):
@@ -142,11 +132,14 @@ def crowd():
 
 def main():
     with fresh_broker(cores=CORES) as broker:
-        retype_run(100_000)
+        upload("run", ["+5"] * 100_000)
         abandoned_erasure(broker)
         abandoned_writes(broker)
+        assert Client().ask("ERASE run 1") == "OK 0"
         piped_sessions()
+        assert Client().ask("ERASE run 1") == "OK 0"
         renamed_run()
+        assert Client().ask("ERASE run 1") == "OK 0"
         abandoned_searches(broker)
         searching = crowd()
         stop_broker(broker)

@@ -7,8 +7,8 @@ import time
 from concurrent.futures import ThreadPoolExecutor
 
 from harness import (
-    SLOW_PHRASE, WAYS_TO_LEAVE, Client, following, fresh_broker, melody, messages, upload,
-    wait_until_idle, wide_phrase,
+    SLOW_PHRASE, WAYS_TO_LEAVE, Client, follow_all, following, fresh_broker, melody, messages,
+    upload, wait_until_idle, wide_phrase,
 )
 
 TIME_TO_NOTICE = 2  # README.md gives this.
@@ -40,8 +40,7 @@ def one_write_behind_many_searches():
     with fresh_broker() as broker:
         upload("page", ["0"] * 3)
         client = Client()
-        for i in range(64):
-            assert client.ask(f"FOLLOW p{i} {wide_phrase()}") == "OK"
+        follow_all(client, [wide_phrase() for _ in range(64)])
         assert client.hear() == []
         upload("run", melody(4000))
         client.send("ERASE page 1")
@@ -70,8 +69,7 @@ def one_long_search(_clients):
 
 def short_catch_ups(clients):
     for client in clients:
-        for i in range(64):
-            assert client.ask(f"FOLLOW p{i} {SLOW_PHRASE}") == "OK"
+        follow_all(client, [SLOW_PHRASE] * 64)
         assert client.hear() == []
     upload("run", ["+5"] * 2000)
     return []

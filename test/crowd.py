@@ -2,15 +2,12 @@
 """Runs the built broker with quick searches in a crowd of long ones."""
 import time
 
-from harness import SLOW_PHRASE, Client, following, fresh_broker, melody, upload, wide_phrase
+from harness import (
+    SLOW_PHRASE, Client, caught_up, follow_all, following, fresh_broker, melody, upload,
+    wide_phrase,
+)
 
 PROMPTLY = 5  # README.md gives this.
-
-
-def caught_up(phrase):
-    scholar = following(phrase)
-    assert scholar.hear() == []
-    return scholar
 
 
 def expect_notice(scholar, notice, since):
@@ -54,8 +51,7 @@ def of_every_width():
 def with_many_phrases():
     crowd = [caught_up(SLOW_PHRASE) for _ in range(20)]
     for scholar in crowd:
-        for i in range(63):
-            assert scholar.ask(f"FOLLOW p{i} {SLOW_PHRASE}") == "OK"
+        follow_all(scholar, [SLOW_PHRASE] * 63)
     upload("run", ["+5"] * 20_000)
     return crowd
 

@@ -10,7 +10,8 @@ import time
 
 PORT = int(os.environ["PORT"])
 
-# In a run of +5 this never matches, but it takes 50 notes to find that out from each start.
+# In a run of +5 this never matches, but it takes 50 notes to find that out from each start. That's
+# about a second for each 20,000 notes.
 SLOW_PHRASE = "10" + " +5" * 50 + " +9" * 14
 
 rng = random.Random(1)
@@ -104,6 +105,18 @@ def following(phrase):
     return scholar
 
 
+def caught_up(phrase):
+    """Returns a scholar who has sought the phrase everywhere, and found nothing."""
+    scholar = following(phrase)
+    assert scholar.hear() == []
+    return scholar
+
+
+def follow_all(scholar, phrases):
+    for i, phrase in enumerate(phrases):
+        assert scholar.ask(f"FOLLOW p{i} {phrase}") == "OK"
+
+
 def melody(size):
     return rng.choices(["0", "+1", "+1", "-1", "-1", "+2", "-2"], k=size)
 
@@ -113,14 +126,16 @@ def wide_phrase():
     return "10 " + " ".join(melody(64))
 
 
-def messages(name, notes, command="NOTES"):
-    return [
-        f"{command} {name} {at + 1} {' '.join(notes[at:at + 2000])}"
-        for at in range(0, len(notes), 2000)
-    ]
+def messages(name, notes, command="NOTES", per_message=2000):
+    """Yields the requests that type a whole manuscript, or correct all of it."""
+    for at in range(0, len(notes), per_message):
+        yield f"{command} {name} {at + 1} {' '.join(notes[at:at + per_message])}"
 
 
-def upload(name, notes, command="NOTES"):
+def upload(name, notes, command="NOTES", per_message=2000):
+    """Sends those requests from a new scribe, and checks each reply."""
     scribe = Client()
-    for message in messages(name, notes, command):
-        assert scribe.ask(message).startswith("OK")
+    for count, message in enumerate(messages(name, notes, command, per_message), 1):
+        size = min(count * per_message, len(notes)) if command == "NOTES" else len(notes)
+        assert scribe.ask(message) == f"OK {size}"
+    scribe.close()

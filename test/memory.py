@@ -5,14 +5,9 @@ import itertools
 import threading
 from concurrent.futures import ThreadPoolExecutor
 
-from harness import Client, following, fresh_broker, stop_broker
+from harness import Client, following, fresh_broker, stop_broker, upload
 
 COMMON = 99_000  # Following "0 +1" gives this many matches, which take about 5 MB.
-
-
-def type_in(scribe, name, step, size):
-    for at in range(0, size, 1000):
-        assert scribe.ask(f"NOTES {name} {at + 1}" + f" {step}" * 1000) == f"OK {at + 1000}"
 
 
 def keep_typing(scribe, scholar, is_done):
@@ -30,7 +25,7 @@ def busy_broker():
     """A fresh broker, where a scribe and a scholar have to be served the whole time."""
     with fresh_broker(memory="128M") as broker:
         scribe, is_done = Client(), threading.Event()
-        type_in(scribe, "common", "+1", COMMON)
+        upload("common", ["+1"] * COMMON, per_message=1000)
         with ThreadPoolExecutor(1) as pool:
             typing = pool.submit(keep_typing, scribe, following("0 +7 -7"), is_done)
             try:
@@ -90,11 +85,10 @@ def new_scholars(_regular):
 
 
 def retyping(regular):
-    scribe = Client()
-    assert scribe.ask("ERASE other 1") == "OK 0"
+    assert Client().ask("ERASE other 1") == "OK 0"
     assert len(regular.hear()) == COMMON
     with ThreadPoolExecutor(1) as pool:
-        typing = pool.submit(type_in, scribe, "other", "-1", COMMON)
+        typing = pool.submit(upload, "other", ["-1"] * COMMON, per_message=1000)
         heard = 0
         while not typing.done():
             heard += len(regular.hear())
@@ -103,9 +97,7 @@ def retyping(regular):
 
 
 def growing_library(_regular):
-    scribe = Client()
-    for at in range(0, 8_000_000, 4000):
-        assert scribe.ask(f"NOTES long {at + 1}" + " 0" * 4000) == f"OK {at + 4000}"
+    upload("long", ["0"] * 8_000_000, per_message=4000)
 
 
 def just_short_of_the_limit(names):
@@ -119,7 +111,7 @@ def just_short_of_the_limit(names):
 def others_are_served(names, hold, need):
     """However a scholar holds the memory, and whoever needs it, everyone else is served in full."""
     with busy_broker():
-        type_in(Client(), "other", "-1", COMMON)
+        upload("other", ["-1"] * COMMON, per_message=1000)
         regular = following("0 -1")
         assert len(regular.hear()) == COMMON
 

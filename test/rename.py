@@ -1,17 +1,10 @@
 #!/usr/bin/env python3
 """Renames the longest manuscript there can be, in a broker with no memory for a second copy."""
-from harness import Client, following, fresh_broker, running_broker
+from harness import Client, following, fresh_broker, running_broker, upload
 
 FIRST, SECOND = "α" * 64, "β" * 64  # Each has 128 bytes.
 SIZE = 159_999 * 64 - 1  # This leaves one page, for the name that's freed.
 COMMON = 100_000  # Following "0 +1" gives this many matches, which is the quota.
-
-
-def type_in(scribe):
-    for at in range(0, SIZE, 2000):
-        count, step = min(2000, SIZE - at), " +1" if at < COMMON else " 0"
-        assert scribe.ask(f"NOTES {FIRST} {at + 1}" + step * count) == f"OK {at + count}"
-    assert scribe.ask(f"CORRECT {FIRST} {SIZE} -9") == f"OK {SIZE}"
 
 
 def matches_in(name):
@@ -37,8 +30,9 @@ def rename_in_a_full_library(scribe):
 
 def main():
     with fresh_broker(memory="256M"):
+        upload(FIRST, ["+1"] * COMMON + ["0"] * (SIZE - COMMON))
         scribe = Client()
-        type_in(scribe)
+        assert scribe.ask(f"CORRECT {FIRST} {SIZE} -9") == f"OK {SIZE}"
         rename_with_a_full_quota(scribe)
     with running_broker(memory="256M"):
         rename_in_a_full_library(Client())

@@ -2,7 +2,7 @@
 """Runs the built broker at its largest sizes. Tests of behavior are in src/main.tests."""
 from concurrent.futures import ThreadPoolExecutor
 
-from harness import Client, following, fresh_broker, melody, running_broker, stop_broker
+from harness import Client, following, fresh_broker, melody, running_broker, stop_broker, upload
 
 
 def many_clients():
@@ -10,15 +10,12 @@ def many_clients():
     notes = melody(600)
     scholars = [following("1 " + " ".join(notes[100:106])) for _ in range(100)]
 
-    def type_in(count):
-        scribe = Client()
-        for at in range(0, len(notes), count):
-            line = f"NOTES by-{count} {at + 1} {' '.join(notes[at:at + count])}"
-            assert scribe.ask(line).startswith("OK")
-        assert scribe.ask(f"FINISH by-{count}") == "OK 600"
+    def transcribe(count):
+        upload(f"by-{count}", notes, per_message=count)
+        assert Client().ask(f"FINISH by-{count}") == "OK 600"
 
     with ThreadPoolExecutor(8) as pool:
-        list(pool.map(type_in, range(1, 9)))
+        list(pool.map(transcribe, range(1, 9)))
 
     heard = set()
     for scholar in scholars:
@@ -46,8 +43,7 @@ def widest_phrase():
 def widest_rhythm():
     """The same with rhythm, where many pairs are reached both owing for a duration and not."""
     scribe, scholar = Client(), following("10 rhythm=1" + " 0:2 0:*" * 32)
-    for at in range(0, 4096, 1024):
-        assert scribe.ask(f"NOTES beat {at + 1}" + " 0:2 0 0:2 0:3" * 256).startswith("OK")
+    upload("beat", ["0:2", "0", "0:2", "0:3"] * 1024, per_message=1024)
     spans = [f"{at + 1}-{at + 64}" for at in range(0, 4096, 64)]
     assert scholar.hear() == [f"MATCH p beat {span} cost=0 rows=64" for span in spans]
     assert scribe.ask("CORRECT beat 1" + " 0" * 2048) == "OK 4096"
@@ -59,9 +55,8 @@ def widest_rhythm():
 
 def full_quota():
     """A phrase that's at its quota costs the scholar no other, however the notes are divided."""
+    upload("common", ["+6"] * 100_000)
     scribe = Client()
-    for at in range(0, 100_000, 2000):
-        assert scribe.ask(f"NOTES common {at + 1}" + " +6" * 2000).startswith("OK")
     assert scribe.ask("ERASE common 100000") == "OK 99999"
 
     for messages in (["1 +7 -7 +6"], ["1 +7 -7", "3 +6"]):

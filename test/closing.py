@@ -2,18 +2,82 @@
 """Runs the built broker with clients that close their connections while requests are waiting."""
 import contextlib
 import itertools
+import select
 import socket
+import struct
 import time
 from concurrent.futures import ThreadPoolExecutor
 
 from harness import (
-    SLOW_PHRASE, WAYS_TO_LEAVE, Client, follow_all, following, fresh_broker, melody, messages,
-    upload, wait_until_idle, wide_phrase,
+    SLOW_PHRASE, Client, caught_up, follow_all, following, fresh_broker, melody, long_rewrite,
+    stop_broker, upload, wait_until_idle, wide_phrase,
 )
 
 TIME_TO_NOTICE = 2  # README.md gives this.
 
-RETYPING = "\n".join(["ERASE page 1", *messages("page", ["+1"] * 100_000)])
+
+def reset(client):
+    client.socket.setsockopt(socket.SOL_SOCKET, socket.SO_LINGER, struct.pack("ii", 1, 0))
+    client.close()
+
+
+def stop_sending_first(client):
+    client.stop_sending()
+    time.sleep(0.1)
+    client.close()
+
+
+WAYS_TO_LEAVE = [Client.close, reset, stop_sending_first]
+
+
+# ## Writes that were waiting when their client left
+
+
+def abandoned_erasure(broker):
+    """A scribe gets no reply during a long search, so hangs up and sends the request again."""
+    assert Client().ask("NOTES page 1 0 0 0") == "OK 3"
+    before = following(SLOW_PHRASE)
+    before.send("ERASE page 2")
+    before.close()
+
+    after = Client()
+    assert after.ask("ERASE page 2") == "OK 1"
+    assert after.ask("NOTES page 2 +1 +2") == "OK 3"
+    wait_until_idle(broker, 60)
+    assert after.ask("READ page 1") == "OK 3 0 +1 +2"
+
+
+def abandoned_writes(broker):
+    """However a client leaves, no write that was waiting for its search is made afterward."""
+    writes = ["NOTES {} 4 +1", "CORRECT {} 1 +1", "ERASE {} 1", "FINISH {}"]
+    cases = list(itertools.product(writes, WAYS_TO_LEAVE, [True, False]))
+    scribe = Client()
+    for i, (write, leave, is_pipelined) in enumerate(cases):
+        assert scribe.ask(f"NOTES m{i} 1 0 0 0") == "OK 3"
+        client, request = Client(), write.format(f"m{i}")
+        if is_pipelined:
+            assert client.ask(f"FOLLOW p {SLOW_PHRASE}\nUNFOLLOW p\n{request}") == "OK"
+        else:
+            assert client.ask(f"FOLLOW p {SLOW_PHRASE}") == "OK"
+            client.send(request)
+        leave(client)
+
+    wait_until_idle(broker, 120)
+    for i, case in enumerate(cases):
+        assert scribe.ask(f"NOTES m{i} 4 -1") == "OK 4", case
+        assert scribe.ask(f"READ m{i} 1") == "OK 4 0 0 0 -1", case
+
+
+def abandoned_requests():
+    with fresh_broker(cores=2) as broker:
+        upload("run", ["+5"] * 100_000)
+        abandoned_erasure(broker)
+        abandoned_writes(broker)
+
+        # None of those clients has kept its turn to search.
+        assert Client().ask("ERASE run 25001") == "OK 25000"
+        caught_up(SLOW_PHRASE)
+        stop_broker(broker)
 
 
 def give_up(broker, client):
@@ -32,7 +96,7 @@ def many_writes_behind_one_search():
         upload("big", melody(500_000))
         upload("page", ["0"] * 3)
         client = following(wide_phrase())
-        client.send(RETYPING)
+        client.send(long_rewrite("page"))
         give_up(broker, client)
 
 
@@ -47,16 +111,30 @@ def one_write_behind_many_searches():
         give_up(broker, client)
 
 
-def only_stopped_sending():
-    with fresh_broker():
-        upload("big", melody(200_000))
-        upload("page", ["0"] * 3)
-        client = following(wide_phrase())
-        client.send(RETYPING)
-        client.socket.shutdown(socket.SHUT_WR)
-        replies = [line for line in client.lines.read().splitlines() if line]
-        assert replies == [f"OK {size}" for size in range(0, 100_001, 2000)], replies
-        assert Client().ask("READ page 100000") == "OK 100000 +1"
+# ## Searches that were under way
+
+
+def abandoned_searches():
+    """However a client leaves, its search stops, whether its phrase is new or is catching up."""
+    with fresh_broker(cores=2) as broker:
+        behind = [caught_up(SLOW_PHRASE) for _ in WAYS_TO_LEAVE]
+        upload("run", ["+5"] * 1_000_000)
+        new = [following(SLOW_PHRASE) for _ in WAYS_TO_LEAVE]
+
+        # This one stops sending, and only leaves after it has listened for a while.
+        lingering = following(SLOW_PHRASE)
+        lingering.send("PING")
+        lingering.stop_sending()
+        time.sleep(1)
+        if select.select([lingering.socket], [], [], 0)[0]:
+            lingering.socket.recv(100)
+        lingering.close()
+
+        for scholar, leave in zip(behind + new, WAYS_TO_LEAVE * 2):
+            scholar.send("PING")
+            leave(scholar)
+        wait_until_idle(broker, 10)
+        stop_broker(broker)
 
 
 # ## Ways for requests to be held up for many seconds. Each returns the lines to send ahead of them.
@@ -118,24 +196,14 @@ def nothing_is_done_after_a_close(hold_up):
         assert scribe.ask("READ page 1") == "OK 3 0 0 0"
 
 
-def long_upload_gets_only_replies():
-    """A client that's being sent replies needs no blank lines to show that it's there."""
-    with fresh_broker(), ThreadPoolExecutor(1) as pool:
-        client = Client()
-        heard = pool.submit(client.lines.read)
-        client.send("\n".join(f"NOTES page {i + 1} 0" for i in range(10_000)))
-        client.socket.shutdown(socket.SHUT_WR)
-        assert heard.result() == "".join(f"OK {i + 1}\n" for i in range(10_000))
-
-
 def main():
+    abandoned_requests()
     many_writes_behind_one_search()
     one_write_behind_many_searches()
-    only_stopped_sending()
+    abandoned_searches()
     for hold_up in [one_long_search, short_catch_ups, short_new_phrases, earlier_writes]:
         print(hold_up.__name__, flush=True)
         nothing_is_done_after_a_close(hold_up)
-    long_upload_gets_only_replies()
 
 
 main()

@@ -1,10 +1,10 @@
 #!/usr/bin/env python3
-"""Runs the built broker with quick searches in a crowd of long ones."""
+"""Runs the built broker in a crowd of long searches, which take no time in a scene."""
 import time
 
 from harness import (
-    SLOW_PHRASE, Client, caught_up, follow_all, following, fresh_broker, melody, upload,
-    wide_phrase,
+    SLOW_PHRASE, Client, caught_up, follow_all, following, fresh_broker, melody, stop_broker,
+    upload, wide_phrase,
 )
 
 PROMPTLY = 5  # README.md gives this.
@@ -102,6 +102,44 @@ def long_searches_finish():
             assert scholar.hear() == [f"MATCH p run {800 * i + 1}-{800 * i + 64} cost=0 rows=64"]
 
 
+def promptly(client):
+    client.socket.settimeout(10)
+    return client
+
+
+def growing_crowd():
+    """However many long searches there are, everyone else is served. Returns their clients."""
+    listener = caught_up("10" + " +4" * 64)
+
+    searching = []
+    for size in (8, 16, 64, 128):
+        while len(searching) < size:
+            searching.append(Client())
+            searching[-1].send(f"FOLLOW p {SLOW_PHRASE}")
+        time.sleep(1)
+
+        name, scribe, newcomer = f"live-{size}", promptly(Client()), promptly(Client())
+        assert scribe.ask(f"NOTES {name} 1" + " +4" * 2560 + " -8") == "OK 2561"
+        assert promptly(Client()).ask(f"READ {name} 2561") == "OK 2561 -8"
+        assert len(promptly(listener).hear()) == 40
+
+        # A new phrase that's quick to seek doesn't wait for the slow ones.
+        assert newcomer.ask("FOLLOW p 0 -8") == "OK"
+        assert newcomer.hear() == [f"MATCH p {name} 2561-2561 cost=0 rows=1"]
+
+        assert scribe.ask(f"ERASE {name} 1") == "OK 0"
+        assert [notice.split()[0] for notice in listener.hear()] == ["WITHDRAW"] * 40
+    return searching
+
+
+def others_are_served_until_a_shutdown():
+    with fresh_broker(cores=2) as broker:
+        upload("run", ["+5"] * 1_000_000)
+        searching = growing_crowd()
+        stop_broker(broker)
+        assert all(scholar.lines.read() == "OK\nBYE shutdown\n" for scholar in searching)
+
+
 def main():
     quick_phrase_beside_wide_ones()
     for gather in [catching_up, arriving, of_every_width, with_many_phrases]:
@@ -109,6 +147,7 @@ def main():
         quick_searches_are_prompt(gather)
     wide_phrase_with_little_to_search()
     long_searches_finish()
+    others_are_served_until_a_shutdown()
 
 
 main()

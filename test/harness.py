@@ -4,7 +4,6 @@ import os
 import random
 import shutil
 import socket
-import struct
 import subprocess
 import time
 
@@ -64,6 +63,9 @@ class Client:
     def send(self, line):
         self.socket.sendall(line.encode() + b"\n")
 
+    def stop_sending(self):
+        self.socket.shutdown(socket.SHUT_WR)
+
     def close(self):
         self.lines.close()
         self.socket.close()
@@ -85,20 +87,6 @@ class Client:
         return notices
 
 
-def reset(client):
-    client.socket.setsockopt(socket.SOL_SOCKET, socket.SO_LINGER, struct.pack("ii", 1, 0))
-    client.close()
-
-
-def stop_sending_first(client):
-    client.socket.shutdown(socket.SHUT_WR)
-    time.sleep(0.1)
-    client.close()
-
-
-WAYS_TO_LEAVE = [Client.close, reset, stop_sending_first]
-
-
 def following(phrase):
     scholar = Client()
     assert scholar.ask(f"FOLLOW p {phrase}") == "OK"
@@ -115,6 +103,11 @@ def caught_up(phrase):
 def follow_all(scholar, phrases):
     for i, phrase in enumerate(phrases):
         assert scholar.ask(f"FOLLOW p{i} {phrase}") == "OK"
+
+
+def long_rewrite(name):
+    """Returns 300 KB of requests, which erase a manuscript and type 100,000 notes of +1."""
+    return "\n".join([f"ERASE {name} 1", *messages(name, ["+1"] * 100_000)])
 
 
 def melody(size):

@@ -1,18 +1,25 @@
 #!/usr/bin/env python3
 """Runs the built broker with clients that stop sending and go on reading, as a scene can't."""
-import socket
+from concurrent.futures import ThreadPoolExecutor
 
-from harness import Client, fresh_broker
+from harness import (
+    SLOW_PHRASE, Client, following, fresh_broker, melody, long_rewrite, stop_broker, upload,
+    wide_phrase,
+)
 
 
-def pipe_in(text):
+def heard_by(client):
     """Returns the lines that come back before the broker closes, except blank ones."""
-    client = Client()
-    client.socket.sendall(text.encode())
-    client.socket.shutdown(socket.SHUT_WR)
     heard = [line for line in client.lines.read().splitlines() if line]
     client.close()
     return heard
+
+
+def pipe_in(text):
+    client = Client()
+    client.socket.sendall(text.encode())
+    client.stop_sending()
+    return heard_by(client)
 
 
 def following_last():
@@ -84,10 +91,48 @@ def others_notes():
         assert scholar.ask("FOLLOW p 0 +9") == "OK"
         assert len(scholar.hear()) == i
         assert scribe.ask(f"NOTES live {i + 1} +9") == f"OK {i + 1}"
-        scholar.socket.shutdown(socket.SHUT_WR)
+        scholar.stop_sending()
         heard = scholar.lines.read().split()
         assert heard == f"MATCH p live {i + 1}-{i + 1} cost=0 rows=1 {i + 1} +9 +9 same 0".split()
         scholar.close()
+
+
+def waiting_for_a_turn():
+    """There are more clients than cores, so one has to wait for its turn to search."""
+    with fresh_broker(cores=2) as broker:
+        upload("run", ["+5"] * 25_000)
+        clients = [Client() for _ in range(3)]
+        for i, client in enumerate(clients):
+            step = f"-{i + 2}"
+            client.send(f"FOLLOW slow {SLOW_PHRASE}\nFOLLOW p 0 {step}\nNOTES p{i} 1 {step}\nPING")
+            client.stop_sending()
+        for i, client in enumerate(clients):
+            match = [f"MATCH p p{i} 1-1 cost=0 rows=1", f"  1 -{i + 2} -{i + 2} same 0"]
+            heard = heard_by(client)
+            assert heard == ["OK", "OK", "OK 1", *match, "OK"], heard
+        stop_broker(broker)
+
+
+def many_writes_behind_one_search():
+    with fresh_broker():
+        upload("big", melody(200_000))
+        upload("page", ["0"] * 3)
+        client = following(wide_phrase())
+        client.send(long_rewrite("page"))
+        client.stop_sending()
+        replies = heard_by(client)
+        assert replies == [f"OK {size}" for size in range(0, 100_001, 2000)], replies
+        assert Client().ask("READ page 100000") == "OK 100000 +1"
+
+
+def long_upload_gets_only_replies():
+    """A client that's being sent replies needs no blank lines to show that it's there."""
+    with fresh_broker(), ThreadPoolExecutor(1) as pool:
+        client = Client()
+        heard = pool.submit(client.lines.read)
+        client.send("\n".join(f"NOTES page {i + 1} 0" for i in range(10_000)))
+        client.stop_sending()
+        assert heard.result() == "".join(f"OK {i + 1}\n" for i in range(10_000))
 
 
 def main():
@@ -95,6 +140,9 @@ def main():
         following_last()
         others_notes()
     any_last_request()
+    waiting_for_a_turn()
+    many_writes_behind_one_search()
+    long_upload_gets_only_replies()
 
 
 main()

@@ -1,6 +1,8 @@
 #!/usr/bin/env python3
-"""Renames the longest manuscript there can be, in a broker with no memory for a second copy."""
-from harness import Client, following, fresh_broker, running_broker, upload
+"""Renames long manuscripts, with no memory for a second copy and no time for a second search."""
+import time
+
+from harness import SLOW_PHRASE, Client, following, fresh_broker, running_broker, upload
 
 FIRST, SECOND = "α" * 64, "β" * 64  # Each has 128 bytes.
 SIZE = 159_999 * 64 - 1  # This leaves one page, for the name that's freed.
@@ -28,6 +30,21 @@ def rename_in_a_full_library(scribe):
     assert following("0 -9").hear() == [f"MATCH p {FIRST} {SIZE}-{SIZE} cost=0 rows=1"]
 
 
+def rename_needs_no_search():
+    """A scholar doesn't search a renamed manuscript again, so 20 take less than one search."""
+    upload("run", ["+5"] * 50_000)
+    scribe, scholar, start = Client(), following(SLOW_PHRASE), time.monotonic()
+    assert scholar.hear() == []
+    one_search, waited = time.monotonic() - start, 0
+    for request in ["RENAME run walk", "RENAME walk run"] * 10:
+        assert scribe.ask(request) == "OK 50000"
+        start = time.monotonic()
+        assert scholar.hear() == []
+        waited += time.monotonic() - start
+    assert waited < one_search, (waited, one_search)
+    assert scholar.ask("UNFOLLOW p") == "OK"
+
+
 def main():
     with fresh_broker(memory="256M"):
         upload(FIRST, ["+1"] * COMMON + ["0"] * (SIZE - COMMON))
@@ -36,6 +53,8 @@ def main():
         rename_with_a_full_quota(scribe)
     with running_broker(memory="256M"):
         rename_in_a_full_library(Client())
+    with fresh_broker(cores=2):
+        rename_needs_no_search()
 
 
 main()

@@ -1,5 +1,6 @@
 """Starts the built broker for a script, and talks to it."""
 import contextlib
+import multiprocessing
 import os
 import random
 import shutil
@@ -8,6 +9,9 @@ import subprocess
 import time
 
 PORT = int(os.environ["PORT"])
+
+MAX_MATCHES = 100_000  # README.md gives this quota for one phrase.
+MANY = 99_000  # This many matches of one note take about 5 MB.
 
 # In a run of +5 this never matches, but it takes 50 notes to find that out from each start. That's
 # about a second for each 20,000 notes.
@@ -41,6 +45,24 @@ def fresh_broker(memory=None, cores=None):
 def stop_broker(broker):
     broker.terminate()
     assert broker.wait(20) == 0, "the broker didn't stop cleanly"
+
+
+def side_by_side(*parts):
+    """Runs each part with a port and a folder of its own, to keep a script under a minute."""
+    def run(i, part):
+        global PORT
+        PORT += i
+        os.mkdir(part.__name__)
+        os.chdir(part.__name__)
+        part()
+
+    fork = multiprocessing.get_context("fork")
+    processes = [fork.Process(target=run, args=numbered) for numbered in enumerate(parts)]
+    for process in processes:
+        process.start()
+    for process in processes:
+        process.join()
+    assert all(process.exitcode == 0 for process in processes)
 
 
 def wait_until_idle(broker, timeout):
@@ -103,6 +125,24 @@ def caught_up(phrase):
 def follow_all(scholar, phrases):
     for i, phrase in enumerate(phrases):
         assert scholar.ask(f"FOLLOW p{i} {phrase}") == "OK"
+
+
+class WasReset(ConnectionResetError):
+    def __init__(self, phrases):
+        super().__init__(f"the scholar was reset after {phrases} phrases")
+        self.phrases = phrases
+
+
+def hoarding(count, phrase, matches):
+    """Returns a scholar who follows the phrase under `count` names, and has read every notice."""
+    scholar = Client()
+    for i in range(count):
+        try:
+            assert scholar.ask(f"FOLLOW p{i} {phrase}") == "OK"
+            assert len(scholar.hear()) == matches
+        except ConnectionResetError as error:
+            raise WasReset(i) from error
+    return scholar
 
 
 def long_rewrite(name):

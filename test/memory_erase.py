@@ -4,9 +4,9 @@ import contextlib
 import time
 from concurrent.futures import ThreadPoolExecutor
 
-from harness import Client, following, fresh_broker, upload
+from harness import Client, following, fresh_broker, hoarding, side_by_side, upload
 
-RUN = 50_000  # Following "0 +7" gives this many matches, which take about 2.5 MB.
+PHRASE, RUN = "0 +7", 50_000  # The phrase has this many matches, which take about 2.5 MB.
 
 
 @contextlib.contextmanager
@@ -17,17 +17,9 @@ def library(limit, name, size):
         yield
 
 
-def hoarding(phrases):
-    scholar = Client()
-    for i in range(phrases):
-        assert scholar.ask(f"FOLLOW p{i} 0 +7") == "OK"
-        assert len(scholar.hear()) == RUN
-    return scholar
-
-
 def beside_an_idle_scholar(limit, phrases):
     with library(limit, "big", 10_000_000):
-        _scholar = hoarding(phrases)
+        _scholar = hoarding(phrases, PHRASE, RUN)
         assert Client().ask("ERASE big 1") == "OK 0"
 
 
@@ -42,7 +34,7 @@ def only_hoarders_pay(name, size, kept, holdings):
         # A renamed manuscript's pages stay under the name that it began with.
         assert scribe.ask(f"RENAME {name} m") == f"OK {size}"
         assert len(modest.hear()) == 2
-        _hoarders = [hoarding(phrases) for phrases in holdings]
+        _hoarders = [hoarding(phrases, PHRASE, RUN) for phrases in holdings]
         assert scribe.ask(f"ERASE m {kept + 1}") == f"OK {kept}"
         assert modest.hear() == [f"WITHDRAW p m {size}-{size}"]
 
@@ -52,7 +44,7 @@ def beside_growing_scholars():
     def arrive(delay):
         time.sleep(delay)
         with contextlib.suppress(ConnectionError):
-            return hoarding(1)
+            return hoarding(1, PHRASE, RUN)
 
     with library("128M", "big", 9_500_000), ThreadPoolExecutor(12) as pool:
         scholars = [pool.submit(arrive, i / 100) for i in range(12)]
@@ -64,7 +56,7 @@ def beside_growing_scholars():
 def nobody_pays_needlessly():
     """A write that's refused, or that there's room for, resets no scholar."""
     with library("128M", "big", 8_000_000):
-        scribe, scholar = Client(), hoarding(4)
+        scribe, scholar = Client(), hoarding(4, PHRASE, RUN)
         for request, reply in [
             ("ERASE big version=1 1", "ERR stale 4000"),
             ("ERASE big 8000002", "ERR number"),
@@ -77,7 +69,7 @@ def nobody_pays_needlessly():
             assert scholar.hear() == []
 
 
-def main():
+def with_little_memory():
     beside_an_idle_scholar("128M", 4)
     only_hoarders_pay("β" * 20, 6_000_000, 100_000, [3, 2, 2, 1])
     only_hoarders_pay("β" * 64, 3_000_000, 0, [12])
@@ -85,5 +77,8 @@ def main():
     nobody_pays_needlessly()
 
 
-if __name__ == "__main__":
-    main()
+def with_two_million_matches():
+    beside_an_idle_scholar("256M", 42)
+
+
+side_by_side(with_little_memory, with_two_million_matches)

@@ -2,22 +2,23 @@
 """Renames long manuscripts, with no memory for a second copy and no time for a second search."""
 import time
 
-from harness import SLOW_PHRASE, Client, following, fresh_broker, running_broker, upload
+from harness import (
+    MAX_MATCHES, SLOW_PHRASE, Client, following, fresh_broker, running_broker, upload,
+)
 
 FIRST, SECOND = "α" * 64, "β" * 64  # Each has 128 bytes.
 SIZE = 159_999 * 64 - 1  # This leaves one page, for the name that's freed.
-COMMON = 100_000  # Following "0 +1" gives this many matches, which is the quota.
 
 
 def matches_in(name):
-    return [f"MATCH p {name} {at}-{at} cost=0 rows=1" for at in range(1, COMMON + 1)]
+    return [f"MATCH p {name} {at}-{at} cost=0 rows=1" for at in range(1, MAX_MATCHES + 1)]
 
 
 def rename_with_a_full_quota(scribe):
     scholar = following("0 +1")
     assert scholar.hear() == matches_in(FIRST)
     assert scribe.ask(f"RENAME {FIRST} {SECOND}") == f"OK {SIZE}"
-    withdrawals = [f"WITHDRAW p {FIRST} {at}-{at}" for at in range(1, COMMON + 1)]
+    withdrawals = [f"WITHDRAW p {FIRST} {at}-{at}" for at in range(1, MAX_MATCHES + 1)]
     assert sorted(scholar.hear()) == sorted(withdrawals + matches_in(SECOND))
 
 
@@ -47,7 +48,7 @@ def rename_needs_no_search():
 
 def main():
     with fresh_broker(memory="256M"):
-        upload(FIRST, ["+1"] * COMMON + ["0"] * (SIZE - COMMON))
+        upload(FIRST, ["+1"] * MAX_MATCHES + ["0"] * (SIZE - MAX_MATCHES))
         scribe = Client()
         assert scribe.ask(f"CORRECT {FIRST} {SIZE} -9") == f"OK {SIZE}"
         rename_with_a_full_quota(scribe)

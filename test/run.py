@@ -2,7 +2,9 @@
 """Runs the built broker at its largest sizes. Tests of behavior are in src/main.tests."""
 from concurrent.futures import ThreadPoolExecutor
 
-from harness import Client, following, fresh_broker, melody, running_broker, stop_broker, upload
+from harness import (
+    MAX_MATCHES, Client, following, fresh_broker, melody, running_broker, stop_broker, upload,
+)
 
 
 def many_clients():
@@ -55,7 +57,7 @@ def widest_rhythm():
 
 def full_quota():
     """A phrase that's at its quota costs the scholar no other, however the notes are divided."""
-    upload("common", ["+6"] * 100_000)
+    upload("common", ["+6"] * MAX_MATCHES)
     scribe = Client()
     assert scribe.ask("ERASE common 100000") == "OK 99999"
 

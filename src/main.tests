@@ -25,10 +25,32 @@ fn receive(connection: Str) -> Text {
   write_bytes(connection, "", 1s).bytes().utf8_lossy().trim_end()
 }
 
+fn check_replies(connection: Str, exchanges: [(Str, Str)]) {
+  for (request, reply) in exchanges { expect send(connection, request) == reply }
+}
+
+// Sends a scribe's request, and returns all that the scholar is sent for it, without asking.
+fn hear_of(request: Str, reply: Str) -> Text {
+  expect send("scribe", request) == reply
+  heard = receive("scholar")
+  expect send("scholar", "PING") == "OK"
+  heard
+}
+
 // Leaves out the rows of each alignment.
 fn headings(text: Str) -> List<Text> {
   text.lines().filter(line => not line.starts_with(" ")).map(line => copy line)
 }
+
+// Returns each of one phrase's notices as a line, with semicolons between its rows.
+fn notices_of(phrase: Str, text: Str) -> List<Text> {
+  text.replace("\n  ", "; ")
+    .lines()
+    .filter(line => line.words().get(1) == phrase)
+    .map(line => copy line)
+}
+
+fn written(notes: [Note]) -> Text { notes.map(note => format_note(note)).join(" ") }
 
 // ## Scribes
 
@@ -245,10 +267,6 @@ test "each write adds 1 to its own manuscript's version, even if it changes no n
     start([])
     expect send("after", "VERSION a") == "OK 9"
   })
-}
-
-fn check_replies(connection: Str, exchanges: [(Str, Str)]) {
-  for (request, reply) in exchanges { expect send(connection, request) == reply }
 }
 
 test "a write that arrives late undoes nothing that was confirmed since" {
@@ -675,28 +693,15 @@ test "when two scribes correct one match at once, the scholar ends up with both 
 
 const follow_both = "FOLLOW amen 1 rhythm=1 +3 +2:4/2 -1 -2:2\nFOLLOW plain 1 +3 +2 -1 -2"
 
-// Returns each of one phrase's notices as a line, with semicolons between its rows.
-fn notices_of(phrase: Str, text: Str) -> List<Text> {
-  text.replace("\n  ", "; ")
-    .lines()
-    .filter(line => line.words().get(1) == phrase)
-    .map(line => copy line)
-}
-
-// Sends a scribe's request, and returns what the scholar hears of it.
-fn hear_of(request: Str) -> Text {
-  expect send("scribe", request).lines().all(line => line.starts_with("OK"))
-  send("scholar", "PING")
-}
-
 fn transcribe(manuscript: Str, notes: Str) -> Text {
-  hear_of("NOTES {manuscript} 1 {notes}\nFINISH {manuscript}")
+  size = notes.words().count()
+  hear_of("NOTES {manuscript} 1 {notes}\nFINISH {manuscript}", "OK {size}\nOK {size}")
 }
 
 test "correcting only a duration changes a match's cost, takes it away or brings it back" {
   with_server(() => {
     expect send("scholar", follow_both) == "OK\nOK"
-    typed = hear_of("NOTES a 1 0 +3 +2:2 -1 -2:2")
+    typed = hear_of("NOTES a 1 0 +3 +2:2 -1 -2:2", "OK 5")
     expect notices_of("amen", typed) == [
       "MATCH amen a 2-5 cost=0 rows=4; 2 +3 +3 same 0; 3 +2:2 +2:2 same 0; 4 -1 -1 same 0; 5 -2:2 -2:2 same 0",
     ]
@@ -704,15 +709,15 @@ test "correcting only a duration changes a match's cost, takes it away or brings
       "MATCH plain a 2-5 cost=0 rows=4; 2 +3 +3 same 0; 3 +2:2 +2 same 0; 4 -1 -1 same 0; 5 -2:2 -2 same 0",
     ]
 
-    expect hear_of("FINISH a") == "OK"
-    expect notices_of("amen", hear_of("CORRECT a 4 -1:1/2")) == [
+    expect hear_of("FINISH a", "OK 5") == ""
+    expect notices_of("amen", hear_of("CORRECT a 4 -1:1/2", "OK 5")) == [
       "WITHDRAW amen a 2-5",
       "MATCH amen a 2-5 cost=1 rows=4; 2 +3 +3 same 0; 3 +2:2 +2:2 same 0; 4 -1:1/2 -1 shorter 1; 5 -2:2 -2:2 same 0",
     ]
 
-    expect headings(hear_of("CORRECT a 2 +3:2"))
-      == ["WITHDRAW amen a 2-5", "WITHDRAW plain a 2-5", "MATCH plain a 2-5 cost=0 rows=4", "OK"]
-    expect notices_of("amen", hear_of("CORRECT a 4 -1")) == [
+    expect headings(hear_of("CORRECT a 2 +3:2", "OK 5"))
+      == ["WITHDRAW amen a 2-5", "WITHDRAW plain a 2-5", "MATCH plain a 2-5 cost=0 rows=4"]
+    expect notices_of("amen", hear_of("CORRECT a 4 -1", "OK 5")) == [
       "MATCH amen a 2-5 cost=1 rows=4; 2 +3:2 +3 longer 1; 3 +2:2 +2:2 same 0; 4 -1 -1 same 0; 5 -2:2 -2:2 same 0",
     ]
 
@@ -728,8 +733,11 @@ test "an ornament excuses a shorter note, however it's typed, but not a longer o
     expect notices_of("amen", transcribe("b", notes)) == ["MATCH amen b {found}"]
 
     var heard = List<Text>()
-    for i, note in notes.words().list() { heard.push(hear_of("NOTES b2 {i + 1} {note}")) }
-    heard.push(hear_of("FINISH b2"))
+    for i, note in notes.words().list() {
+      heard.push(hear_of("NOTES b2 {i + 1} {note}", "OK {i + 1}"))
+    }
+
+    heard.push(hear_of("FINISH b2", "OK 6"))
     expect notices_of("amen", heard.join("\n")) == ["MATCH amen b2 {found}"]
 
     expect notices_of("amen", transcribe("c", "0 +3:2 +1 +1:2 -1 -2:2")) == []
@@ -772,7 +780,6 @@ test "a note may be excused in one row and charged in the next, as README.md sho
       "  4 +1 +2:2 same 0",
       "  5 -1:2 -1 longer 1",
       "  6 -2:3 -2:* same 0",
-      "OK",
     ]
   })
 }
@@ -788,7 +795,7 @@ test "rhythm decides which match of a cluster is best" {
       expect headings(send("scholar", request)) == ["OK", found]
     }
 
-    expect headings(hear_of("CORRECT i 4 -1:2")).filter(it => it.contains("fall"))
+    expect headings(hear_of("CORRECT i 4 -1:2", "OK 6")).filter(it => it.contains("fall"))
       == ["WITHDRAW fall i 3-5", "MATCH fall i 2-4 cost=0 rows=3"]
   })
 }
@@ -829,92 +836,112 @@ test "a request with a bad rhythm is told why, and follows nothing" {
 
 // ## Renaming
 
-// Returns what the scholar hears of a request, apart from the rows. It's sorted, since there's no
-// order between phrases or names.
-fn news_of(request: Str, reply: Str) -> List<Text> {
-  expect send("scribe", request) == reply
-  headings(receive("scholar")).sorted()
-}
-
-fn rename_a_mistyped_manuscript() {
-  expect send("scribe", "NOTES ivrion 1 0 +3 +2:2 -1 -2:2") == "OK 5"
-  typed = receive("scholar")
-  expect headings(typed)
-    == ["MATCH amen ivrion 2-5 cost=0 rows=4", "MATCH beat ivrion 2-5 cost=0 rows=4"]
-
-  expect send("scribe", "RENAME ivrion iviron") == "OK 5"
-  renamed = receive("scholar")
-  for phrase in ["amen", "beat"] {
-    expect notices_of(phrase, renamed).sorted()
-      == notices_of(phrase, typed.replace("ivrion", "iviron")) + ["WITHDRAW {phrase} ivrion 2-5"]
-  }
-
-  expect send("scribe", "READ iviron 1") == "OK 5 0 +3 +2:2 -1 -2:2"
-}
-
-fn carry_on_under_the_new_name() {
-  for request in [
-    "READ ivrion 1",
-    "CORRECT ivrion 3 +2",
-    "ERASE ivrion 1",
-    "FINISH ivrion",
-    "RENAME ivrion x",
-  ] {
-    expect send("scribe", request) == "ERR missing"
-  }
-
-  expect news_of("NOTES iviron 6 0", "OK 6") == []
-  expect news_of("CORRECT iviron 3 +2", "OK 6") == [
-    "MATCH amen iviron 2-5 cost=0 rows=4",
-    "WITHDRAW amen iviron 2-5",
-    "WITHDRAW beat iviron 2-5",
-  ]
-}
-
-fn rename_before_and_after_finishing() {
-  expect news_of("NOTES draft 1 0 +3 +2 -1", "OK 4") == []
-  expect news_of("RENAME draft lavra", "OK 4") == []
-  expect news_of("FINISH lavra", "OK 4") == ["MATCH amen lavra 2-4 cost=1 rows=4"]
-  expect news_of("RENAME lavra Λαύρα", "OK 4")
-    == ["MATCH amen Λαύρα 2-4 cost=1 rows=4", "WITHDRAW amen lavra 2-4"]
-  expect send("scribe", "NOTES Λαύρα 5 0") == "ERR finished"
-}
-
-fn try_renames_that_are_refused() {
-  check_replies("scribe", [
-    ("RENAME iviron Λαύρα", "ERR exists"),
-    ("RENAME iviron iviron", "ERR exists"),
-    ("RENAME nowhere iviron", "ERR missing"),
-    ("RENAME iviron", "ERR arguments"),
-    ("RENAME iviron a b", "ERR arguments"),
-    ("RENAME iviron {"a".repeat(129)}", "ERR name"),
-    ("NOTES t 1 +1 +1", "OK 2"),
-    ("ERASE t 1", "OK 0"),
-    ("RENAME iviron t", "ERR exists"),
-    ("RENAME t version=x u", "ERR number"),
-    ("RENAME t version=1 u", "ERR stale 2"),
-    ("RENAME t version=1 iviron", "ERR stale 2"),
-    ("RENAME t version=2 u", "OK 0"),
-  ])
-
-  expect send("scholar", "PING") == "OK"
-}
-
-fn use_the_freed_names() {
-  check_replies("scribe", [("NOTES ivrion 1 -1 -1", "OK 2"), ("READ ivrion 1", "OK 2 -1 -1")])
-  expect news_of("RENAME Λαύρα lavra", "OK 4")
-    == ["MATCH amen lavra 2-4 cost=1 rows=4", "WITHDRAW amen Λαύρα 2-4"]
-}
-
-test "a renamed manuscript takes its notes and matches with it, and frees its old name" {
+// The scholar follows a phrase with rhythm, and one without.
+fn with_scholar(scenario: fn()) {
   with_server(() => {
     expect send("scholar", "FOLLOW amen 1 +3 +2 -1 -2\nFOLLOW beat 0 rhythm=1 +3 +2:2 -1 -2:2")
       == "OK\nOK"
-    rename_a_mistyped_manuscript()
-    carry_on_under_the_new_name()
-    rename_before_and_after_finishing()
-    try_renames_that_are_refused()
-    use_the_freed_names()
+    scenario()
+  })
+}
+
+test "a renamed manuscript takes its notes and its matches with it" {
+  with_scholar(() => {
+    typed = hear_of("NOTES ivrion 1 0 +3 +2:2 -1 -2:2", "OK 5")
+    expect headings(typed)
+      == ["MATCH amen ivrion 2-5 cost=0 rows=4", "MATCH beat ivrion 2-5 cost=0 rows=4"]
+
+    renamed = hear_of("RENAME ivrion iviron", "OK 5")
+    for phrase in ["amen", "beat"] {
+      expect notices_of(phrase, renamed).sorted()
+        == notices_of(phrase, typed.replace("ivrion", "iviron")) + ["WITHDRAW {phrase} ivrion 2-5"]
+    }
+
+    expect send("scribe", "READ iviron 1") == "OK 5 0 +3 +2:2 -1 -2:2"
+  })
+}
+
+test "a scribe carries on under the new name, and the old one is missing" {
+  with_scholar(() => {
+    _ = hear_of("NOTES ivrion 1 0 +3 +2:2 -1 -2:2", "OK 5")
+    _ = hear_of("RENAME ivrion iviron", "OK 5")
+    for request in [
+      "READ ivrion 1",
+      "CORRECT ivrion 3 +2",
+      "ERASE ivrion 1",
+      "FINISH ivrion",
+      "RENAME ivrion x",
+    ] {
+      expect send("scribe", request) == "ERR missing"
+    }
+
+    expect hear_of("NOTES iviron 6 0", "OK 6") == ""
+    expect headings(hear_of("CORRECT iviron 3 +2", "OK 6")).sorted() == [
+      "MATCH amen iviron 2-5 cost=0 rows=4",
+      "WITHDRAW amen iviron 2-5",
+      "WITHDRAW beat iviron 2-5",
+    ]
+  })
+}
+
+test "a renamed manuscript stays unfinished or finished, and a near match goes on waiting" {
+  with_scholar(() => {
+    expect hear_of("NOTES draft 1 0 +3 +2 -1", "OK 4") == ""
+    expect hear_of("RENAME draft lavra", "OK 4") == ""
+    expect headings(hear_of("FINISH lavra", "OK 4")) == ["MATCH amen lavra 2-4 cost=1 rows=4"]
+    expect headings(hear_of("RENAME lavra Λαύρα", "OK 4")).sorted()
+      == ["MATCH amen Λαύρα 2-4 cost=1 rows=4", "WITHDRAW amen lavra 2-4"]
+    expect send("scribe", "NOTES Λαύρα 5 0") == "ERR finished"
+  })
+}
+
+// Each of the two manuscripts ends up with a match, under a name that it didn't begin with.
+fn type_and_rename_two_manuscripts() {
+  check_replies("scribe", [
+    ("NOTES ivrion 1 0 +3 +2:2 -1 -2:2", "OK 5"),
+    ("RENAME ivrion iviron", "OK 5"),
+    ("NOTES iviron 6 0", "OK 6"),
+    ("CORRECT iviron 3 +2", "OK 6"),
+    ("NOTES draft 1 0 +3 +2 -1", "OK 4"),
+    ("RENAME draft lavra", "OK 4"),
+    ("FINISH lavra", "OK 4"),
+    ("RENAME lavra Λαύρα", "OK 4"),
+  ])
+
+  _ = receive("scholar")
+}
+
+test "a rename that's refused is told why, and scholars hear nothing of it" {
+  with_scholar(() => {
+    type_and_rename_two_manuscripts()
+    check_replies("scribe", [
+      ("RENAME iviron Λαύρα", "ERR exists"),
+      ("RENAME iviron iviron", "ERR exists"),
+      ("RENAME nowhere iviron", "ERR missing"),
+      ("RENAME iviron", "ERR arguments"),
+      ("RENAME iviron a b", "ERR arguments"),
+      ("RENAME iviron {"a".repeat(129)}", "ERR name"),
+      ("NOTES t 1 +1 +1", "OK 2"),
+      ("ERASE t 1", "OK 0"),
+      ("RENAME iviron t", "ERR exists"),
+      ("RENAME t version=x u", "ERR number"),
+      ("RENAME t version=1 u", "ERR stale 2"),
+      ("RENAME t version=1 iviron", "ERR stale 2"),
+      ("RENAME t version=2 u", "OK 0"),
+      ("READ iviron 1", "OK 6 0 +3 +2 -1 -2:2 0"),
+      ("READ Λαύρα 1", "OK 4 0 +3 +2 -1"),
+    ])
+
+    expect send("scholar", "PING") == "OK"
+  })
+}
+
+test "a freed name can be used again, and a crash undoes no rename" {
+  with_scholar(() => {
+    type_and_rename_two_manuscripts()
+    check_replies("scribe", [("NOTES ivrion 1 -1 -1", "OK 2"), ("READ ivrion 1", "OK 2 -1 -1")])
+    expect headings(hear_of("RENAME Λαύρα lavra", "OK 4")).sorted()
+      == ["MATCH amen lavra 2-4 cost=1 rows=4", "WITHDRAW amen Λαύρα 2-4"]
 
     kill()
     start([])
@@ -1047,8 +1074,6 @@ type Session {
   is_finished: Bool = false,
   restarts: Int = 0,
 }
-
-fn written(notes: [Note]) -> Text { notes.map(note => format_note(note)).join(" ") }
 
 fn number_in(word: Str) -> Int { word.to_int() else panic("{word} isn't a number") }
 

@@ -1,36 +1,31 @@
 // These tests run the real main on a simulated network, disk and clock.
-import random
 import tasks
 import server/scenarios {
   checkpoint, close, kill, power_loss, send_sigterm, set_disk_fault, start, wait, write_bytes,
 }
-import ./library { Write }
-import ./model { matches_in, random_melody, RhythmSample }
-import ./names { Name }
 import ./notes { format_note, Note }
-import ./phrases { Phrase }
 
 with scenarios
 
-fn with_server(scenario: fn()) {
+pub fn with_server(scenario: fn()) {
   scenarios.run(main, settings: ["--listen", "127.0.0.1:8090"], scenario)
 }
 
 // Sends a line on the named connection, which stays open, and returns the lines that come back.
-fn send(connection: Str, line: Str) -> Text {
+pub fn send(connection: Str, line: Str) -> Text {
   write_bytes(connection, "{line}\n", 10s).bytes().utf8_lossy().trim_end()
 }
 
-fn receive(connection: Str) -> Text {
+pub fn receive(connection: Str) -> Text {
   write_bytes(connection, "", 1s).bytes().utf8_lossy().trim_end()
 }
 
-fn check_replies(connection: Str, exchanges: [(Str, Str)]) {
+pub fn check_replies(connection: Str, exchanges: [(Str, Str)]) {
   for (request, reply) in exchanges { expect send(connection, request) == reply }
 }
 
 // Sends a scribe's request, and returns all that the scholar is sent for it, without asking.
-fn hear_of(request: Str, reply: Str) -> Text {
+pub fn hear_of(request: Str, reply: Str) -> Text {
   expect send("scribe", request) == reply
   heard = receive("scholar")
   expect send("scholar", "PING") == "OK"
@@ -38,19 +33,19 @@ fn hear_of(request: Str, reply: Str) -> Text {
 }
 
 // Leaves out the rows of each alignment.
-fn headings(text: Str) -> List<Text> {
+pub fn headings(text: Str) -> List<Text> {
   text.lines().filter(line => not line.starts_with(" ")).map(line => copy line)
 }
 
 // Returns each of one phrase's notices as a line, with semicolons between its rows.
-fn notices_of(phrase: Str, text: Str) -> List<Text> {
+pub fn notices_of(phrase: Str, text: Str) -> List<Text> {
   text.replace("\n  ", "; ")
     .lines()
     .filter(line => line.words().get(1) == phrase)
     .map(line => copy line)
 }
 
-fn written(notes: [Note]) -> Text { notes.map(note => format_note(note)).join(" ") }
+pub fn written(notes: [Note]) -> Text { notes.map(note => format_note(note)).join(" ") }
 
 // ## Scribes
 
@@ -370,115 +365,6 @@ test "nobody is told of a version until it's on disk" {
     wait(5m)
     expect (receive("first"), receive("again")) == ("OK 1", "ERR stale 2")
   })
-}
-
-// A manuscript as a plain list, which answers a write as README.md says.
-type Draft {
-  melody: List<Note> = [],
-  is_finished: Bool = false,
-  version: Int = 0,
-  is_begun: Bool = false,
-}
-
-type Letter { name: Name, line: Text, version: Int?, write: Write }
-
-// `others` has the drafts under every other name.
-fn Draft.answer(edit self, letter: Letter, edit others: Map<Name, Draft>) -> Text {
-  if letter.version is some(version) and version != @version { return "ERR stale {@version}" }
-  if not @is_begun and letter.write is not :append(_, _) { return "ERR missing" }
-  match letter.write {
-    :append(at, added) => {
-      if @is_finished { return "ERR finished" }
-      if at != @melody.size { return "ERR next {@melody.size + 1}" }
-      @melody.extend(added)
-      @is_begun = true
-    }
-    :correct(at, corrected) => {
-      if at + corrected.size > @melody.size { return "ERR number" }
-      for i, note in corrected { @melody[at + i] = note }
-    }
-    :erase(at) => {
-      if at > @melody.size { return "ERR number" }
-      @melody.truncate(at)
-      @is_finished = false
-    }
-    :finish => @is_finished = true
-    :rename(new_name) => {
-      if new_name == letter.name { return "ERR exists" }
-      edit renamed = others.get_or_insert(new_name, Draft {})
-      if renamed.is_begun { return "ERR exists" }
-      renamed = Draft { ..self, version: max(@version, renamed.version) + 1 }
-      self = Draft { version: @version + 1 }
-      return "OK {renamed.melody.size}"
-    }
-  }
-
-  @version += 1
-  "OK {@melody.size}"
-}
-
-// Most letters are for the draft's version, but some are for the next one, or have none.
-fn Draft.random_letter(self, name: Name, new_names: [Name], edit rng: random.Rng) -> Letter {
-  version = [some(@version), @version, @version, @version + 1, none][rng.below(5)]
-  start = if version is some(it) { "{name} version={it}" } else { "{name}" }
-  (size, at, sung) = (@melody.size, rng.below(@melody.size + 1), random_melody(edit rng, 2))
-  (line, write) = match rng.below(5 + new_names.size) {
-    0 | 1 => ("NOTES {start} {size + 1} {written(sung)}", Write.append(size, sung))
-    2 => ("CORRECT {start} {at + 1} {written(sung)}", Write.correct(at, sung))
-    3 => ("ERASE {start} {at + 1}", Write.erase(at))
-    4 => ("FINISH {start}", Write.finish)
-    choice => ("RENAME {start} {new_names[choice - 5]}", Write.rename(new_names[choice - 5]))
-  }
-
-  Letter { name, line, version, write }
-}
-
-// The writes are to `names`, and rename manuscripts only to `new_names`.
-fn check_late_writes(seed: u32, names: [Name], new_names: [Name]) {
-  with_server(() => {
-    var rng = random.new(seed), letters = List<Letter>()
-    var drafts = Map.of(names, name => (name, Draft {}))
-    for run in 0..2 {
-      (scribe, scholar) = ("scribe-{run}", "scholar-{run}")
-      expect send(scholar, "FOLLOW p 0 +1").starts_with("OK")
-      for _ in 0..12 * names.size {
-        // Either the newest letter arrives, or any of them does, perhaps not for the first time.
-        name = names[rng.below(names.size)]
-        letters.push(drafts[name].random_letter(name, new_names, edit rng))
-        letter = letters[if rng.below(2) == 0 { letters.size - 1 } else { rng.below(letters.size) }]
-        var addressed = drafts.swap_remove(letter.name) else panic("each name has a draft")
-        reply = addressed.answer(letter, edit drafts)
-        drafts[letter.name] = addressed
-        expect send(scribe, letter.line) == reply
-
-        for shown, draft in drafts {
-          notes = "OK {draft.melody.size} {written(draft.melody)}".trim_end()
-          expect send(scribe, "VERSION {shown}\nREAD {shown} 1").lines()
-            == ["OK {draft.version}", if draft.is_begun { notes } else { "ERR missing" }]
-        }
-
-        heard = send(scholar, "PING")
-        expect heard == "OK" or reply.starts_with("OK")
-      }
-
-      power_loss()
-      start([])
-    }
-  })
-}
-
-test "however late or often writes arrive, each takes effect only on the version that it's for" (
-  seed: u32,
-) {
-  set_time_limit(120s)
-  check_late_writes(seed, ["a"], [])
-}
-
-test "late writes keep to their versions as manuscripts are renamed and names are reused" (
-  seed: u32,
-) {
-  set_time_limit(120s)
-  check_late_writes(seed, ["a", "b", "c"], ["a", "b", "c"])
 }
 
 // ## Scholars
@@ -1058,173 +944,5 @@ test "nobody is told of a rename until it's on disk" {
     expect receive("scribe") == "OK 1"
     expect headings(receive("scholar")).sorted()
       == ["MATCH p b 1-1 cost=0 rows=1", "WITHDRAW p a 1-1"]
-  })
-}
-
-// ## A whole session
-
-type Action = append | correct | erase | finish | lose_power
-type Actions = List<Action> where it.size <= 12
-
-// One manuscript as a plain list, and the (start, end, cost) of each match that the scholar holds.
-type Session {
-  phrase: Phrase,
-  melody: List<Note> = [],
-  held: List<(Int, Int, Int)> = [],
-  is_finished: Bool = false,
-  restarts: Int = 0,
-}
-
-fn number_in(word: Str) -> Int { word.to_int() else panic("{word} isn't a number") }
-
-fn Session.has_rhythm(self) -> Bool { @phrase.steps[0].length is not :unstated }
-
-fn Session.follow(edit self) {
-  prices = @phrase.prices
-  var options = "ornament={prices.ornament} missing={prices.missing} altered={prices.altered}"
-  if @has_rhythm() { options.add(" rhythm={prices.rhythm}") }
-  steps = @phrase.steps.map(step => step.format()).join(" ")
-  @held.clear()
-  @hear(send("scholar-{@restarts}", "FOLLOW p {@phrase.tolerance} {options} {steps}"))
-}
-
-// Sends a scribe's request, which `melody` already shows, and hears what comes of it.
-fn Session.write(edit self, request: Str) {
-  expect send("scribe-{@restarts}", request) == "OK {@melody.size}"
-  @hear(send("scholar-{@restarts}", "PING"))
-}
-
-fn Session.hear(edit self, text: Str) {
-  lines = text.lines()
-  for at, line in lines {
-    if line == "OK" or line.starts_with(" ") { continue }
-    words = line.words().list()
-    (first, last) = words[3].cut('-')
-    (start, end) = (number_in(first) - 1, number_in(last else ""))
-    if words[..3] == ["WITHDRAW", "p", "a"] {
-      _ = @held.remove(@held.find_where(it => (it.0, it.1) == (start, end)) else panic("not held"))
-      continue
-    }
-
-    expect words[..3] == ["MATCH", "p", "a"]
-    expect @held.all(it => it.1 <= start or end <= it.0)
-    (cost, rows) =
-      (number_in(words[4].trim_prefix("cost=")), number_in(words[5].trim_prefix("rows=")))
-    @check_rows(lines[at + 1..at + 1 + rows], start, end, cost)
-    @held.push((start, end, cost))
-  }
-}
-
-// Checks an alignment from its text alone, as a scholar could.
-fn Session.check_rows(self, rows: [Str], start: Int, end: Int, cost: Int) {
-  var position = start, steps = List<Text>(), gap = 0, total = 0
-  for at, row in rows {
-    [number, note, step, kind, price] = row.words().list()[..] else panic("a row has five words")
-    if note != "." {
-      expect (number, note) == ("{position + 1}", format_note(@melody[position]))
-      gap += @melody[position].step
-      position += 1
-    }
-
-    if step != "." {
-      steps.push(step)
-      gap -= number_in(step.cut(':').0)
-    }
-
-    prices = @phrase.prices
-    expect (kind, number_in(price)) == match (note, step) {
-      (".", _) => ("missing", prices.missing)
-      (_, ".") => ("ornament", prices.ornament)
-      _ => match (gap == 0, if @has_rhythm() { charge_for(rows, at) } else { none }) {
-        (true, none) => ("same", 0)
-        (false, none) => ("altered", prices.altered)
-        (true, some(charge)) => (charge, prices.rhythm)
-        (false, some(charge)) => ("altered+{charge}", prices.altered + prices.rhythm)
-      }
-    }
-
-    if note != "." and step != "." { gap = 0 }
-    total += number_in(price)
-  }
-
-  expect position == end and steps == @phrase.steps.map(step => step.format())
-  expect total == cost and cost <= @phrase.tolerance
-}
-
-// Says whether the pair in that row should be charged as "shorter" or "longer".
-fn charge_for(rows: [Str], at: Int) -> Text? {
-  [_, note, step, ..] = rows[at].words().list()[..] else panic("a row has five words")
-  if step.ends_with(":*") { return none }
-
-  from = rows[..at].find_last_where(row => not row.contains(" . ")) else 0
-  to = at + 1 + (rows[at + 1..].find_where(row => not row.contains(" . ")) else rows.size - at - 1)
-  beside = rows[from..to].join("\n")
-  if beats_in(note) < beats_in(step) and not beside.contains("ornament") { return "shorter" }
-  if beats_in(note) > beats_in(step) and not beside.contains("missing") { return "longer" }
-  none
-}
-
-fn beats_in(note: Str) -> F64 {
-  (above, below) = (note.cut(':').1 else "1").cut('/')
-  F64(number_in(above)) / F64(number_in(below else "1"))
-}
-
-fn Session.act(edit self, action: Action, edit rng: random.Rng) {
-  (size, at) = (@melody.size, rng.below(@melody.size + 1))
-  match action {
-    :append => {
-      if @is_finished {
-        expect send("scribe-{@restarts}", "NOTES a {size + 1} 0") == "ERR finished"
-        return
-      }
-
-      held = copy @held
-      added = random_melody(edit rng, 1 + rng.below(20))
-      @melody.extend(added)
-      @write("NOTES a {size + 1} {written(added)}")
-      expect held.all(it => @held.has(it))
-    }
-    :correct => if at < size {
-      corrected = random_melody(edit rng, min(3, size - at))
-      for i, note in corrected { @melody[at + i] = note }
-      @write("CORRECT a {at + 1} {written(corrected)}")
-    }
-    :erase => {
-      @melody.truncate(at)
-      @is_finished = false
-      @write("ERASE a {at + 1}")
-    }
-    :finish => {
-      @is_finished = true
-      @write("FINISH a")
-    }
-    :lose_power => {
-      held = @held.sorted()
-      power_loss()
-      start([])
-      @restarts += 1
-      @follow()
-      expect @held == held
-    }
-  }
-}
-
-test "a scholar who reads the notices ends with the model's matches, despite power failures" (
-  sample: RhythmSample,
-  actions: Actions,
-  seed: u32,
-) {
-  set_time_limit(120s)
-  phrase = sample.each_phrase()
-  with_server(() => {
-    var rng = random.new(seed), session = Session { phrase }
-    session.follow()
-    session.melody = random_melody(edit rng, 55)  // A page ends at 64.
-    session.write("NOTES a 1 {written(session.melody)}")
-    for action in actions + [:finish] { session.act(action, edit rng) }
-
-    expect session.held.sorted() == matches_in(session.phrase, session.melody)
-    expect send("reader", "READ a 1")
-      == "OK {session.melody.size} {written(session.melody.first_items(256))}".trim_end()
   })
 }

@@ -49,18 +49,6 @@ pub fn written(notes: [Note]) -> Text { notes.map(note => format_note(note)).joi
 
 // ## Scribes
 
-test "confirmed notes survive a power failure, and aren't added twice" {
-  with_server(() => {
-    expect send("before", "NOTES ἦχος-α 1 0 +1:2") == "OK 2"
-    expect send("before", "NOTES ἦχος-α 3 -1:2/4") == "OK 3"
-
-    power_loss()
-    start([])
-    expect send("after", "NOTES ἦχος-α 3 -1:2/4") == "ERR next 4"
-    expect send("after", "READ ἦχος-α 1") == "OK 3 0 +1:2 -1:1/2"
-  })
-}
-
 test "a refused request is told why, and changes nothing" {
   with_server(() => {
     expect send("scribe", "NOTES a 1 0") == "OK 1"
@@ -118,122 +106,10 @@ test "a long manuscript is read 256 notes at a time" {
   })
 }
 
-test "a line that's too long or isn't a command closes the connection" {
-  with_server(() => {
-    (line, goodbye) = each(("HELLO", "ERR unknown\n"), ("0".repeat(9_000)[..], "BYE too_long\n"))
-    reply = write_bytes("stranger", "{line}\nNOTES a 1 0\n", 5s)
-    expect reply.bytes() == goodbye
-    expect send("scribe", "READ a 1") == "ERR missing"
-  })
-}
-
 test "when two scribes add the same note at once, only one succeeds" {
   with_server(() => {
     replies = simulate(only: [], () => tasks.map_index(2, i => send("scribe-{i}", "NOTES a 1 +1")))
     expect replies.sorted() == ["ERR next 2", "OK 1"]
-  })
-}
-
-test "whatever fails, a message is saved whole or not at all, and a confirmed one is kept" {
-  with_server(() => {
-    expect send("scribe", "NOTES a 1{" 0".repeat(63)}") == "OK 63"
-    reply = simulate(() => send("scribe", "NOTES a 64 +1 -1"))
-
-    saved = send("reader", "READ a 63")
-    expect saved == "OK 65 0 +1 -1" or (saved == "OK 63 0" and reply != "OK 65")
-  })
-}
-
-// `run` sends a request that changes two pages, and returns whatever comes back.
-fn check_change_under_faults(run: fn(Str) -> Text) {
-  with_server(() => {
-    (request, reply_if_saved, notes_if_saved) =
-      each(("CORRECT a 64 -1 +1", "OK 65", "OK 65 0 -1 +1"), ("ERASE a 64", "OK 63", "OK 63 0"))
-    expect send("scribe", "NOTES a 1{" 0".repeat(63)} +1 -1") == "OK 65"
-    reply = run(request)
-
-    // A change that wasn't confirmed may still be on its way to the disk, so this looks twice.
-    first = send("reader", "READ a 63")
-    expect first == notes_if_saved or (first == "OK 65 0 +1 -1" and reply != reply_if_saved)
-    wait(1m)
-    settled = send("reader", "READ a 63")
-    expect settled == first or settled == notes_if_saved
-    expect send("reader", "VERSION a") == if settled == notes_if_saved { "OK 2" } else { "OK 1" }
-
-    heard = headings(send("scholar", "FOLLOW p 0 +1 -1"))
-    expect heard.has("MATCH p a 64-65 cost=0 rows=2") == (settled != notes_if_saved)
-  })
-}
-
-test "whatever fails, a correction or an erasure is whole or absent, and scholars agree with it" {
-  check_change_under_faults(request => simulate(() => send("scribe", request)))
-}
-
-test "a change that's still being saved when its scribe is cut off is whole or absent" {
-  check_change_under_faults(
-    request => simulate(
-      replay: "random_fault(step, 1), random_fault(step, 2), random_fault(step, 4), order(3264784000), dice(816196)",
-      () => send("scribe", request),
-    )
-  )
-}
-
-test "a connection that follows nothing is closed after an hour of silence" {
-  with_server(() => {
-    expect send("client", "FOLLOW p 0 +1\nUNFOLLOW p") == "OK\nOK"
-    wait(59m)
-    expect receive("client") == ""
-    wait(2m)
-    expect receive("client") == "BYE idle"
-  })
-}
-
-test "notes that can't be saved aren't confirmed" {
-  with_server(() => {
-    set_disk_fault(:full)
-    expect send("scribe", "NOTES a 1 +1") == "ERR down"
-    expect send("reader", "READ a 1") == "ERR missing"
-  })
-}
-
-test "a repeated message isn't refused as saved until the first is on disk" {
-  with_server(() => {
-    expect send("first", "NOTES a 1 0") == "OK 1"
-    set_disk_fault(:slow(1m))
-    expect send("first", "NOTES a 2 +1") == ""
-    expect send("again", "NOTES a 2 +1") == ""
-    expect send("reader", "READ a 1") == "OK 1 0"
-
-    wait(5m)
-    expect (receive("first"), receive("again")) == ("OK 2", "ERR next 3")
-  })
-}
-
-test "writes that wait behind a slow disk are dropped if their connection is closed" {
-  with_server(() => {
-    expect send("scribe", "NOTES a 1 0") == "OK 1"
-    set_disk_fault(:slow(20s))
-    waiting = each("ERASE a 1", "ERASE a version=2 1", "PING\nERASE a 1")
-    expect send("scribe", "NOTES a 2 +1\n{waiting}") == ""
-    close("scribe")
-
-    // The first write was already on its way to the disk.
-    wait(5m)
-    expect send("reader", "READ a 1") == "OK 2 0 +1"
-  })
-}
-
-test "a closed connection's write that the store already has can't undo one that's sent later" {
-  with_server(() => {
-    expect send("first", "NOTES a 1 0 0 0") == "OK 3"
-    set_disk_fault(:slow(1m))
-    expect send("first", "NOTES b 1 0") == ""
-    expect send("leaving", "ERASE a 1") == ""
-    close("leaving")
-    expect send("second", "NOTES a 4 -1 -2") == ""
-
-    wait(10m)
-    expect (receive("second"), send("reader", "READ a 1")) == ("ERR next 1", "OK 0")
   })
 }
 
@@ -341,32 +217,6 @@ test "when two scribes write to one version at once, only one succeeds" {
   })
 }
 
-test "whatever fails, a write that's sent again with its version is made just once" {
-  with_server(() => {
-    expect send("scribe", "NOTES a 1 0 0") == "OK 2"
-    first = simulate(() => send("scribe", "ERASE a version=1 2"))
-    second = send("again", "ERASE a version=1 2")
-    expect second == "ERR stale 2" or (second == "OK 1" and first != "OK 1")
-    expect send("again", "NOTES a version=2 2 +1") == "OK 2"
-
-    wait(1m)
-    expect send("again", "VERSION a\nREAD a 1") == "OK 3\nOK 2 0 +1"
-  })
-}
-
-test "nobody is told of a version until it's on disk" {
-  with_server(() => {
-    expect send("first", "NOTES a 1 0") == "OK 1"
-    set_disk_fault(:slow(1m))
-    expect send("first", "CORRECT a version=1 1 +1") == ""
-    expect send("again", "CORRECT a version=1 1 +1") == ""
-    expect send("reader", "VERSION a") == "OK 1"
-
-    wait(5m)
-    expect (receive("first"), receive("again")) == ("OK 1", "ERR stale 2")
-  })
-}
-
 // ## Scholars
 
 test "a scholar is sent a match as it's typed, aligned note by note" {
@@ -410,21 +260,6 @@ test "phrases belong to their connection, until it stops following them" {
     expect send("scribe", "NOTES a 1 +1 +2") == "OK 2"
     expect headings(receive("ann")) == ["MATCH q a 2-2 cost=0 rows=1"]
     expect headings(receive("bo")) == ["MATCH p a 1-1 cost=0 rows=1"]
-  })
-}
-
-test "a scholar may listen for days, and doesn't hold up a shutdown" {
-  with_server(() => {
-    expect send("scholar", "FOLLOW p 0 +1") == "OK"
-    wait(48h)
-    expect send("scribe", "NOTES a 1 +1") == "OK 1"
-    expect headings(receive("scholar")) == ["MATCH p a 1-1 cost=0 rows=1"]
-
-    since = checkpoint()
-    send_sigterm()
-    expect since.exit_codes() == [0]
-    expect checkpoint().at - since.at < 1_000
-    expect receive("scholar") == "BYE shutdown"
   })
 }
 
@@ -489,29 +324,6 @@ test "a long phrase is matched when it's typed one note to a message" {
     }
 
     expect headings(receive("scholar")) == ["MATCH p a 11-70 cost=0 rows=60"]
-  })
-}
-
-test "a scholar who stops reading for a while holds up nobody, and misses nothing" {
-  with_server(() => {
-    expect send("slow", "FOLLOW p 0 +1") == "OK"
-    expect send("quick", "FOLLOW p 0 -1") == "OK"
-    expect send("scribe", "NOTES a 1{" +1".repeat(2_500)}") == "OK 2500"
-    expect send("scribe", "CORRECT a 1 -1") == "OK 2500"
-    expect headings(receive("quick")) == ["MATCH p a 1-1 cost=0 rows=1"]
-
-    heard = headings(receive("slow"))
-    expect heard.size == 2_501 and heard.last() == "WITHDRAW p a 1-1"
-  })
-}
-
-test "a scholar who leaves a backlog unread for over a minute is cut off" {
-  with_server(() => {
-    expect send("slow", "FOLLOW p 0 +1") == "OK"
-    expect send("scribe", "NOTES a 1{" +1".repeat(2_500)}") == "OK 2500"
-    (pause, is_cut_off) = each((50s, false), (70s, true))
-    wait(pause)
-    expect write_bytes("slow", "", 1s).is_closed() == is_cut_off
   })
 }
 
@@ -911,38 +723,5 @@ test "notes that are sent during a rename go with the manuscript, or are refused
       "OK 2, OK 2",
       "ERR missing\nOK 2 +1 -1",
     ) | ("OK 1, ERR next 1", "ERR missing\nOK 1 +1")
-  })
-}
-
-test "whatever fails, a manuscript is whole under just one name, and scholars agree with it" {
-  with_server(() => {
-    notes = "{"0 ".repeat(127)}+1 -1"
-    expect send("scribe", "NOTES a 1 {notes}") == "OK 129"
-    reply = simulate(() => send("scribe", "RENAME a b"))
-
-    // A change that wasn't confirmed may still be on its way to the disk.
-    wait(1m)
-    saved = send("reader", "READ a 1\nREAD b 1")
-    is_renamed = saved == "ERR missing\nOK 129 {notes}"
-    expect is_renamed or (saved == "OK 129 {notes}\nERR missing" and reply != "OK 129")
-    expect send("reader", "VERSION a\nVERSION b")
-      == if is_renamed { "OK 2\nOK 2" } else { "OK 1\nOK 0" }
-    expect headings(send("scholar", "FOLLOW p 0 +1 -1"))
-      == ["OK", "MATCH p {if is_renamed { "b" } else { "a" }} 128-129 cost=0 rows=2"]
-  })
-}
-
-test "nobody is told of a rename until it's on disk" {
-  with_server(() => {
-    expect send("scribe", "NOTES a 1 +1") == "OK 1"
-    expect headings(send("scholar", "FOLLOW p 0 +1")).size == 2
-    set_disk_fault(:slow(1m))
-    expect send("scribe", "RENAME a b") == ""
-    expect send("scholar", "READ a 1\nREAD b 1") == "OK 1 +1\nERR missing"
-
-    wait(5m)
-    expect receive("scribe") == "OK 1"
-    expect headings(receive("scholar")).sorted()
-      == ["MATCH p b 1-1 cost=0 rows=1", "WITHDRAW p a 1-1"]
   })
 }

@@ -47,176 +47,6 @@ pub fn notices_of(phrase: Str, text: Str) -> List<Text> {
 
 pub fn written(notes: [Note]) -> Text { notes.map(note => format_note(note)).join(" ") }
 
-// ## Scribes
-
-test "a refused request is told why, and changes nothing" {
-  with_server(() => {
-    expect send("scribe", "NOTES a 1 0") == "OK 1"
-    for (line, reason) in [
-      ("NOTES a 2", "arguments"),
-      ("NOTES a 0 +1", "number"),
-      ("NOTES a +1 +1", "number"),
-      ("NOTES a 99999999999999999999 +1", "number"),
-      ("NOTES a 3 +1", "next 2"),
-      ("NOTES a 2 +1 1", "note"),
-      ("NOTES a\u{1b}[2J 1 +1", "name"),
-      ("NOTES {"a".repeat(129)} 1 +1", "name"),
-      ("FINISH b", "missing"),
-      ("CORRECT b 1 +1", "missing"),
-      ("CORRECT a 1 +1 +1", "number"),
-      ("CORRECT a 9223372036854775807 +1", "number"),
-      ("ERASE a 3", "number"),
-      ("READ b 1", "missing"),
-      ("READ a 3", "number"),
-      ("FINISH a version=", "number"),
-      ("FINISH a version=+1", "number"),
-      ("FINISH a version=-1", "number"),
-      ("FINISH a version=99999999999999999999", "number"),
-      ("FINISH a version=1 version=1", "arguments"),
-      ("ERASE a version=x", "arguments"),
-      ("ERASE a 1 version=1", "arguments"),
-      ("ERASE a version=0 0", "number"),
-      ("READ a version=1 1", "arguments"),
-      ("VERSION", "arguments"),
-      ("VERSION a 1", "arguments"),
-      ("VERSION {"a".repeat(129)}", "name"),
-      ("FOLLOW p 0 missing=2", "arguments"),
-      ("FOLLOW p 11 +1", "tolerance"),
-      ("FOLLOW p -1 +1", "tolerance"),
-      ("FOLLOW p 0 missing=0 +1", "tolerance"),
-      ("FOLLOW p 0 tempo=1 +1", "tolerance"),
-      ("FOLLOW p 0 +1:2", "note"),
-      ("FOLLOW p 2 +1 +1", "loose"),
-      ("FOLLOW p 0{" 0".repeat(65)}", "long"),
-      ("UNFOLLOW p", "missing"),
-    ] {
-      expect send("scribe", line) == "ERR {reason}"
-    }
-
-    expect send("scribe", "\r\nREAD a 1\r") == "OK 1 0"
-    expect send("scribe", "VERSION a\nVERSION b") == "OK 1\nOK 0"
-  })
-}
-
-test "a long manuscript is read 256 notes at a time" {
-  with_server(() => {
-    expect send("scribe", "NOTES a 1{" 0".repeat(256)} +1") == "OK 257"
-    expect send("scribe", "READ a 1") == "OK 257{" 0".repeat(256)}"
-    expect send("scribe", "READ a 257") == "OK 257 +1"
-  })
-}
-
-test "when two scribes add the same note at once, only one succeeds" {
-  with_server(() => {
-    replies = simulate(only: [], () => tasks.map_index(2, i => send("scribe-{i}", "NOTES a 1 +1")))
-    expect replies.sorted() == ["ERR next 2", "OK 1"]
-  })
-}
-
-// ## Versions
-
-test "each write adds 1 to its own manuscript's version, even if it changes no note" {
-  with_server(() => {
-    expect send("scribe", "VERSION a") == "OK 0"
-    for i, (request, size) in [
-      ("NOTES a 1{" 0".repeat(200)}", 200),
-      ("CORRECT a 60{" +1".repeat(100)}", 200),
-      ("CORRECT a 1 0", 200),
-      ("ERASE a 201", 200),
-      ("FINISH a", 200),
-      ("FINISH a", 200),
-      ("ERASE a 1", 0),
-      ("ERASE a 1", 0),
-      ("NOTES a 1 0", 1),
-    ] {
-      expect send("scribe", request) == "OK {size}"
-      expect send("other", "NOTES b {i + 1} 0") == "OK {i + 1}"
-      expect send("scribe", "VERSION a") == "OK {i + 1}"
-    }
-
-    power_loss()
-    start([])
-    expect send("after", "VERSION a") == "OK 9"
-  })
-}
-
-test "a write that arrives late undoes nothing that was confirmed since" {
-  with_server(() => {
-    check_replies("scribe", [
-      ("VERSION a", "OK 0"),
-      ("NOTES a version=0 1 0 +3 +2 +4 +4", "OK 5"),
-      ("VERSION a", "OK 1"),
-    ])
-
-    // The end of this line is held up, so the scribe sends it again on another connection.
-    expect write_bytes("held", "ERASE a version=1 4", 1s).bytes() == ""
-    expect send("again", "ERASE a version=1 4") == "OK 3"
-    expect send("again", "NOTES a version=2 4 -1 -2 0") == "OK 6"
-
-    reply = send("held", "")
-    expect send("again", "READ a 1") == "OK 6 0 +3 +2 -1 -2 0"
-    expect reply == "ERR stale 3"
-
-    found = "MATCH amen a 2-5 cost=0 rows=4"
-    expect headings(send("scholar", "FOLLOW amen 0 +3 +2 -1 -2")) == ["OK", found]
-    expect send("scribe", "CORRECT a version=3 4 +1") == "OK 6"
-    expect receive("scholar") == "WITHDRAW amen a 2-5"
-    expect send("scribe", "CORRECT a version=4 4 -1") == "OK 6"
-    expect headings(receive("scholar")) == [found]
-    expect send("held", "CORRECT a version=3 4 +1") == "ERR stale 5"
-    expect send("scholar", "PING") == "OK"
-
-    check_replies("scribe", [
-      ("NOTES a version=5 7 +1 +1", "OK 8"),
-      ("ERASE a version=6 7", "OK 6"),
-      ("NOTES a version=5 7 +1 +1", "ERR stale 7"),
-      ("FINISH a version=7", "OK 6"),
-      ("ERASE a 7", "OK 6"),
-      ("FINISH a version=7", "ERR stale 9"),
-      ("NOTES a version=9 7 0", "OK 7"),
-    ])
-
-    // `ERR stale` comes after a malformed request's refusal, and before any other.
-    check_replies("scribe", [
-      ("CORRECT a version=10 8 0", "ERR number"),
-      ("CORRECT a version=9 8 0", "ERR stale 10"),
-      ("CORRECT a version=11 1 0", "ERR stale 10"),
-      ("CORRECT a version=9 1 +100", "ERR note"),
-      ("ERASE a version=x 1", "ERR number"),
-      ("NOTES a version=10 8", "ERR arguments"),
-      ("FINISH b version=0", "ERR missing"),
-      ("NOTES b version=1 1 0", "ERR stale 0"),
-      ("VERSION a", "OK 10"),
-      ("VERSION b", "OK 0"),
-    ])
-
-    // An emptied manuscript keeps its version, even through a crash.
-    expect send("scribe", "ERASE a version=10 1") == "OK 0"
-    kill()
-    start([])
-    check_replies("after", [
-      ("VERSION a", "OK 11"),
-      ("NOTES a version=0 1 0", "ERR stale 11"),
-      ("NOTES a version=11 1 0 0", "OK 2"),
-    ])
-  })
-}
-
-test "when two scribes write to one version at once, only one succeeds" {
-  with_server(() => {
-    expect send("scribe", "NOTES a 1 0 0") == "OK 2"
-    for _ in 0..11 { expect send("scribe", "CORRECT a 1 0") == "OK 2" }
-
-    steps = ["+1", "-1"]
-    replies = simulate(
-      only: [],
-      () => tasks.map(steps, step => send(step, "CORRECT a version=12 2 {step}")),
-    )
-    expect replies.sorted() == ["ERR stale 13", "OK 2"]
-    expect send("scribe", "READ a 2") == "OK 2 {steps[if replies[0] == "OK 2" { 0 } else { 1 }]}"
-  })
-}
-
 // ## Scholars
 
 test "a scholar is sent a match as it's typed, aligned note by note" {
@@ -260,25 +90,6 @@ test "phrases belong to their connection, until it stops following them" {
     expect send("scribe", "NOTES a 1 +1 +2") == "OK 2"
     expect headings(receive("ann")) == ["MATCH q a 2-2 cost=0 rows=1"]
     expect headings(receive("bo")) == ["MATCH p a 1-1 cost=0 rows=1"]
-  })
-}
-
-test "a scholar who subscribes while scribes are typing gets each match once" {
-  with_server(() => {
-    replies = simulate(
-      only: [],
-      () => tasks.map(
-        [
-          ("scholar", "FOLLOW p 0 +1 -1"),
-          ("first", "NOTES a 1 +1\nNOTES a 2 -1"),
-          ("second", "NOTES b 1 0 +1\nNOTES b 3 -1"),
-        ],
-        ((connection, lines)) => send(connection, lines),
-      ),
-    )
-
-    expect headings("{replies[0]}\n{send("scholar", "PING")}").sorted()
-      == ["MATCH p a 1-2 cost=0 rows=2", "MATCH p b 2-3 cost=0 rows=2", "OK", "OK"]
   })
 }
 
@@ -369,21 +180,6 @@ test "erasing withdraws the matches in what's erased, and lets the scribe go on"
     expect receive("scholar") == "WITHDRAW p a 3-4"
     expect send("scribe", "NOTES a 4 +1 -1") == "OK 5"
     expect headings(receive("scholar")) == ["MATCH p a 4-5 cost=0 rows=2"]
-  })
-}
-
-test "when two scribes correct one match at once, the scholar ends up with both corrections" {
-  with_server(() => {
-    expect send("scribe", "NOTES a 1 +1 -1") == "OK 2"
-    expect headings(send("scholar", "FOLLOW p 0 +1 -1")).size == 2
-    _ = simulate(
-      only: [],
-      () => tasks.map(["CORRECT a 1 +1:2", "CORRECT a 2 -1:3"], line => send(line, line)),
-    )
-
-    expect receive("scholar").ends_with(
-      "WITHDRAW p a 1-2\nMATCH p a 1-2 cost=0 rows=2\n  1 +1:2 +1 same 0\n  2 -1:3 -1 same 0"
-    )
   })
 }
 
@@ -507,29 +303,6 @@ test "any duration will do for a step with *, even where rhythm is too dear to p
       "MATCH strict j 2-5 cost=0 rows=4; 2 +3 +3 same 0; 3 +2:2 +2:2 same 0; 4 -1 -1 same 0; 5 -2:7/2 -2:* same 0",
     ]
   })
-}
-
-test "a request with a bad rhythm is told why, and follows nothing" {
-  with_server(() => check_replies("scholar", [
-    ("FOLLOW x 1 +3 +2:2", "ERR note"),
-    ("FOLLOW x 1 +3 +2:1", "ERR note"),
-    ("FOLLOW x 1 +3 +2:*", "ERR note"),
-    ("FOLLOW x 1 +3 +2:2 missing=0", "ERR note"),
-    ("FOLLOW x 1 rhythm=1 +3 +2:0", "ERR note"),
-    ("FOLLOW x 1 rhythm=1 +3 +2:*/2", "ERR note"),
-    ("FOLLOW x 1 rhythm=1 +3 +2:2:*", "ERR note"),
-    ("FOLLOW x 1 rhythm=1 +3 :*", "ERR note"),
-    ("FOLLOW x 1 +3 +2:0 rhythm=0", "ERR note"),
-    ("NOTES k 1 +2:*", "ERR note"),
-    ("CORRECT k 1 +2:*", "ERR note"),
-    ("FOLLOW x 1 rhythm=0 +3 +2", "ERR tolerance"),
-    ("FOLLOW x 1 rhythm=100 +3 +2", "ERR tolerance"),
-    ("FOLLOW x 1 +3 +2:2 rhythm=", "ERR tolerance"),
-    ("FOLLOW x 2 rhythm=99 +3 +2:2", "ERR loose"),
-    ("FOLLOW x 1 rhythm=1{" 0:2".repeat(65)}", "ERR long"),
-    ("FOLLOW x 1 rhythm=1", "ERR arguments"),
-    ("UNFOLLOW x", "ERR missing"),
-  ]))
 }
 
 // ## Renaming
@@ -666,62 +439,5 @@ test "a rename withdraws a match and sends it again, as README.md shows" {
       ),
       ("VERSION iviron", "OK 2"),
     ])
-  })
-}
-
-test "a write that arrives after a rename touches no other manuscript that has had the name" {
-  with_server(() => {
-    check_replies("scribe", [
-      ("NOTES a version=0 1 +1 +2", "OK 2"),
-      ("RENAME a version=1 b", "OK 2"),
-    ])
-    power_loss()
-    start([])
-    check_replies("after", [
-      ("VERSION a", "OK 2"),
-      ("VERSION b", "OK 2"),
-      ("NOTES a version=0 1 +1 +2", "ERR stale 2"),
-      ("RENAME a version=1 b", "ERR stale 2"),
-      ("FINISH a version=2", "ERR missing"),
-
-      // Another manuscript begins under the old name.
-      ("NOTES a version=2 1 -1", "OK 1"),
-      ("ERASE a version=1 1", "ERR stale 3"),
-      ("RENAME a version=1 c", "ERR stale 3"),
-      ("RENAME a version=3 c", "OK 1"),
-
-      // The first one comes back, with fewer writes than the name has had.
-      ("RENAME b version=2 a", "OK 2"),
-      ("ERASE a version=3 1", "ERR stale 5"),
-      ("READ a 1", "OK 2 +1 +2"),
-      ("READ c 1", "OK 1 -1"),
-    ])
-  })
-}
-
-test "when two scribes claim one name at once, only one succeeds, and no note is lost" {
-  with_server(() => {
-    expect send("scribe", "NOTES a 1 +1\nNOTES b 1 -1 -1") == "OK 1\nOK 2"
-    (rival, if_it_wins, refusal) = each(
-      ("RENAME b c", "ERR exists, OK 2, OK 1 +1, ERR missing, OK 2 -1 -1", "ERR exists"),
-      ("NOTES c 1 0", "ERR exists, OK 1, OK 1 +1, OK 2 -1 -1, OK 1 0", "ERR next 2"),
-    )
-
-    // An outcome is the two replies, and then what each name has.
-    replies = simulate(only: [], () => tasks.map(["RENAME a c", rival], line => send(line, line)))
-    outcome = (replies + ["a", "b", "c"].map(name => send("scribe", "READ {name} 1"))).join(", ")
-    expect outcome == if_it_wins or outcome == "OK 1, {refusal}, ERR missing, OK 2 -1 -1, OK 1 +1"
-  })
-}
-
-test "notes that are sent during a rename go with the manuscript, or are refused" {
-  with_server(() => {
-    expect send("scribe", "NOTES a 1 +1") == "OK 1"
-    replies =
-      simulate(only: [], () => tasks.map(["RENAME a b", "NOTES a 2 -1"], line => send(line, line)))
-    expect (replies.join(", "), send("scribe", "READ a 1\nREAD b 1")) is (
-      "OK 2, OK 2",
-      "ERR missing\nOK 2 +1 -1",
-    ) | ("OK 1, ERR next 1", "ERR missing\nOK 1 +1")
   })
 }

@@ -13,6 +13,15 @@ test "a line that's too long or isn't a command closes the connection" {
   })
 }
 
+test "a line in lower case, or one that isn't UTF-8, isn't a command" {
+  with_server(() => {
+    line = each(concat(["ping"]), concat(["NOTES ", [0xFF], " 1 0"]))
+    reply = write_bytes("stranger", concat([line, "\nNOTES a 1 0\n"]), 5s)
+    expect reply.bytes() == "ERR unknown\n" and reply.is_closed()
+    expect send("scribe", "READ a 1") == "ERR missing"
+  })
+}
+
 test "a connection that follows nothing is closed after an hour of silence" {
   with_server(() => {
     expect send("client", "FOLLOW p 0 +1\nUNFOLLOW p") == "OK\nOK"

@@ -1,8 +1,28 @@
 // What a scholar is sent as a melody is typed, corrected and erased.
 import server/scenarios
-import ../main { headings, receive, send, with_server }
+import ../main { check_replies, headings, receive, send, with_server }
 
 with scenarios
+
+test "a match is sent and then withdrawn, as README.md's first example shows" {
+  with_server(() => {
+    check_replies("client", [
+      ("FOLLOW amen 1 +3 +2 -1 -2", "OK"),
+      ("NOTES iviron 1 0 +3 +1:1/2", "OK 3"),
+    ])
+
+    expect send("client", "NOTES iviron 4 +1:1/2 -1 -2:2 0").lines() == [
+      "OK 7",
+      "MATCH amen iviron 2-6 cost=1 rows=5",
+      "  2 +3 +3 same 0",
+      "  3 +1:1/2 . ornament 1",
+      "  4 +1:1/2 +2 same 0",
+      "  5 -1 -1 same 0",
+      "  6 -2:2 -2 same 0",
+    ]
+    expect send("client", "CORRECT iviron 5 +4") == "OK 7\nWITHDRAW amen iviron 2-6"
+  })
+}
 
 // ## Typing
 
@@ -137,5 +157,19 @@ test "erasing withdraws the matches in what's erased, and lets the scribe go on"
     expect receive("scholar") == "WITHDRAW p a 3-4"
     expect send("scribe", "NOTES a 4 +1 -1") == "OK 5"
     expect headings(receive("scholar")) == ["MATCH p a 4-5 cost=0 rows=2"]
+  })
+}
+
+test "reopening a finished manuscript withdraws the near match at its end" {
+  with_server(() => {
+    rows = "  2 +3 +3 same 0\n  3 +2 +2 same 0\n  4 -1 -1 same 0"
+    check_replies("client", [
+      ("FOLLOW amen 1 +3 +2 -1 -2", "OK"),
+      ("NOTES a 1 0 +3 +2 -1", "OK 4"),
+      ("FINISH a", "OK 4\nMATCH amen a 2-4 cost=1 rows=4\n{rows}\n  . . -2 missing 1"),
+      ("ERASE a 5", "OK 4\nWITHDRAW amen a 2-4"),
+      ("READ a 5", "OK 4"),
+      ("NOTES a 5 -2", "OK 5\nMATCH amen a 2-5 cost=0 rows=4\n{rows}\n  5 -2 -2 same 0"),
+    ])
   })
 }

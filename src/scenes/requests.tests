@@ -83,3 +83,26 @@ test "a long manuscript is read 256 notes at a time" {
     expect send("scribe", "READ a 257") == "OK 257 +1"
   })
 }
+
+test "names are compared byte by byte, even if they look the same" {
+  with_server(() => check_replies("client", [
+    ("NOTES iviron 1 +1", "OK 1"),
+    ("NOTES Iviron 1 -1", "OK 1"),
+    ("READ iviron 1", "OK 1 +1"),
+    ("READ IVIRON 1", "ERR missing"),
+    ("NOTES \u{3ac} 1 0", "OK 1"),
+    ("READ \u{3b1}\u{301} 1", "ERR missing"),
+  ]))
+}
+
+test "a 65th phrase is refused until another is no longer followed" {
+  with_server(() => {
+    for i in 1..=64 { expect send("client", "FOLLOW p{i} 0 +9") == "OK" }
+    check_replies("client", [
+      ("FOLLOW p65 0 +9", "ERR full"),
+      ("FOLLOW p1 0 +9", "ERR exists"),
+      ("UNFOLLOW p1", "OK"),
+      ("FOLLOW p65 0 +9", "OK"),
+    ])
+  })
+}

@@ -1,6 +1,6 @@
 // Phrases whose steps have durations.
 import server/scenarios
-import ../main { headings, hear_of, notices_of, send, with_server }
+import ../main { check_replies, headings, hear_of, notices_of, send, with_server }
 
 with scenarios
 
@@ -94,6 +94,24 @@ test "a note may be excused in one row and charged in the next, as README.md sho
       "  5 -1:2 -1 longer 1",
       "  6 -2:3 -2:* same 0",
     ]
+  })
+}
+
+test "a last note of the wrong duration is reported as missing, unless that costs more" {
+  with_server(() => {
+    rows = "  2 +3 +3 same 0\n  3 +2 +2 same 0\n  4 -1 -1 same 0"
+    check_replies("client", [
+      ("NOTES a 1 0 +3 +2 -1 -2", "OK 5"),
+      ("FINISH a", "OK 5"),
+      (
+        "FOLLOW amen 1 rhythm=1 +3 +2 -1 -2:2",
+        "OK\nMATCH amen a 2-4 cost=1 rows=4\n{rows}\n  . . -2:2 missing 1",
+      ),
+      (
+        "FOLLOW held 1 rhythm=1 missing=2 +3 +2 -1 -2:2",
+        "OK\nMATCH held a 2-5 cost=1 rows=4\n{rows}\n  5 -2 -2:2 shorter 1",
+      ),
+    ])
   })
 }
 

@@ -1,5 +1,30 @@
-// Why `changes_since` misses nothing.
+// Why what holds for each change to the library holds for any number of them.
 part of library
+
+pub proof fn new_library_is_valid() { claim Library {}.is_valid() }
+
+// A scholar may skip any number of revisions.
+pub proof fn follows_over_several_changes(first: Library, second: Library, third: Library) {
+  require second.is_valid(), third.is_valid(), second.follows(first), third.follows(second)
+  claim third.follows(first)
+}
+
+pub proof fn every_library_follows_nothing(library: Library) {
+  require library.is_valid()
+  claim nothing_yet().is_valid() and library.follows(nothing_yet())
+}
+
+// No version repeats, however many changes ago a scribe saw it.
+pub proof fn no_version_repeats_over_several_changes(
+  first: Library,
+  second: Library,
+  third: Library,
+) {
+  require second.repeats_no_version_of(first), third.repeats_no_version_of(second)
+  claim third.repeats_no_version_of(first)
+}
+
+// ## Why `changes_since` misses nothing
 
 spec fn Library.fits(self, change: Change, name: Name) -> Bool {
   change.size == @state_of(name).size and change.is_finished == @state_of(name).is_finished

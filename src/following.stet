@@ -211,13 +211,13 @@ pub fn Following.look(self, name: Name, library: Library) -> Findings {
         update.makes_right(library.reading(subscription.phrase, manuscript), @held(name, former))
       }
     } by {
-      versions = library.versions_since(earlier, manuscript)
+      melodies = library.melodies_since(earlier, manuscript)
       prove library.has_changed_by(earlier, manuscript, change)
-      prove change.describes(versions)
+      prove change.describes(melodies)
       prove every start in 0..=change.size {
         every end in start..=change.size {
           if library.notes(manuscript, start, end) returns notes {
-            notes == versions.now[start..end]
+            notes == melodies.now[start..end]
           }
         }
       }

@@ -7,7 +7,7 @@ import ./notes { Note }
 import ./phrases { Phrase }
 import ./refusal { Refusal }
 import ./shelves { Shelves }
-import ./tracking { Change, Versions }
+import ./tracking { Change, Melodies }
 import ./verdicts { Reading }
 
 part library/definitions, library/writes, proofs/library

@@ -109,19 +109,19 @@ pub spec fn are_within_tolerance(phrase: Phrase, matches: [Match]) -> Bool {
   every it in matches { match_cost(phrase, it.notes) <= phrase.tolerance }
 }
 
-// A manuscript as it was at the last rescan, and as it is now.
-pub spec data Versions { was: List<Note>, was_finished: Bool, now: List<Note> }
+// A manuscript's melody as it was at the last rescan, and as it is now.
+pub spec data Melodies { was: List<Note>, was_finished: Bool, now: List<Note> }
 
 // The change covers all that differs between the two.
-pub spec fn Change.describes(self, versions: Versions) -> Bool {
-  (was, now) = (versions.was, versions.now)
+pub spec fn Change.describes(self, melodies: Melodies) -> Bool {
+  (was, now) = (melodies.was, melodies.now)
   now.size == @size
     and @start <= was.size
     and was[..@start] == now[..@start]
     and (@end == @size
       or (was.size == @size
         and was[@end..] == now[@end..]
-        and versions.was_finished == @is_finished))
+        and melodies.was_finished == @is_finished))
 }
 
 // To a proof, this is none if the call doesn't return.
@@ -133,17 +133,17 @@ pub spec fn is_true_account(
   phrase: Phrase,
   held: [Match],
   change: Change,
-  versions: Versions,
+  melodies: Melodies,
   read: fn(Size, Size) -> List<Note>,
 ) -> Bool {
-  change.describes(versions)
+  change.describes(melodies)
     and are_right_matches(
-      Reading { phrase, melody: versions.was, is_whole: versions.was_finished },
+      Reading { phrase, melody: melodies.was, is_whole: melodies.was_finished },
       held,
     )
     and every start in 0..=change.size {
       every end in start..=change.size {
-        if answer_of(read, start, end) is some(notes) { notes == versions.now[start..end] }
+        if answer_of(read, start, end) is some(notes) { notes == melodies.now[start..end] }
       }
     }
 }
@@ -162,10 +162,10 @@ pub fn rescan(
   claim if succeeds { are_within_tolerance(phrase, result.matches) }
 
   // If the matches were right before the change, then they're right once the update is applied.
-  claim every versions: Versions {
-    if succeeds and is_true_account(phrase, held, change, versions, read) {
+  claim every melodies: Melodies {
+    if succeeds and is_true_account(phrase, held, change, melodies, read) {
       result.makes_right(
-        Reading { phrase, melody: versions.now, is_whole: change.is_finished },
+        Reading { phrase, melody: melodies.now, is_whole: change.is_finished },
         held,
       )
     }
@@ -175,23 +175,23 @@ pub fn rescan(
   first = held.partition_point(it => it.start < start)
   if held[..first].last() is some(kept) { start = max(start, kept.end()) }
 
-  prove every versions: Versions {
-    if is_true_account(phrase, held, change, versions, read) {
+  prove every melodies: Melodies {
+    if is_true_account(phrase, held, change, melodies, read) {
       start <= change.start
-        and is_done_up_to(reading_now(phrase, change, versions), held[..first], start)
+        and is_done_up_to(reading_now(phrase, change, melodies), held[..first], start)
     }
   } by {
-    earlier_matches_stay(phrase, held, change, versions, first, start)
+    earlier_matches_stay(phrase, held, change, melodies, first, start)
   }
 
   var matches = List<Match>(), end = change.start
   loop {
     decreases change.size - end
     invariant are_within_tolerance(phrase, matches)
-    invariant every versions: Versions {
-      if is_true_account(phrase, held, change, versions, read) {
+    invariant every melodies: Melodies {
+      if is_true_account(phrase, held, change, melodies, read) {
         start <= end <= change.size
-          and is_done_up_to(reading_now(phrase, change, versions), held[..first] + matches, start)
+          and is_done_up_to(reading_now(phrase, change, melodies), held[..first] + matches, start)
       }
     }
 
@@ -206,22 +206,22 @@ pub fn rescan(
       matches.push(Match { start: start + chosen.start, notes: melody[chosen.start..chosen.end] })
     }
 
-    prove every versions: Versions {
-      if is_true_account(phrase, held, change, versions, read) {
+    prove every melodies: Melodies {
+      if is_true_account(phrase, held, change, melodies, read) {
         is_done_up_to(
-          reading_now(phrase, change, versions),
+          reading_now(phrase, change, melodies),
           held[..first] + matches,
           start + choice.settled,
         )
           and (not is_at_end
-            or are_right_matches(reading_now(phrase, change, versions), held[..first] + matches))
+            or are_right_matches(reading_now(phrase, change, melodies), held[..first] + matches))
       }
     } by {
-      prove melody == versions.now[start..end]
+      prove melody == melodies.now[start..end]
       prove held[..first] + matches
         == held[..first] + earlier_matches + matches[earlier_matches.size..]
       batch_is_right(
-        reading_now(phrase, change, versions),
+        reading_now(phrase, change, melodies),
         held[..first] + earlier_matches,
         matches[earlier_matches.size..],
         start,
@@ -239,15 +239,15 @@ pub fn rescan(
     last = held.partition_point(it => it.start < start)
     is_inside_old_match = held[..last].last() is some(earlier) and earlier.end() > start
     if change.end <= start <= change.size - reach(phrase) and not is_inside_old_match {
-      prove every versions: Versions {
-        if is_true_account(phrase, held, change, versions, read) {
+      prove every melodies: Melodies {
+        if is_true_account(phrase, held, change, melodies, read) {
           are_right_matches(
-            reading_now(phrase, change, versions),
+            reading_now(phrase, change, melodies),
             held[..first] + matches + held[last..],
           )
         }
       } by {
-        later_matches_stay(phrase, held, change, versions, held[..first] + matches, last, start)
+        later_matches_stay(phrase, held, change, melodies, held[..first] + matches, last, start)
       }
 
       return Update { first, last, matches }

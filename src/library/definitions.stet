@@ -1,7 +1,7 @@
 // What the pages stand for, in the terms that the library's claims use. None of this is compiled.
 part of library
 
-// ## Melodies
+// ## Manuscripts
 
 pub spec fn Library.state_of(self, name: Name) -> Manuscript {
   @manuscripts.row(name) else not_begun
@@ -93,9 +93,9 @@ spec fn Library.is_newer(self, name: Name, number: Int, revision: Int) -> Bool {
 // A new phrase starts from here.
 pub spec fn nothing_yet() -> Library { Library { revision: 0 } }
 
-pub spec fn Library.versions_since(self, earlier: Library, name: Name) -> Versions {
+pub spec fn Library.melodies_since(self, earlier: Library, name: Name) -> Melodies {
   former = @shelves.former_name(earlier.shelves, name)
-  Versions {
+  Melodies {
     was: earlier.melody(former),
     was_finished: earlier.state_of(former).is_finished,
     now: @melody(name),
@@ -107,7 +107,7 @@ pub spec fn Library.versions_since(self, earlier: Library, name: Name) -> Versio
 pub spec fn Library.has_changed_by(self, earlier: Library, name: Name, change: Change?) -> Bool {
   is_finished = @state_of(name).is_finished
   match change {
-    some(it) => it.describes(@versions_since(earlier, name)) and it.is_finished == is_finished
+    some(it) => it.describes(@melodies_since(earlier, name)) and it.is_finished == is_finished
     none => @shelves.former_name(earlier.shelves, name) == name
       and @melody(name) == earlier.melody(name)
       and is_finished == earlier.state_of(name).is_finished

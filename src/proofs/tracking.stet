@@ -1,12 +1,12 @@
 // Why `rescan` leaves just the right matches.
 part of tracking
 
-spec fn reading_before(phrase: Phrase, versions: Versions) -> Reading {
-  Reading { phrase, melody: versions.was, is_whole: versions.was_finished }
+spec fn reading_before(phrase: Phrase, melodies: Melodies) -> Reading {
+  Reading { phrase, melody: melodies.was, is_whole: melodies.was_finished }
 }
 
-spec fn reading_now(phrase: Phrase, change: Change, versions: Versions) -> Reading {
-  Reading { phrase, melody: versions.now, is_whole: change.is_finished }
+spec fn reading_now(phrase: Phrase, change: Change, melodies: Melodies) -> Reading {
+  Reading { phrase, melody: melodies.now, is_whole: change.is_finished }
 }
 
 // `matches` is right as far as `position`, and a search can begin there.
@@ -35,20 +35,20 @@ proof fn nothing_waits_out_of_reach(reading: Reading, start: Int, end: Int) {
 proof fn change_is_out_of_reach(
   phrase: Phrase,
   change: Change,
-  versions: Versions,
+  melodies: Melodies,
   start: Int,
   end: Int,
 ) {
-  spec was = reading_before(phrase, versions)
-  spec now = reading_now(phrase, change, versions)
+  spec was = reading_before(phrase, melodies)
+  spec now = reading_now(phrase, change, melodies)
 
-  require change.describes(versions), start + reach(phrase) <= change.start
+  require change.describes(melodies), start + reach(phrase) <= change.start
 
   claim now.verdict(start, end) == was.verdict(start, end)
   claim now.verdict(start, end) is not :waiting
   claim now.verdict(start, end) is :rejected or end <= change.start
 
-  // Both versions go on from the same beginning, in which the verdict was already final.
+  // Both melodies go on from the same beginning, in which the verdict was already final.
   prove was.up_to(change.start) == now.up_to(change.start)
   nothing_waits_out_of_reach(now.up_to(change.start), start, min(end, change.start + 1))
   verdicts.verdict_is_final(was, change.start, start, end)
@@ -59,15 +59,15 @@ proof fn earlier_matches_stay(
   phrase: Phrase,
   held: [Match],
   change: Change,
-  versions: Versions,
+  melodies: Melodies,
   first: Int,
   position: Int,
 ) {
-  spec was = reading_before(phrase, versions)
-  spec now = reading_now(phrase, change, versions)
+  spec was = reading_before(phrase, melodies)
+  spec now = reading_now(phrase, change, melodies)
   spec limit = max(change.start - reach(phrase), 0)
 
-  require change.describes(versions), are_right_matches(was, held)
+  require change.describes(melodies), are_right_matches(was, held)
   require 0 <= first <= held.size,
     every i in 0..held.size { (i < first) == (held[i].start < limit) }
   require position
@@ -86,7 +86,7 @@ proof fn earlier_matches_stay(
         and (now.verdict(start, end) is :rejected or end <= change.start)
     }
   } by {
-    change_is_out_of_reach(phrase, change, versions, start, end)
+    change_is_out_of_reach(phrase, change, melodies, start, end)
   }
 
   prove has_chosen_between(now, held[..first], 0, limit)
@@ -147,15 +147,15 @@ proof fn later_matches_stay(
   phrase: Phrase,
   held: [Match],
   change: Change,
-  versions: Versions,
+  melodies: Melodies,
   done: [Match],
   last: Int,
   position: Int,
 ) {
-  spec was = reading_before(phrase, versions)
-  spec now = reading_now(phrase, change, versions)
+  spec was = reading_before(phrase, melodies)
+  spec now = reading_now(phrase, change, melodies)
 
-  require change.describes(versions),
+  require change.describes(melodies),
     are_right_matches(was, held),
     is_done_up_to(now, done, position)
   require change.end <= position <= change.size - reach(phrase)
@@ -186,7 +186,7 @@ proof fn later_matches_stay(
   prove every start in position..change.size {
     every end in 0..=change.size { now.verdict(start, end) == was.verdict(start, end) }
   } by {
-    // Both versions are clear here, and have the same notes from here on.
+    // Both melodies are clear here, and have the same notes from here on.
     verdicts.earlier_notes_are_ignored(now, position, start, end)
     verdicts.earlier_notes_are_ignored(was, position, start, end)
   }

@@ -81,13 +81,16 @@ pub fn Library.new() -> Library { Library {} }
 
 // ## Reading
 
+// Unlike `manuscript`, this has an answer for a name that's free.
+fn Library.entry(self, name: Name) -> Manuscript { @manuscripts.get(name) else not_begun }
+
 pub fn Library.manuscript(self, name: Name) -> Manuscript {
-  found = @manuscripts.get(name) else not_begun
+  found = @entry(name)
   if found.is_free { fail Refusal.missing }
   found
 }
 
-pub fn Library.version(self, name: Name) -> Int { (@manuscripts.get(name) else not_begun).version }
+pub fn Library.version(self, name: Name) -> Int { @entry(name).version }
 
 // Returns the notes from `start` up to `end`, all of which have to exist.
 pub fn Library.notes(self, name: Name, start: Size, end: Size) -> List<Note> {

@@ -120,3 +120,13 @@ test "a page counts as lost once it's rewritten or removed, however often, and a
   _ = library.append("a", 320, scale(0, 640))
   expect library.pages_lost_since(earlier) == 8
 }
+
+test "an erasure needs memory for the pages that it removes, and none if it would be refused" {
+  var library = Library.new()
+  _ = library.append("a", 0, scale(0, 640))
+  expect library.bytes_to_erase("a", each(some(1), none), 0) == 10 * 285
+  expect library.bytes_to_erase("a", none, 320) == 5 * 285
+  expect library.bytes_to_erase("a", none, each(640, 641, 9_000)) == 0
+  expect library.bytes_to_erase("a", 2, 0) == 0
+  expect library.bytes_to_erase("b", none, 0) == 0
+}

@@ -135,8 +135,8 @@ fn carry_out(
   request: Request,
 ) -> Text {
   bytes = match request {
-    :write(name, version, write) => database.state().bytes_to_write(name, version, write)
-    else => 0
+    :write(name, version, :erase(at)) => database.state().bytes_to_erase(name, version, at)
+    else => 0  // No other request needs enough to matter.
   }
 
   memory.with_room(bytes, () => {

@@ -33,8 +33,7 @@ pub fn Library.write(edit self, name: Name, version: Int?, write: Write) -> Size
     }
   }
 
-  if version is some(given) and given != @version(name) { fail Refusal.stale(@version(name)) }
-
+  @check_version(name, version)
   match write {
     :append(position, added) => @append(name, position, added)
     :correct(position, corrected) => @correct(name, position, corrected)
@@ -44,16 +43,8 @@ pub fn Library.write(edit self, name: Name, version: Int?, write: Write) -> Size
   }
 }
 
-// About how much memory the store needs for a write that removes pages, by measurement. It keeps
-// several copies of each one's key until the change is saved. Other writes are too short to matter.
-pub fn Library.bytes_to_write(self, name: Name, version: Int?, write: Write) -> Int {
-  :erase(position) = write else return 0
-  manuscript = @manuscripts.get(name) else not_begun
-  if position > manuscript.size or (version is some(given) and given != manuscript.version) {
-    return 0
-  }
-
-  (manuscript.size - position) / page_size * (280 + 5 * @shelves.shelf_of(name).size)
+fn Library.check_version(self, name: Name, version: Int?) {
+  if version is some(given) and given != @version(name) { fail Refusal.stale(@version(name)) }
 }
 
 // Adds notes at the end of a manuscript, or begins a new one, and returns its new size. The scribe
@@ -78,7 +69,7 @@ pub fn Library.append(edit self, name: Name, position: Size, added: [Note]) -> S
 
   claim if fails { identical(self, old self) and not (fails Refusal.stale(_)) }
 
-  manuscript = @manuscripts.get(name) else not_begun
+  manuscript = @entry(name)
   if manuscript.is_finished { fail Refusal.finished }
   if position != manuscript.size { fail Refusal.next(manuscript.size + 1) }
 
@@ -166,9 +157,7 @@ pub fn Library.erase(edit self, name: Name, position: Size) -> Size {
   claim succeeds == ((old self).has(name) and position <= (old self).state_of(name).size)
   claim if fails { identical(self, old self) and not (fails Refusal.stale(_)) }
 
-  size = @manuscript(name).size
-  if position > size { fail Refusal.number }
-
+  size = position + @notes_to_erase(name, position)
   (shelf, last) = (@shelves.shelf_of(name), position / page_size)
   for removed in last + 1..size / page_size + 1 {
     invariant identical(@manuscripts, old @manuscripts) and @revision == old @revision
@@ -189,6 +178,23 @@ pub fn Library.erase(edit self, name: Name, position: Size) -> Size {
   @put_page(name, last, @page(name, last)[..position % page_size])
   @put_next_version(name, position, is_finished: false)
   position
+}
+
+fn Library.notes_to_erase(self, name: Name, position: Size) -> Size {
+  Size.of(@manuscript(name).size - position) else fail Refusal.number
+}
+
+// About how much memory the store needs for an erasure, by measurement. It keeps several copies of
+// each removed page's key until the change is saved. An erasure that would be refused needs none.
+pub fn Library.bytes_to_erase(self, name: Name, version: Int?, position: Size) -> Int {
+  erased = {
+    @check_version(name, version)
+    @notes_to_erase(name, position)
+  } catch Refusal(_) {
+    return 0
+  }
+
+  erased / page_size * (280 + 5 * @shelves.shelf_of(name).size)
 }
 
 // Says that no notes will follow, so that matches near the end needn't wait. Returns the size.
@@ -244,7 +250,7 @@ pub fn Library.rename(edit self, name: Name, new_name: Name) -> Size {
   claim if fails { identical(self, old self) and not (fails Refusal.stale(_)) }
 
   manuscript = @manuscript(name)
-  target = @manuscripts.get(new_name) else not_begun
+  target = @entry(new_name)
   if not target.is_free { fail Refusal.exists }
   if not @manuscripts.has(new_name) and @pages.size() >= max_pages { fail Refusal.full }
 

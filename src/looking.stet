@@ -6,7 +6,7 @@ import server/listener { Connection, EndReason }
 import server/slots
 import ./following { Findings, Following }
 import ./library { database }
-import ./memory { Holder, Holders }
+import ./memory { Holder, Usage }
 import ./names { Name }
 import ./phrases { Phrase }
 import ./presence { Presence }
@@ -86,7 +86,7 @@ fn in_queue(
 fn compute(holder: Holder, following: Following, name: Name, cpu_time: Duration) -> Findings? {
   start = cpu_micros()
   while has_time_left(start, cpu_time) and not tasks.is_canceled() {
-    findings = memory.as_search(search => {
+    findings = memory.as_run(run => {
       library = database.state()
       tasks.cancel_when(
         // The runtime takes turns between sources, and runs any one source's work in order.
@@ -94,10 +94,8 @@ fn compute(holder: Holder, following: Following, name: Name, cpu_time: Duration)
           holder.to_int(),
           () => cores.compute(() => following.look(name, library)),
         ),
-        () => memory.make_room_while(holder, () => {
-          if database.state().pages_lost_since(library) > max_old_pages {
-            Holders.mark_outdated(search)
-          }
+        () => memory.watch_growth(holder, () => {
+          if database.state().pages_lost_since(library) > max_old_pages { Usage.mark_outdated(run) }
 
           has_time_left(start, cpu_time)
         }),

@@ -33,7 +33,7 @@ fn main() {
   system.private_file_modes()
   options = cli.read<Options>("broker")
   data: Path = options.data?.path() else "data"
-  with saved_state.Store = database.open_in(data), memory.Holders = memory.Ledger() {
+  with saved_state.Store = database.open_in(data), memory.Usage = memory.Ledger() {
     database.upkeep().run(() => serve(options.listen))
   }
 }

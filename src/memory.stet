@@ -18,109 +18,120 @@ const check_interval = 5ms
 // The process's use of memory is sampled, so it takes this long to show what has been freed.
 const sample_delay = 30ms
 
-// Identifies a connection, and wakes it when it's chosen.
+// Identifies a connection, and wakes it when it's chosen to be reset.
 pub type Holder = tasks.Notify
 
-pub shared port Holders = Ledger {
+// Identifies one run of a search, and stops it when it's woken.
+pub type Run = tasks.Notify
+
+// ## Who could free memory
+
+pub shared port Usage = Ledger {
   record,
+  forget_holder,
   choose_largest,
   is_chosen,
   mark_outdated,
-  restart_outdated,
-  forget_search,
+  stop_outdated,
+  forget_run,
 }
-
-// Identifies one run of a search, and stops it when it's woken.
-pub type Search = tasks.Notify
 
 pub type Ledger {
   // The bytes that each connection holds or is about to, if that's more than `per_connection`.
   held: Map<Holder, Int> = Map(),
 
-  // The searches that keep many old pages, and whether each has been told to stop.
-  outdated: Map<Search, Bool> = Map(),
+  // The runs that keep many old pages, and whether each has been told to stop.
+  outdated: Map<Run, Bool> = Map(),
 
   chosen: Holder? = none,
   last_freed: MonotonicTime = MonotonicTime.distant_past(),
 }
 
+// What came of looking for a connection to reset.
+type Relief =
+  | chosen   // One has just been chosen.
+  | awaited  // Memory is being freed already, and that may be enough.
+  | nobody   // No connection holds much.
+
 pub fn Ledger.new() -> Ledger { Ledger {} }
 
 fn Ledger.record(edit self, holder: Holder, bytes: Int) {
-  if bytes > per_connection {
-    @held[holder] = bytes
-  } else if @held.swap_remove(holder) is not none {
-    @last_freed = Clock.monotonic()
-    if @chosen == holder { @chosen = none }
-  }
+  if bytes > per_connection { @held[holder] = bytes } else { @forget_holder(holder) }
 }
 
-// Chooses one at a time, since that may free enough. Returns false if there's nobody to choose.
-fn Ledger.choose_largest(edit self) -> Bool {
-  is_freeing = @chosen is not none or @outdated.any((_, is_stopping) => is_stopping)
-  if is_freeing or Clock.monotonic() - @last_freed < sample_delay { return true }
+fn Ledger.forget_holder(edit self, holder: Holder) {
+  if @held.swap_remove(holder) is none { return }
+  @last_freed = Clock.monotonic()
+  if @chosen == holder { @chosen = none }
+}
 
-  largest = @held.entry_list().max_by(it => it.value)?.key else return false
+fn Ledger.choose_largest(edit self) -> Relief {
+  is_freeing = @chosen is not none or @outdated.any((_, is_stopping) => is_stopping)
+  if is_freeing or Clock.monotonic() - @last_freed < sample_delay { return :awaited }
+
+  largest = @held.entry_list().max_by(it => it.value)?.key else return :nobody
   @chosen = largest
   largest.wake_all()
-  true
+  :chosen
 }
 
 fn Ledger.is_chosen(self, holder: Holder) -> Bool { @chosen == holder }
 
-fn Ledger.mark_outdated(edit self, search: Search) { _ = @outdated.get_or_insert(search, false) }
+fn Ledger.mark_outdated(edit self, run: Run) { _ = @outdated.get_or_insert(run, false) }
 
-fn Ledger.restart_outdated(edit self) {
-  for search in @outdated.keys() {
-    @outdated[search] = true
-    search.wake_all()
+fn Ledger.stop_outdated(edit self) {
+  for run in @outdated.keys() {
+    @outdated[run] = true
+    run.wake_all()
   }
 }
 
-fn Ledger.forget_search(edit self, search: Search) {
-  if @outdated.swap_remove(search) is not none { @last_freed = Clock.monotonic() }
+fn Ledger.forget_run(edit self, run: Run) {
+  if @outdated.swap_remove(run) is not none { @last_freed = Clock.monotonic() }
 }
 
-unique type SearchEntry { search: Search } cleanup Holders.forget_search(search)
+unique type HolderEntry { holder: Holder } cleanup Usage.forget_holder(holder)
 
-unique type Entry { holder: Holder } cleanup Holders.record(holder, 0)
+unique type RunEntry { run: Run } cleanup Usage.forget_run(run)
 
 // Runs a connection's work, and resets the connection if it's chosen.
 pub fn as_holder<E>(serve: fn(Holder) fails E) {
-  entry = Entry { holder: tasks.Notify.new() }
+  entry = HolderEntry { holder: tasks.Notify.new() }
   holder = entry.holder
   tasks.cancel_when(
     () => serve(holder),
     () => {
-      if holder.wait_until(forever, () => Holders.is_chosen(holder)) { out_of_memory() }
+      if holder.wait_until(forever, () => Usage.is_chosen(holder)) { out_of_memory() }
     },
   )
 }
 
-// Runs a search. Once it has called `Holders.mark_outdated`, it's canceled if memory runs short.
-pub fn as_search<R: Any, E>(run: fn(Search) -> R fails E) -> R {
-  entry = SearchEntry { search: tasks.Notify.new() }
-  tasks.cancel_on_wake(entry.search, () => run(entry.search))
+// Runs a search once. After `Usage.mark_outdated`, it's canceled if memory runs short.
+pub fn as_run<R: Any, E>(search: fn(Run) -> R fails E) -> R {
+  entry = RunEntry { run: tasks.Notify.new() }
+  tasks.cancel_on_wake(entry.run, () => search(entry.run))
 }
 
-// Waits until there's room for `bytes` more, or no connection is left that could free much.
-pub fn make_room(holder: Holder, bytes: Int = 0) {
+// ## Making room
+
+// Waits until there's room for `bytes` more, or no connection is left that could free much. The
+// bytes count against `payer`, if there is one, so that it may be the one to be reset.
+pub fn make_room(payer: Holder?, bytes: Int = 0) {
   // This is done just once, or a scribe who keeps rewriting could put off a reset for ever.
-  if is_short(bytes) { Holders.restart_outdated() }
+  if is_short(bytes) { Usage.stop_outdated() }
   loop {
-    Holders.record(holder, bytes_held() + bytes)
+    if payer is some(holder) { Usage.record(holder, bytes_held() + bytes) }
     if not wait_if_short(bytes) { return }
   }
 }
 
 // Runs a write that needs `bytes` for a moment. Those don't count against its connection, so the
 // room comes from whoever holds the most, and is kept clear until the write has taken it.
-pub fn with_room<R: Any, E>(bytes: Int, write: fn() -> R fails E) -> R {
+pub fn lend_to_write<R: Any, E>(bytes: Int, write: fn() -> R fails E) -> R {
   needed = bytes - margin() / 2
   if needed <= 0 { return write() }
 
-  if is_short(needed) { Holders.restart_outdated() }
-  while wait_if_short(needed) {}
+  make_room(payer: none, needed)
   before = bytes_held()
   tasks.cancel_when(write, () => {
     var taken = 0
@@ -130,18 +141,20 @@ pub fn with_room<R: Any, E>(bytes: Int, write: fn() -> R fails E) -> R {
   })
 }
 
-// Returns true if there was no room for `bytes` more, and it has waited a little for some.
-fn wait_if_short(bytes: Int) -> Bool {
-  is_short(bytes) and Holders.choose_largest() and tasks.sleep(check_interval) is :woke
-}
-
 // Keeps making room for a search that runs beside it, and for the copy of its result.
-pub fn make_room_while(holder: Holder, may_go_on: fn() -> Bool) {
+pub fn watch_growth(holder: Holder, may_go_on: fn() -> Bool) {
   before = bytes_held()
   while tasks.sleep(check_interval) is :woke and may_go_on() {
     make_room(holder, max(bytes_held() - before, 0))
   }
 }
+
+// Returns true if there was no room for `bytes` more, and it has waited a little for some.
+fn wait_if_short(bytes: Int) -> Bool {
+  is_short(bytes) and Usage.choose_largest() is not :nobody and tasks.sleep(check_interval) is :woke
+}
+
+// ## Measuring
 
 // This includes a search that's under way.
 fn bytes_held() -> Int {

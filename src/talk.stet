@@ -139,7 +139,7 @@ fn carry_out(
     else => 0  // No other request needs enough to matter.
   }
 
-  memory.with_room(bytes, () => {
+  memory.lend_to_write(bytes, () => {
     client.check(edit connection)  // This comes after every wait.
     respond(edit following, request)
   })

@@ -5,8 +5,8 @@ import tasks
 import server/listener { Connection, EndReason }
 import server/slots
 import ./following { Findings, Following }
-import ./library { database }
-import ./memory { Holder, Usage }
+import ./library { database, Library }
+import ./memory { Holder, Run, Usage }
 import ./names { Name }
 import ./phrases { Phrase }
 import ./presence { Presence }
@@ -18,6 +18,16 @@ const quick_search = 30ms
 // A search that keeps no more old pages than this isn't the cause of a shortage of memory.
 const max_old_pages = 256
 
+// A search for what has changed for one of a connection's phrases.
+type Search { holder: Holder, following: read Following, name: read Name }
+
+type Outcome =
+  | found(Findings)
+  | no_slot      // Its queue was full.
+  | out_of_time  // It needed more CPU time than it was given.
+  | start_again  // It was stopped so as to let go of its old pages.
+  | canceled
+
 // The search stops, and the connection ends, if the client leaves meanwhile.
 pub fn look(
   edit connection: Connection,
@@ -28,36 +38,40 @@ pub fn look(
 ) -> Findings {
   claim if succeeds { result.are_for(following.phrase(name)) }
 
-  findings = tasks.cancel_when_with(
+  outcome = tasks.cancel_when_with(
     edit connection,
-    () => look_in_turn(holder, following, name),
+    () => Search { holder, following, name }.run_in_turn(),
     (edit it) => client.watch(edit it),
   )
-  findings else fail if tasks.is_canceled() { EndReason.draining } else { EndReason.closed }
+  match take outcome {
+    :found(findings) => findings
+    else => fail if tasks.is_canceled() { EndReason.draining } else { EndReason.closed }
+  }
 }
 
-// Only about one long search for each core runs at a time in each queue. If its queue is full, a
-// search is tried briefly, and starts again in its turn if that wasn't enough.
-fn look_in_turn(holder: Holder, following: Following, name: Name) -> Findings? {
-  (width, helpers) = (width_of(following.phrase(name)), max(runtime.read(:helpers) else 0, 1))
-  (queue, count) = if following.is_new(name) {
-    ("new {width}", cores.count())
-  } else {
-    ("behind {width}", helpers)
-  }
+// ## Taking turns
 
-  in_queue(queue, count, 0s, () => compute(holder, following, name, forever))
-    else in_queue(
-      "quick {width}",
-      helpers,
-      forever,
-      () => compute(holder, following, name, quick_search),
-    )
-    else in_queue(queue, count, forever, () => compute(holder, following, name, forever))
+type Queue = new | behind | quick
+
+// How many searches of one width run at a time.
+//
+// Searches run on the runtime's helper threads. It has one for each processor, or none if there's
+// only one processor or very little memory. `cores.count()` is the same by default, but STET_CORES
+// sets it, and a low STET_MEMORY lowers it. So those settings limit new phrases, which each search
+// the whole library, while the searches that notices are waiting for may use every thread.
+fn Queue.slots(self) -> Int {
+  match self {
+    :new => cores.count()
+    :behind | :quick => max(runtime.read(:helpers) else 0, 1)
+  }
 }
 
 // Roughly how much work a note can take, as a power of ten. Each width has its own queues, so that
 // a narrow phrase doesn't wait even while a crowd of wide ones are each tried briefly.
+//
+// `find_anchors` starts at each note, and reads on for about as many notes as the phrase has steps.
+// If the tolerance pays for d differences, then about d + 1 alignments reach each of those, and
+// each can go on in about d + 1 ways.
 fn width_of(phrase: Phrase) -> Size {
   prices = phrase.prices
   differences = phrase.tolerance / min(prices.ornament, min(prices.missing, prices.altered))
@@ -69,48 +83,69 @@ fn width_of(phrase: Phrase) -> Size {
   }
 }
 
-// Runs `count` searches at a time. Returns none if `search` does, or if its turn doesn't come
-// within `timeout`.
-fn in_queue(
-  queue: Str,
-  count: Int,
-  timeout: Duration,
-  search: fn() -> Findings? fails TooManyMatches,
-) -> Findings? {
+// If its queue is full, a search is tried briefly. If that isn't enough, it waits for its turn.
+fn Search.run_in_turn(self) -> Outcome {
+  queue = if @following.is_new(@name) { Queue.new } else { :behind }
+  at_once = @run_in(queue, timeout: 0s, cpu_time: forever)
+  if at_once is not :no_slot { return at_once }
+
+  briefly = @run_in(:quick, timeout: forever, cpu_time: quick_search)
+  if briefly is not :out_of_time { return briefly }
+
+  @run_in(queue, timeout: forever, cpu_time: forever)
+}
+
+// Waits up to `timeout` for a slot, and keeps it however often the search has to start again.
+fn Search.run_in(self, queue: Queue, timeout: Duration, cpu_time: Duration) -> Outcome {
+  (key, count) = ("{queue.name} {width_of(@following.phrase(@name))}", queue.slots())
+
   // A tenant is a client's address. The spare slot is so that one address can't hold them all.
-  try slots.run_when_free(queue, () => count + 1, timeout, count, search)
+  slots.run_when_free(key, () => count + 1, timeout, max_per_tenant: count, () => @run(cpu_time))
+    else if tasks.is_canceled() { :canceled } else { :no_slot }
 }
 
-// Returns none if it's canceled, or needs more than `cpu_time`. Otherwise a search only stops to
-// let go of old pages, and then it starts again with the library as it now stands.
-fn compute(holder: Holder, following: Following, name: Name, cpu_time: Duration) -> Findings? {
-  start = cpu_micros()
-  while has_time_left(start, cpu_time) and not tasks.is_canceled() {
-    findings = memory.as_run(run => {
-      library = database.state()
-      tasks.cancel_when(
-        // The runtime takes turns between sources, and runs any one source's work in order.
-        () => runtime.with_source(
-          holder.to_int(),
-          () => cores.compute(() => following.look(name, library)),
-        ),
-        () => memory.watch_growth(holder, () => {
-          if database.state().pages_lost_since(library) > max_old_pages { Usage.mark_outdated(run) }
+// ## Running a search
 
-          has_time_left(start, cpu_time)
-        }),
-      )
-    })
-
-    if findings is not none { return findings }
+fn Search.run(self, cpu_time: Duration) -> Outcome {
+  budget = Budget { start: cpu_micros(), cpu_time }
+  loop {
+    outcome = @run_once(budget)
+    if outcome is not :start_again { return outcome }
   }
-
-  none
 }
 
-fn has_time_left(start: Int, cpu_time: Duration) -> Bool {
-  cpu_micros() - start < cpu_time.micros()
+// Searches the library as it now stands, unless `supervise` or a shortage of memory stops it.
+fn Search.run_once(self, budget: Budget) -> Outcome {
+  found = memory.as_run(run => {
+    library = database.state()
+    tasks.cancel_when(() => @compute(library), () => @supervise(run, library, budget))
+  })
+
+  match take found {
+    some(findings) => :found(findings)
+    none if tasks.is_canceled() => :canceled
+    none if budget.is_spent() => :out_of_time
+    none => :start_again
+  }
 }
+
+// Returns none if it's stopped.
+fn Search.compute(self, library: Library) -> Findings? {
+  // The runtime takes turns between sources, and runs any one source's work in order.
+  runtime.with_source(@holder.to_int(), () => cores.compute(() => @following.look(@name, library)))
+}
+
+// Makes room for the search, and reports when it's keeping many old pages, until its time is up.
+fn Search.supervise(self, run: Run, library: Library, budget: Budget) {
+  memory.watch_growth(@holder, () => {
+    if database.state().pages_lost_since(library) > max_old_pages { Usage.mark_outdated(run) }
+    not budget.is_spent()
+  })
+}
+
+type Budget { start: Int, cpu_time: Duration }
+
+fn Budget.is_spent(self) -> Bool { cpu_micros() - @start >= @cpu_time.micros() }
 
 // This is the connection's own, so it doesn't grow while a search waits for a core.
 fn cpu_micros() -> Int { runtime.read(:cpu_micros) else 0 }

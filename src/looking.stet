@@ -2,14 +2,12 @@
 import cores
 import runtime
 import tasks
-import server/listener { Connection, EndReason }
 import server/slots
 import ./following { Findings, Following }
 import ./library { database, Library }
 import ./memory { Holder, Run, Usage }
 import ./names { Name }
 import ./phrases { Phrase }
-import ./presence { Presence }
 import ./tracking { TooManyMatches }
 
 // A search that takes no more CPU time than this never waits for a long one to end.
@@ -28,25 +26,12 @@ type Outcome =
   | start_again  // It was stopped so as to let go of its old pages.
   | canceled
 
-// The search stops, and the connection ends, if the client leaves meanwhile.
-pub fn look(
-  edit connection: Connection,
-  client: Presence,
-  holder: Holder,
-  following: Following,
-  name: Name,
-) -> Findings {
-  claim if succeeds { result.are_for(following.phrase(name)) }
+// Returns none only if it's canceled.
+pub fn look(holder: Holder, following: Following, name: Name) -> Findings? {
+  claim if succeeds and result is some(findings) { findings.are_for(following.phrase(name)) }
 
-  outcome = tasks.cancel_when_with(
-    edit connection,
-    () => Search { holder, following, name }.run_in_turn(),
-    (edit it) => client.watch(edit it),
-  )
-  match take outcome {
-    :found(findings) => findings
-    else => fail if tasks.is_canceled() { EndReason.draining } else { EndReason.closed }
-  }
+  outcome = Search { holder, following, name }.run_in_turn()
+  if take outcome is :found(findings) { findings } else { none }
 }
 
 // ## Taking turns

@@ -3,9 +3,10 @@
 // one who reads slowly just sees several changes at once.
 import error
 import net
-import server/listener
+import tasks
+import server/listener { Connection, EndReason }
 import server/rules
-import ./following { Following }
+import ./following { Findings, Following }
 import ./library { database, Library, Write }
 import ./looking
 import ./memory { Holder }
@@ -30,95 +31,25 @@ pub const options: listener.Options = listener.Options {
   limits: memory.limits,
 }
 
-pub fn handle_connection(edit connection: listener.Connection, holder: Holder) {
-  var following = Following(), client = Presence()
+// What the broker keeps for one connection.
+type Client { holder: Holder, presence: Presence, following: Following }
+
+type Answer =
+  | reply(Text)
+  | last_reply(Text)  // The connection is closed after this.
+
+pub fn handle_connection(edit connection: Connection, holder: Holder) {
+  var client = Client { holder, presence: Presence(), following: Following() }
   loop {
-    memory.make_room(holder)
-    received = client.reading(
-      edit connection,
-      (edit it) => read_line_or_news(edit it, following),
-    ) catch reason {
-      // No more requests will be read, but the client may still be listening.
-      if reason is :closed | :too_long {
-        send_notices(edit connection, edit client, holder, edit following)
-        connection.flush()
-        connection.mark_idle()
-      }
-
-      fail reason
-    }
-
-    // A reply comes after the notices for all that was saved before its request.
-    send_notices(edit connection, edit client, holder, edit following)
-    line = received else continue
-    if line.trim().is_empty() { continue }
-
-    reply = carry_out(edit connection, edit client, edit following, protocol.parse(line)) catch e {
-      match e {
-        listener.EndReason(reason) => fail reason
-
-        // The client may be speaking another protocol, so its later lines mustn't run as commands.
-        Refusal(:unknown) => return connection.send("{Refusal.unknown.reply()}\n")
-        Refusal(refusal) => refusal.reply()
-        error.Error(failure) => {
-          Log.line("can't save a change: {failure}")
-          return connection.send("ERR down\n")
-        }
-      }
-    }
-
-    client.reply(edit connection, "{reply}\n")
-  }
-}
-
-// Returns none if the library changes first.
-fn read_line_or_news(edit connection: listener.Connection, following: Following) -> List<u8>? {
-  connection.mark_idle()
-  seen = following.oldest_revision() else {
-    connection.idle_timeout = options.idle_timeout
-    return connection.read_line(max_line_size)
-  }
-
-  connection.idle_timeout = forever  // A scholar may only listen. TCP keepalive drops a dead one.
-  news = database.watch(library => library.revision > seen) catch _ {
-    fail listener.EndReason.aborted
-  }
-
-  connection.read_line_or(max_line_size, news.key, () => news.is_due())
-}
-
-fn send_notices(
-  edit connection: listener.Connection,
-  edit client: Presence,
-  holder: Holder,
-  edit following: Following,
-) {
-  for name in following.names_behind(database.state().revision) {
-    connection.flush()
-    client.check(edit connection)
-    findings = looking.look(
-      edit connection,
-      client,
-      holder,
-      following,
-      name,
-    ) catch TooManyMatches(_) {
-      _ = following.unfollow(name)
-      connection.send(notices.dropped(name))
-      continue
-    }
-
-    memory.make_room(holder, following.bytes_to_accept(name, findings))
-    for (manuscript, news) in following.accept(name, findings) {
-      for gone in news.withdrawn { connection.send(notices.withdrawn(name, manuscript, gone)) }
-      for found in news.found {
-        connection.send(notices.found(name, following.phrase(name), manuscript, found))
-      }
+    line = client.next_request(edit connection)
+    match client.answer(edit connection, line) {
+      :reply(text) => client.presence.reply(edit connection, "{text}\n")
+      :last_reply(text) => return connection.send("{text}\n")
     }
   }
 }
 
-pub fn send_goodbye(socket: net.Conn, reason: listener.EndReason) {
+pub fn send_goodbye(socket: net.Conn, reason: EndReason) {
   match reason {
     :full => _ = Net.write(socket, "BYE full\n")
     :idle => _ = Net.write(socket, "BYE idle\n")
@@ -128,24 +59,110 @@ pub fn send_goodbye(socket: net.Conn, reason: listener.EndReason) {
   }
 }
 
-fn carry_out(
-  edit connection: listener.Connection,
-  edit client: Presence,
-  edit following: Following,
-  request: Request,
-) -> Text {
-  bytes = match request {
-    :write(name, version, :erase(at)) => database.state().bytes_to_erase(name, version, at)
-    else => 0  // No other request needs enough to matter.
-  }
+// ## Reading
 
-  memory.lend_to_write(bytes, () => {
-    client.check(edit connection)  // This comes after every wait.
-    respond(edit following, request)
-  })
+// Sends notices until there's a request, and then those for all that was saved before it.
+fn Client.next_request(edit self, edit connection: Connection) -> List<u8> {
+  loop {
+    memory.make_room(@holder)
+    received = @presence.reading(
+      edit connection,
+      (edit it) => read_line_or_news(edit it, @following),
+    ) catch reason {
+      if reason is :closed | :too_long { @send_last_notices(edit connection) }
+      fail reason
+    }
+
+    @send_notices(edit connection)
+    if take received is some(line) and not line.trim().is_empty() { return line }
+  }
 }
 
-fn respond(edit following: Following, request: Request) -> Text {
+// Returns none if the library changes first.
+fn read_line_or_news(edit connection: Connection, following: Following) -> List<u8>? {
+  connection.mark_idle()
+  seen = following.oldest_revision() else {
+    connection.idle_timeout = options.idle_timeout
+    return connection.read_line(max_line_size)
+  }
+
+  connection.idle_timeout = forever  // A scholar may only listen. TCP keepalive drops a dead one.
+  news = database.watch(library => library.revision > seen) catch _ { fail EndReason.aborted }
+  connection.read_line_or(max_line_size, news.key, () => news.is_due())
+}
+
+// ## Notices
+
+// No more requests will be read, but the client may still be listening.
+fn Client.send_last_notices(edit self, edit connection: Connection) {
+  @send_notices(edit connection)
+  connection.flush()
+  connection.mark_idle()
+}
+
+fn Client.send_notices(edit self, edit connection: Connection) {
+  for name in @following.names_behind(database.state().revision) {
+    connection.flush()
+    @presence.check(edit connection)
+    findings = @search(edit connection, name) catch TooManyMatches(_) {
+      _ = @following.unfollow(name)
+      connection.send(notices.dropped(name))
+      continue
+    }
+
+    memory.make_room(@holder, @following.bytes_to_accept(name, findings))
+    for (manuscript, news) in @following.accept(name, findings) {
+      for gone in news.withdrawn { connection.send(notices.withdrawn(name, manuscript, gone)) }
+      for found in news.found {
+        connection.send(notices.found(name, @following.phrase(name), manuscript, found))
+      }
+    }
+  }
+}
+
+// The search stops, and the connection ends, if the client leaves meanwhile.
+fn Client.search(self, edit connection: Connection, name: Name) -> Findings {
+  findings = tasks.cancel_when_with(
+    edit connection,
+    () => looking.look(@holder, @following, name),
+    (edit it) => @presence.watch(edit it),
+  )
+  findings else fail if tasks.is_canceled() { EndReason.draining } else { EndReason.closed }
+}
+
+// ## Requests
+
+fn Client.answer(edit self, edit connection: Connection, line: [u8]) -> Answer {
+  text = {
+    request = protocol.parse(line)
+    memory.lend_to_write(bytes_needed(request), () => {
+      @presence.check(edit connection)  // This comes after every wait.
+      carry_out(edit @following, request)
+    })
+  } catch e {
+    match e {
+      EndReason(reason) => fail reason
+
+      // The client may be speaking another protocol, so its later lines mustn't run as commands.
+      Refusal(:unknown) => return :last_reply(Refusal.unknown.reply())
+      Refusal(refusal) => refusal.reply()
+      error.Error(failure) => {
+        Log.line("can't save a change: {failure}")
+        return :last_reply("ERR down")
+      }
+    }
+  }
+
+  :reply(text)
+}
+
+// Only an erasure needs enough memory to matter.
+fn bytes_needed(request: Request) -> Int {
+  :write(name, version, :erase(position)) = request else return 0
+  database.state().bytes_to_erase(name, version, position)
+}
+
+fn carry_out(edit following: Following, request: Request) -> Text {
   match request {
     :write(name, version, write) => "OK {save(name, version, write)}"
     :read(name, position) => read_notes(database.state(), name, position)

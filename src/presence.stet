@@ -21,6 +21,15 @@ const poll_interval = 1ms
 
 const never_woken = tasks.Notify.new()
 
+// The write that a client's system will reject if the client has left, and what has to be added.
+table Probe  | text: Str {
+  blank_line | "\n"
+
+  // The reply that has just been sent is enough, so the client sees nothing extra. Writing no bytes
+  // only asks whether the socket is already known to be closed.
+  sent_reply | ""
+}
+
 pub type Presence { last_known: MonotonicTime }
 
 pub fn Presence.new() -> Presence { Presence { last_known: Clock.monotonic() } }
@@ -40,16 +49,17 @@ pub fn Presence.reading<R: Owned>(
 // Fails if the client has left. Call it before doing anything for them.
 pub fn Presence.check(edit self, edit connection: Connection) {
   if Clock.monotonic() - @last_known < check_interval { return }
-  probe(edit connection, "\n")
+  probe(edit connection, :blank_line)
   @last_known = Clock.monotonic()
 }
 
-// Sends a reply, and fails if that shows that the client has left.
+// Sends a reply, and fails if that shows that the client has left. When a check is nearly due, the
+// reply stands in for it, and saves the client a blank line.
 pub fn Presence.reply(edit self, edit connection: Connection, text: Str) {
   connection.send(text)
   waited = Clock.monotonic() - @last_known
   if waited < reply_interval { return }
-  probe(edit connection, "")
+  probe(edit connection, :sent_reply)
 
   // After a long stall, `check` asks again, since some systems only report a rejection at the next
   // write.
@@ -61,17 +71,17 @@ pub fn Presence.watch(self, edit connection: Connection) {
   var wait = @last_known + check_interval - Clock.monotonic()
   while tasks.sleep(wait) is :woke {
     // A read that was canceled partway would look like a close.
-    tasks.uncanceled(forever, () => probe(edit connection, "\n")) catch _ { return }
+    tasks.uncanceled(forever, () => probe(edit connection, :blank_line)) catch _ { return }
     wait = check_interval
   }
 }
 
-// If the client may have left, this writes `text`, and waits for an answer to all that's been sent.
-fn probe(edit connection: Connection, text: Str) {
+// If the client may have left, this waits for its system to accept or reject all that's been sent.
+fn probe(edit connection: Connection, kind: Probe) {
   connection.flush()
   socket = connection.socket
   if may_have_left(edit connection) {
-    if Net.write_some(socket, text) is :closed { fail EndReason.closed }
+    if Net.write_some(socket, kind.text) is :closed { fail EndReason.closed }
     deadline = Clock.monotonic() + answer_time
     while Net.unacked_bytes(socket) > 0
         and Net.peek(socket) is not :broken

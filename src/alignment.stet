@@ -1,7 +1,7 @@
 // Sets a passage beside a phrase, note by note, and lists their differences.
 import ./costs { match_cost, timing_of }
 import ./notes { Note }
-import ./pairing { Anchor, find_anchors }
+import ./pairing { Anchor, ending_cost, find_anchors }
 import ./phrases { Phrase, PhraseStep, Prices }
 import ./timing { Timing }
 

@@ -75,6 +75,26 @@ pub spec fn extended_cost(
     + link_cost(phrase, melody, from.notes, from.steps, notes, steps)
 }
 
+// What the anchor's alignment costs, with rhythm, if the passage ends there.
+pub spec fn ending_cost(phrase: Phrase, anchor: Anchor) -> Int {
+  missing = phrase.steps.size - anchor.steps
+  anchor.cost + missing * phrase.prices.missing + charge(phrase, anchor.owed, 0, missing)
+}
+
+// What the anchor's alignment has cost already, with rhythm, if it's to go on after `size` notes.
+pub spec fn continuing_cost(phrase: Phrase, anchor: Anchor, size: Int) -> Int {
+  ornaments = size - anchor.notes
+  directly = charge(phrase, anchor.owed, ornaments, 0)
+  ornamented = charge(phrase, anchor.owed, ornaments + 1, 0) + phrase.prices.ornament
+  shortened = charge(phrase, anchor.owed, ornaments, 1) + phrase.prices.missing
+  anchor.cost
+    + ornaments * phrase.prices.ornament
+    + min(
+      min(directly, ornamented),
+      if anchor.steps + 1 < phrase.steps.size { shortened } else { directly },
+    )
+}
+
 // Following `previous` from the anchor at this index spells out an alignment that has its cost.
 pub spec fn is_linked(phrase: Phrase, melody: [Note], anchors: [Anchor], at: Int) -> Bool {
   require 0 <= at < anchors.size

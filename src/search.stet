@@ -2,7 +2,7 @@
 import ./clusters { Candidate, Choice }
 import ./costs { cost_so_far, match_cost }
 import ./notes { Note }
-import ./pairing { Anchor, find_anchors }
+import ./pairing { Anchor, continuing_cost, ending_cost, find_anchors }
 import ./phrases { Phrase }
 import ./verdicts { Reading }
 
@@ -53,15 +53,15 @@ pub fn search(phrase: Phrase, melody: [Note], is_whole: Bool) -> Choice {
     for at, anchor in anchors {
       invariant are_candidates(reading, candidates) and has_all_before(reading, candidates, start)
       invariant every done in anchors[..at] {
-        if done.notes > 0 and cost_with_missing(phrase, done) <= phrase.tolerance {
-          has_candidate(candidates, start, start + done.notes, cost_with_missing(phrase, done))
+        if done.notes > 0 and ending_cost(phrase, done) <= phrase.tolerance {
+          has_candidate(candidates, start, start + done.notes, ending_cost(phrase, done))
         }
       }
 
       invariant cost_so_far(phrase, rest) <= least_cost_to_go_on
       invariant every done in anchors[..at] {
         if done.steps < phrase.steps.size {
-          least_cost_to_go_on <= cost_with_ornaments(phrase, done, rest.size)
+          least_cost_to_go_on <= continuing_cost(phrase, done, rest.size)
         }
       }
 

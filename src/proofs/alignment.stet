@@ -32,11 +32,6 @@ spec fn progress_at(
   }
 }
 
-spec fn ending_cost(phrase: Phrase, anchor: Anchor) -> Int {
-  missing = phrase.steps.size - anchor.steps
-  anchor.cost + missing * phrase.prices.missing + costs.charge(phrase, anchor.owed, 0, missing)
-}
-
 // The cheapest anchor at a passage's last note has the passage's cost.
 proof fn endings_give_the_cost(phrase: Phrase, passage: [Note], anchors: [Anchor]) {
   require match_cost(phrase, passage) <= phrase.tolerance

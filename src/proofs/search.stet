@@ -1,24 +1,6 @@
 // Why `search` gives each passage its verdict.
 part of search
 
-spec fn cost_with_missing(phrase: Phrase, anchor: Anchor) -> Int {
-  missing = phrase.steps.size - anchor.steps
-  anchor.cost + missing * phrase.prices.missing + costs.charge(phrase, anchor.owed, 0, missing)
-}
-
-spec fn cost_with_ornaments(phrase: Phrase, anchor: Anchor, size: Int) -> Int {
-  ornaments = size - anchor.notes
-  directly = costs.charge(phrase, anchor.owed, ornaments, 0)
-  ornamented = costs.charge(phrase, anchor.owed, ornaments + 1, 0) + phrase.prices.ornament
-  shortened = costs.charge(phrase, anchor.owed, ornaments, 1) + phrase.prices.missing
-  anchor.cost
-    + ornaments * phrase.prices.ornament
-    + min(
-      min(directly, ornamented),
-      if anchor.steps + 1 < phrase.steps.size { shortened } else { directly },
-    )
-}
-
 spec fn has_candidate(candidates: [Candidate], start: Int, end: Int, cost: Int) -> Bool {
   any it in candidates { it.start == start and it.end == end and it.cost == cost }
 }
@@ -47,9 +29,9 @@ spec fn has_all_before(reading: Reading, candidates: [Candidate], limit: Int) ->
 proof fn anchor_is_no_cheaper(phrase: Phrase, melody: [Note], anchor: Anchor) {
   require pairing.is_cheapest(phrase, melody, anchor)
   claim costs.cost_if_ended(phrase, melody[..anchor.notes], anchor.steps)
-    <= cost_with_missing(phrase, anchor)
+    <= ending_cost(phrase, anchor)
   claim costs.cost_if_continued(phrase, melody, anchor.notes, anchor.steps)
-    <= cost_with_ornaments(phrase, anchor, melody.size)
+    <= continuing_cost(phrase, anchor, melody.size)
 
   costs.later_notes_are_ignored(phrase, melody, anchor.notes, anchor.notes, anchor.steps)
 }
@@ -68,7 +50,7 @@ proof fn some_anchor_ends(
   require every anchor in anchors { pairing.is_cheapest(phrase, melody, anchor) }
 
   claim any anchor in anchors {
-    anchor.notes == notes and cost_with_missing(phrase, anchor) == cost
+    anchor.notes == notes and ending_cost(phrase, anchor) == cost
   }
 
   costs.later_notes_are_ignored(phrase, melody, notes, notes, steps)
@@ -88,7 +70,7 @@ proof fn some_anchor_goes_on(
   require every anchor in anchors { pairing.is_cheapest(phrase, melody, anchor) }
 
   claim any anchor in anchors {
-    anchor.steps == steps and cost_with_ornaments(phrase, anchor, melody.size) == cost
+    anchor.steps == steps and continuing_cost(phrase, anchor, melody.size) == cost
   }
 }
 
@@ -101,10 +83,9 @@ proof fn anchors_give_the_costs(reading: Reading, start: Int, anchors: [Anchor])
   require every anchor in anchors { pairing.is_cheapest(phrase, rest, anchor) }
 
   claim every anchor in anchors {
-    (anchor.notes == 0
-        or reading.cost(start, start + anchor.notes) <= cost_with_missing(phrase, anchor))
+    (anchor.notes == 0 or reading.cost(start, start + anchor.notes) <= ending_cost(phrase, anchor))
       and (anchor.steps == phrase.steps.size
-        or cost_so_far(phrase, rest) <= cost_with_ornaments(phrase, anchor, rest.size))
+        or cost_so_far(phrase, rest) <= continuing_cost(phrase, anchor, rest.size))
   } by {
     anchor_is_no_cheaper(phrase, rest, anchor)
   }
@@ -112,8 +93,7 @@ proof fn anchors_give_the_costs(reading: Reading, start: Int, anchors: [Anchor])
   claim every end in start + 1..=reading.melody.size {
     if reading.cost(start, end) <= phrase.tolerance {
       any anchor in anchors {
-        start + anchor.notes == end
-          and cost_with_missing(phrase, anchor) == reading.cost(start, end)
+        start + anchor.notes == end and ending_cost(phrase, anchor) == reading.cost(start, end)
       }
     }
   } by {
@@ -121,7 +101,7 @@ proof fn anchors_give_the_costs(reading: Reading, start: Int, anchors: [Anchor])
       if costs.cost_if_ended(phrase, rest[..end - start], steps) <= phrase.tolerance {
         any anchor in anchors {
           start + anchor.notes == end
-            and cost_with_missing(phrase, anchor)
+            and ending_cost(phrase, anchor)
               == costs.cost_if_ended(phrase, rest[..end - start], steps)
         }
       }
@@ -133,7 +113,7 @@ proof fn anchors_give_the_costs(reading: Reading, start: Int, anchors: [Anchor])
   claim if cost_so_far(phrase, rest) <= phrase.tolerance {
     any anchor in anchors {
       anchor.steps < phrase.steps.size
-        and cost_with_ornaments(phrase, anchor, rest.size) == cost_so_far(phrase, rest)
+        and continuing_cost(phrase, anchor, rest.size) == cost_so_far(phrase, rest)
     }
   } by {
     prove every notes in 0..=rest.size {
@@ -141,7 +121,7 @@ proof fn anchors_give_the_costs(reading: Reading, start: Int, anchors: [Anchor])
         if costs.cost_if_continued(phrase, rest, notes, steps) <= phrase.tolerance {
           any anchor in anchors {
             anchor.steps == steps
-              and cost_with_ornaments(phrase, anchor, rest.size)
+              and continuing_cost(phrase, anchor, rest.size)
                 == costs.cost_if_continued(phrase, rest, notes, steps)
           }
         }

@@ -122,6 +122,8 @@ fn Client.send_notices(edit self, edit connection: Connection) {
 
 // The search stops, and the connection ends, if the client leaves meanwhile.
 fn Client.search(self, edit connection: Connection, name: Name) -> Findings {
+  claim if succeeds { result.are_for(@following.phrase(name)) }
+
   findings = tasks.cancel_when_with(
     edit connection,
     () => looking.look(@holder, @following, name),

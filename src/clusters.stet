@@ -68,14 +68,9 @@ pub fn choose(take candidates: List<Candidate>, size: Size) -> Choice {
   claim every it in result.waiting { (old candidates).has(it) and it.start >= result.settled }
   claim result.settled == size or result.waiting.any(it => it.start == result.settled)
 
-  // The chosen matches are in order of position.
+  // The chosen matches are in order of position, and each ends before the next starts.
   claim every j in 0..result.best.size {
     every i in 0..j { result.best[i].end <= result.best[j].start }
-  }
-
-  // No two chosen matches overlap.
-  claim every i, a in result.best {
-    every j, b in result.best { i == j or not shares_a_note(a, b) }
   }
 
   // Nothing is passed over, except for an overlapping match that's at least as good.

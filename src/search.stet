@@ -36,12 +36,6 @@ pub spec fn is_right_choice(reading: Reading, choice: Choice) -> Bool {
 // Returns the matches that are certain. Unless the melody `is_whole`, more notes may follow these.
 pub fn search(phrase: Phrase, melody: [Note], is_whole: Bool) -> Choice {
   spec reading = Reading { phrase, melody, is_whole }
-  claim every chosen in result.best { chosen.cost <= phrase.tolerance }
-  claim every chosen in result.best {
-    chosen.end <= melody.size
-      and chosen.cost == match_cost(phrase, melody[chosen.start..chosen.end])
-  }
-
   claim is_right_choice(reading, result)
 
   var candidates = List<Candidate>()

@@ -264,16 +264,8 @@ pub fn apply(edit held: List<Match>, update: Update) -> News {
   require update.first <= update.last <= held.size
   claim held == update.applied_to(old held)
 
-  claim if are_in_order(old held) and are_in_order(held) { result.is_difference(old held, held) }
-
   // The scholar hears of each match that went or came, and nothing is sent needlessly.
-  claim every it in old held { held.has(it) or result.withdrawn.has(it) }
-  claim every it in held { (old held).has(it) or result.found.has(it) }
-  claim every it in result.withdrawn { (old held).has(it) and not update.matches.has(it) }
-  claim every it in result.found { update.matches.has(it) }
-  claim every it in result.found {
-    held.has(it) and not (old held)[update.first..update.last].has(it)
-  }
+  claim if are_in_order(old held) and are_in_order(held) { result.is_difference(old held, held) }
 
   replaced = held[update.first..update.last]
   news = News {

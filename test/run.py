@@ -1,5 +1,5 @@
 #!/usr/bin/env python3
-"""Runs the built broker at its largest sizes. Tests of behavior are in src/main.tests."""
+"""Runs the built broker at its largest sizes. Tests of behavior are in src/scenes/."""
 from concurrent.futures import ThreadPoolExecutor
 
 from harness import (

@@ -8,7 +8,6 @@ import ./library { database, Library }
 import ./memory { Holder, Run, Usage }
 import ./names { Name }
 import ./phrases { Phrase }
-import ./tracking { TooManyMatches }
 
 // A search that takes no more CPU time than this never waits for a long one to end.
 const quick_search = 30ms

@@ -1,6 +1,6 @@
 // Finds a phrase's matches in a stretch of a melody.
 import ./clusters { Candidate, Choice }
-import ./costs { cost_so_far, match_cost }
+import ./costs { cost_so_far }
 import ./notes { Note }
 import ./pairing { Anchor, continuing_cost, ending_cost, find_anchors }
 import ./phrases { Phrase }
